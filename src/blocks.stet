@@ -1,0 +1,34 @@
+// Everything on disk is sealed in whole blocks: a checksum, a length, the payload and padding.
+//
+// The checksum also covers a label that isn't stored, such as the page's number. So a block that's
+// whole but belongs somewhere else is rejected, just as a damaged one is.
+import crc
+
+pub const size = 4096
+
+const checksum_size = 4
+const header_size = checksum_size + 8
+
+// The bytes that a payload of this size takes once it's sealed.
+pub fn sealed_size(payload_size: Size) -> Int { (header_size + payload_size).round_up(size) }
+
+pub fn seal(label: u64, payload: [u8]) -> List<u8> {
+  var sealed = List.filled(header_size, u8(0))
+  sealed.store_be64(checksum_size, u64(payload.size))
+  sealed.extend(payload)
+  sealed.store_be32(0, checksum(label, sealed[checksum_size..]))
+  sealed.grow_to(sealed_size(payload.size), 0)
+  sealed
+}
+
+// Returns the payload that's sealed at the start of these bytes, or none if it isn't intact.
+pub fn unseal(label: u64, sealed: [u8]) -> [u8]? {
+  payload_size = try Size.of(try sealed.be64(checksum_size))
+  if sealed_size(payload_size) > sealed.size { return none }
+
+  end = header_size + payload_size
+  if sealed.be32(0) != checksum(label, sealed[checksum_size..end]) { return none }
+  sealed[header_size..end]
+}
+
+fn checksum(label: u64, data: [u8]) -> u32 { crc.crc32c(crc.crc32c(0, label.be_bytes()), data) }

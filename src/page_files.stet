@@ -1,0 +1,90 @@
+// The fast file and the slow file, each a row of blocks with one page in each.
+import io
+import ./blocks
+import ./homes { Place, Tier }
+import ./layout { Layout }
+
+// This leaves room in a block for the seal, and for the page's number when it's in the journal.
+pub const max_page_bytes = 4000
+
+pub data Damaged { what: Text }
+
+pub unique type PageFiles { layout: Layout, fast: io.File, slow: io.File }
+
+pub fn path_of(folder: Path, tier: Tier) -> Path {
+  match tier {
+    :fast => "{folder}/fast.pages"
+    :slow => "{folder}/slow.pages"
+  }
+}
+
+// Writes both files out at their full size, with every page empty and at home in the slow file.
+// Leaving holes would be quicker, but a confirmed write could then find the disk full.
+pub fn create(folder: Path, layout: Layout) {
+  unused = List.filled(blocks.size, u8(0))
+  io.save_with(path_of(folder, :fast), add => for _ in 0..layout.fast_size() { add(unused) })
+  io.save_with(
+    path_of(folder, :slow),
+    add => for page in 0..layout.slow_size() { add(blocks.seal(u64(page), [])) },
+  )
+}
+
+pub fn open(folder: Path, layout: Layout) -> PageFiles {
+  files = PageFiles {
+    layout,
+    fast: io.open_to_write(path_of(folder, :fast), create: false),
+    slow: io.open_to_write(path_of(folder, :slow), create: false),
+  }
+
+  for tier in Tier.all {
+    if files.file(tier).size() != files.size(tier) * blocks.size {
+      fail Damaged { what: "the {tier.name} file isn't the size that it was created with" }
+    }
+  }
+
+  files
+}
+
+pub fn PageFiles.read(self, page: Int, place: Place) -> List<u8> {
+  block = @read_block(place)
+  contents = blocks.unseal(u64(page), block)
+    else fail Damaged { what: "page {page} in the {place.tier.name} file fails its checksum" }
+  copy contents
+}
+
+pub fn PageFiles.write(self, page: Int, place: Place, contents: [u8]) {
+  require contents.size <= max_page_bytes
+
+  @write_block(place, blocks.seal(u64(page), contents))
+}
+
+// The seal is copied unchecked, so a damaged page stays damaged and doesn't hold up its group.
+pub fn PageFiles.copy_page(self, from: Place, to: Place) { @write_block(to, @read_block(from)) }
+
+pub fn PageFiles.sync(self, tier: Tier) { @file(tier).sync() }
+
+fn PageFiles.read_block(self, place: Place) -> List<u8> {
+  @file(place.tier).read_exact(place.index * blocks.size, blocks.size)
+    else fail Damaged { what: "the {place.tier.name} file has been cut short" }
+}
+
+// This is the only write to either file once it exists, so neither can grow.
+fn PageFiles.write_block(self, place: Place, block: [u8]) {
+  require 0 <= place.index < @size(place.tier), block.size == blocks.size
+
+  @file(place.tier).write_at(place.index * blocks.size, block)
+}
+
+fn PageFiles.file(self, tier: Tier) -> read io.File {
+  match tier {
+    :fast => @fast
+    :slow => @slow
+  }
+}
+
+fn PageFiles.size(self, tier: Tier) -> Int {
+  match tier {
+    :fast => @layout.fast_size()
+    :slow => @layout.slow_size()
+  }
+}

@@ -1,0 +1,36 @@
+import system { FakeDisk }
+
+with Fs, Disk, FileInfo, FileControl = FakeDisk.new()
+
+const small = Layout { pages: 6, fast_limit: 3, group_pages: 2 }
+const slow_5 = Place { tier: :slow, index: 5 }
+const fast_1 = Place { tier: :fast, index: 1 }
+
+fn new_files() -> PageFiles {
+  io.make_folders("store")
+  create("store", small)
+  open("store", small)
+}
+
+test "a page starts empty, and can be written and copied" {
+  files = new_files()
+  expect files.read(5, slow_5).is_empty()
+
+  contents = List.filled(each(1, max_page_bytes), u8('x'))
+  files.write(5, slow_5, contents)
+  files.copy_page(slow_5, fast_1)
+  expect files.read(5, fast_1) == contents
+  expect Fs.files["store/fast.pages"].size == 2 * 4096
+}
+
+test "a place that holds another page, or none, is damaged" {
+  files = new_files()
+  expect files.read(4, slow_5) fails Damaged { what: "page 4 in the slow file fails its checksum" }
+  expect files.read(0, fast_1) fails Damaged { .. }
+}
+
+test "a file of the wrong size is refused" {
+  _ = new_files()
+  io.open_to_write(path_of("store", each(Tier.all))).resize(4096)
+  expect open("store", small) fails Damaged { .. }
+}
