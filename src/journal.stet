@@ -1,0 +1,101 @@
+// The journal: a snapshot of the map, and then an entry for each write and move made since.
+//
+// An entry is one block, and is synced before the next is begun. So a crash can tear only the last
+// block, and a bad one anywhere else is damage.
+import bytes { Bytes }
+import io
+import ./blocks
+import ./homes { Move }
+import ./layout { Layout }
+import ./page_files { Damaged }
+
+// The promotions are those that rebuild the map from an empty one.
+pub data Snapshot { layout: Layout, promotions: List<Move> }
+
+pub type Entry = wrote(page: Int, contents: List<u8>) | moved(Move)
+
+// Entries are sealed with a label that's new for each snapshot, because a power cut can leave a
+// block of an older journal at the end of this one.
+data Header { entry_label: u64, snapshot: Snapshot }
+
+Header is Bytes { is_saved = true }
+Entry is Bytes { is_saved = true }
+
+const header_label = u64.max_value()
+const min_bytes_between_snapshots = 4 << 20
+
+pub unique type Journal { file: io.File, entry_label: u64, header_size: Int, end: Int }
+
+// Atomically puts a journal with no entries at the path, in place of any that's there.
+pub fn start(path: Path, snapshot: Snapshot) -> Journal {
+  header = Header { entry_label: Random.bytes(8).load_be64(0), snapshot }
+  sealed = blocks.seal(header_label, bytes.encode(header))
+  io.save(path, sealed)
+  Journal {
+    file: io.open_to_write(path, create: false),
+    entry_label: header.entry_label,
+    header_size: sealed.size,
+    end: sealed.size,
+  }
+}
+
+// Returns the journal and what it holds, all of which is durable by then.
+pub fn open(path: Path) -> (Journal, Snapshot, List<Entry>) {
+  saved = io.read(path)
+  payload = blocks.unseal(header_label, saved)
+    else fail Damaged { what: "the journal's map fails its checksum" }
+  header = bytes.try_decode<Header>(payload)
+    else fail Damaged { what: "the journal's map is in an unknown format" }
+  header_size = blocks.sealed_size(payload.size)
+  entries = read_entries(header.entry_label, saved[header_size..])
+  end = header_size + entries.size * blocks.size
+
+  // The last run didn't finish. Its last entry may read back without being on the disk, and after a
+  // failed sync only a new copy puts it there. The copy also leaves out a torn end.
+  if saved.size > header_size { io.save(path, saved[..end]) }
+
+  // Likewise, that run may have renamed this file into place without making the name durable.
+  io.sync_parent(path)
+
+  file = io.open_to_write(path, create: false)
+  (Journal { file, entry_label: header.entry_label, header_size, end }, header.snapshot, entries)
+}
+
+fn read_entries(label: u64, saved: [u8]) -> List<Entry> {
+  var entries = List<Entry>()
+  for at in 0..saved.size by blocks.size {
+    payload = blocks.unseal(label, saved[at..]) else {
+      if at + blocks.size >= saved.size { break }
+      fail Damaged { what: "entry {entries.size + 1} of the journal fails its checksum" }
+    }
+
+    entry = bytes.try_decode<Entry>(payload)
+      else fail Damaged { what: "entry {entries.size + 1} of the journal is in an unknown format" }
+    entries.push(entry)
+  }
+
+  entries
+}
+
+// The entry is durable once this returns. If it fails, the entry may or may not be there when the
+// journal is next opened, and nothing more may be appended until then.
+pub fn Journal.append(edit self, entry: Entry) {
+  claim if succeeds { io.File.write_at returned _ }
+  claim if succeeds {
+    after io.File.write_at returned _ { io.File.sync returned _ }
+  }
+
+  block = blocks.seal(@entry_label, bytes.encode(entry))
+  if block.size != blocks.size { panic("an entry fits in one block") }
+
+  @file.write_at(@end, block)
+  @file.sync()
+  @end += blocks.size
+}
+
+pub fn Journal.has_entries(self) -> Bool { @end > @header_size }
+
+// A large map waits for more entries, so that rewriting it is never most of the work.
+pub fn Journal.is_long(self) -> Bool {
+  @end - @header_size >= max(min_bytes_between_snapshots, @header_size)
+}

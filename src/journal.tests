@@ -1,0 +1,65 @@
+import system { FakeDisk }
+
+with Fs, Disk, FileInfo, FileControl = FakeDisk.new()
+
+const snapshot = Snapshot {
+  layout: Layout { pages: 8, fast_limit: 2, group_pages: 2 },
+  promotions: [Move { group: 3, slot: 0, to: :fast }],
+}
+
+const samples: List<Entry> = [
+  :wrote(999_999_999, List.filled(page_files.max_page_bytes, u8(255))),
+  :moved(Move { group: 3, slot: 0, to: :slow }),
+  :wrote(0, []),
+]
+
+// Writes a journal of four blocks: the header and the samples.
+fn write_samples() {
+  var journal = start("journal", snapshot)
+  for entry in samples { journal.append(entry) }
+}
+
+fn saved_entries() -> List<Entry> { open("journal").2 }
+
+test "the snapshot and the entries survive a power cut" {
+  write_samples()
+  Disk.restart(each(0..4))
+  (_, found, entries) = open("journal")
+  expect found == snapshot and entries == samples
+}
+
+test "a torn last entry is dropped, and the next one takes its place" {
+  write_samples()
+  file = io.open_to_write("journal")
+  if each(true, false) { file.resize(3 * 4096 + 100) } else { file.write_at(3 * 4096, "junk") }
+
+  var journal = open("journal").0
+  journal.append(:wrote(1, []))
+  expect saved_entries() == samples[..2] + [:wrote(1, [])]
+}
+
+test "damage before the last entry is reported, and the file is left as it was" {
+  write_samples()
+  io.open_to_write("journal").write_at(each(0..3) * 4096 + 12, "junk")
+  before = io.read("journal")
+  expect saved_entries() fails Damaged { .. }
+  expect io.read("journal") == before
+}
+
+test "a block of an older journal isn't taken for an entry" {
+  write_samples()
+  stale = copy io.read("journal")[4096..8192]
+  _ = start("journal", snapshot)
+  io.open_to_write("journal").add(stale)
+  expect saved_entries().is_empty()
+}
+
+test "an entry whose sync failed is durable if the next open finds it" {
+  var journal = start("journal", snapshot)
+  Disk.failing_syncs = 1
+  expect journal.append(samples[0]) fails io.Error { .. }
+
+  expect saved_entries() == samples[..1]
+  Disk.restart(each(0..4))
+  expect saved_entries() == samples[..1]
+}
