@@ -1,0 +1,128 @@
+// Durable pages. A change goes to the journal first and to the page files second, so whatever a
+// crash interrupts can be done again from the journal.
+import io
+import ./homes { Homes, Move, Tier }
+import ./journal { Entry, Journal, Snapshot }
+import ./layout { Layout }
+import ./page_files { Damaged, PageFiles }
+
+pub type Refusal = no_store | already_exists | no_such_page(Int) | too_long | needs_reopening
+
+pub unique type Store {
+  pub readonly folder: Path,
+  pub readonly homes: Homes,
+  files: PageFiles,
+  journal: Journal,
+  // Set while the files are being changed, so it stays set if that fails. Memory and the disk may
+  // then disagree, and only opening the store again can tell which changes were made.
+  is_unsettled: Bool = false,
+  lock: io.Lock,
+}
+
+fn journal_path(folder: Path) -> Path { "{folder}/journal" }
+
+// The journal is written first, under a draft's name, and renamed last. So the files of a creation
+// that was interrupted can be told from those of a store that has lost its journal.
+pub fn create(folder: Path, layout: Layout) {
+  io.make_folders(folder)
+  _lock = io.lock("{folder}/")
+  draft: Path = "{folder}/journal.draft"
+  has_pages = Tier.all.any(tier => io.exists(page_files.path_of(folder, tier)))
+  if io.exists(journal_path(folder)) or (has_pages and not io.exists(draft)) {
+    fail Refusal.already_exists
+  }
+
+  _ = journal.start(draft, Snapshot { layout, promotions: [] })
+  page_files.create(folder, layout)
+  io.rename(draft, journal_path(folder))
+}
+
+// Waits until nobody else has the store open, and recovers it if the last run didn't close it.
+pub fn open(folder: Path) -> Store {
+  if not io.exists(journal_path(folder)) { fail Refusal.no_store }
+
+  lock = io.lock("{folder}/")
+  (opened, snapshot, entries) = journal.open(journal_path(folder))
+  homes = rebuild_map(snapshot, entries)
+  files = page_files.open(folder, snapshot.layout)
+
+  // Each write is redone at the page's final home. An earlier home may hold another page by now.
+  for entry in entries {
+    if entry is :wrote(page, contents) { files.write(page, homes.home_of(page), contents) }
+  }
+
+  var store = Store { folder, homes, files, journal: opened, lock }
+  store.checkpoint()
+  store
+}
+
+fn rebuild_map(snapshot: Snapshot, entries: [Entry]) -> Homes {
+  var homes = Homes(snapshot.layout)
+  for move in snapshot.promotions { redo_move(edit homes, move) }
+  for entry in entries {
+    match entry {
+      :moved(move) => redo_move(edit homes, move)
+      :wrote(page, contents) => if refusal_of_write(snapshot.layout, page, contents) is not none {
+        fail Damaged { what: "the journal has an impossible write to page {page}" }
+      }
+    }
+  }
+
+  homes
+}
+
+fn redo_move(edit homes: Homes, move: Move) {
+  if not homes.allows(move) {
+    fail Damaged { what: "the journal has an impossible move of group {move.group}" }
+  }
+
+  homes.apply(move)
+}
+
+fn refusal_of_write(layout: Layout, page: Int, contents: [u8]) -> Refusal? {
+  if not layout.has_page(page) { return :no_such_page(page) }
+  if contents.size > page_files.max_page_bytes { :too_long } else { none }
+}
+
+pub fn Store.read(self, page: Int) -> List<u8> {
+  @check_settled()
+  if not @homes.layout.has_page(page) { fail Refusal.no_such_page(page) }
+
+  @files.read(page, @homes.home_of(page))
+}
+
+// The write is durable once this returns. If the disk fails, the page has its old contents or its
+// new ones when the store is next opened.
+pub fn Store.write(edit self, page: Int, contents: [u8]) {
+  if refusal_of_write(@homes.layout, page, contents) is some(refusal) { fail refusal }
+  if @journal.is_long() { @checkpoint() }
+
+  @begin_change()
+  @journal.append(:wrote(page, copy contents))
+  @files.write(page, @homes.home_of(page), contents)
+  @end_change()
+}
+
+// Makes the page files durable, and then empties the journal. Dropping a store without this loses
+// nothing, and only leaves the work to the next `open`.
+pub fn Store.checkpoint(edit self) {
+  if not @journal.has_entries() { return }
+
+  @begin_change()
+  @files.sync(:fast)
+  @files.sync(:slow)
+  promotions = @homes.slot_of.map((group, slot) => Move { group, slot, to: :fast })
+  @journal = journal.start(journal_path(@folder), Snapshot { layout: @homes.layout, promotions })
+  @end_change()
+}
+
+fn Store.check_settled(self) {
+  if @is_unsettled { fail Refusal.needs_reopening }
+}
+
+fn Store.begin_change(edit self) {
+  @check_settled()
+  @is_unsettled = true
+}
+
+fn Store.end_change(edit self) { @is_unsettled = false }
