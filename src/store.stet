@@ -8,6 +8,16 @@ import ./page_files { Damaged, PageFiles }
 
 pub type Refusal = no_store | already_exists | no_such_page(Int) | too_long | needs_reopening
 
+pub fn Refusal.message(self) -> Text {
+  match self {
+    :no_store => "there's no store in that folder"
+    :already_exists => "that folder already has a store's files"
+    :no_such_page(page) => "there's no page {page}"
+    :too_long => "a page holds at most {page_files.max_page_bytes} bytes"
+    :needs_reopening => "the disk failed earlier, so the store has to be opened again"
+  }
+}
+
 pub unique type Store {
   pub readonly folder: Path,
   pub readonly homes: Homes,
@@ -29,6 +39,7 @@ pub fn create(folder: Path, layout: Layout) {
   draft: Path = "{folder}/journal.draft"
   has_pages = Tier.all.any(tier => io.exists(page_files.path_of(folder, tier)))
   if io.exists(journal_path(folder)) or (has_pages and not io.exists(draft)) {
+    io.sync(folder)  // An interrupted creation may have finished all but this.
     fail Refusal.already_exists
   }
 
