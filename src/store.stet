@@ -1,7 +1,7 @@
 // Durable pages. A change goes to the journal first and to the page files second, so whatever a
 // crash interrupts can be done again from the journal.
 import io
-import ./homes { Homes, Move, Tier }
+import ./homes { Homes, Move, Place, Tier }
 import ./journal { Entry, Journal, Snapshot }
 import ./layout { Layout }
 import ./page_files { Damaged, PageFiles }
@@ -18,9 +18,14 @@ pub fn Refusal.message(self) -> Text {
   }
 }
 
+// A move that's under way. It's only in memory: until the journal records the move, the copy isn't
+// official, so a crash just abandons it.
+pub data Transfer { move: Move, pages_copied: Int = 0 }
+
 pub unique type Store {
   pub readonly folder: Path,
   pub readonly homes: Homes,
+  pub readonly transfer: Transfer? = none,
   files: PageFiles,
   journal: Journal,
   // Set while the files are being changed, so it stays set if that fails. Memory and the disk may
@@ -105,13 +110,62 @@ pub fn Store.read(self, page: Int) -> List<u8> {
 // The write is durable once this returns. If the disk fails, the page has its old contents or its
 // new ones when the store is next opened.
 pub fn Store.write(edit self, page: Int, contents: [u8]) {
+  claim if succeeds { Journal.append returned _ }
+  claim before PageFiles.write { Journal.append returned _ }
+
   if refusal_of_write(@homes.layout, page, contents) is some(refusal) { fail refusal }
   if @journal.is_long() { @checkpoint() }
 
   @begin_change()
   @journal.append(:wrote(page, copy contents))
   @files.write(page, @homes.home_of(page), contents)
+  if @unofficial_copy_of(page) is some(place) { @files.write(page, place, contents) }
   @end_change()
+}
+
+// Where the move that's under way has put this page, if it has copied it yet.
+pub fn Store.unofficial_copy_of(self, page: Int) -> Place? {
+  Transfer { move, pages_copied } = try @transfer
+  offset = page - move.group * @homes.layout.group_pages
+  if 0 <= offset < pages_copied { move.place(@homes.layout, move.to, offset) } else { none }
+}
+
+pub fn Store.begin_move(edit self, move: Move) {
+  require @transfer is none, @homes.allows(move)
+
+  @transfer = Transfer { move }
+}
+
+// Copies one page, or if all have been copied, makes the new home official and ends the transfer.
+// Pages may be read and written between any two calls.
+pub fn Store.continue_move(edit self) {
+  Transfer { move, pages_copied } = @transfer else return
+  layout = @homes.layout
+  if @journal.is_long() { @checkpoint() }
+
+  @begin_change()
+  if pages_copied < layout.group_pages {
+    @files.copy_page(
+      move.place(layout, move.from(), pages_copied),
+      move.place(layout, move.to, pages_copied),
+    )
+    @transfer = Transfer { move, pages_copied: pages_copied + 1 }
+  } else {
+    @commit_move(move)
+  }
+
+  @end_change()
+}
+
+fn Store.commit_move(edit self, move: Move) {
+  // The copy is durable before the journal names it, and the old home is kept until that's durable.
+  claim before Journal.append { PageFiles.sync(tier: move.to) returned _ }
+  claim before Homes.apply { Journal.append returned _ }
+
+  @files.sync(move.to)
+  @journal.append(:moved(move))
+  @homes.apply(move)
+  @transfer = none
 }
 
 // Makes the page files durable, and then empties the journal. Dropping a store without this loses

@@ -57,3 +57,174 @@ test "a journal that asks for the impossible is damaged" {
   opened.append(each(Entry.wrote(5, []), Entry.moved(Move { group: 0, slot: 2, to: :fast })))
   expect open("store") fails Damaged { .. }
 }
+
+fn Store.finish_move(edit self) {
+  while @transfer is not none { @continue_move() }
+}
+
+test "a write at any point of a move, in either direction, arrives with its group" {
+  var store = new_store()
+  to = each(Tier.all)
+  if to is :slow {
+    store.begin_move(Move { group: 1, slot: 1, to: :fast })
+    store.finish_move()
+  }
+
+  store.begin_move(Move { group: 1, slot: 1, to })
+  for _ in 0..each(0..=2) { store.continue_move() }
+  page = each(2, 3)
+  store.write(page, "during")
+  expect store.homes.tier_of(page) != to and store.read(page) == "during".bytes
+
+  store.finish_move()
+  expect store.homes.tier_of(page) == to and store.read(page) == "during".bytes
+}
+
+test "a damaged page is still reported after a move, and a write mends it" {
+  create("store", small)
+  io.open_to_write("store/slow.pages").write_at(0, "junk")
+  var store = open("store")
+  store.begin_move(Move { group: 0, slot: 0, to: :fast })
+  store.finish_move()
+  expect store.read(0) fails Damaged { what: "page 0 in the fast file fails its checksum" }
+
+  store.write(0, "new")
+  expect store.read(0) == "new".bytes
+}
+
+type SmallPage = Int where 0 <= it < 5
+type Step = write(SmallPage) | move(group_of: SmallPage) | copy_or_commit | checkpoint
+
+// What each page may hold: its last confirmed write, or else a later one that failed.
+type Model { versions: List<List<List<u8>>> = List.filled(5, [[]]), writes: Int = 0 }
+
+// Takes the step in both the store and the model.
+fn Model.step(edit self, edit store: Store, step: Step) {
+  match step {
+    :write(page) => {
+      @writes += 1
+      contents = "write {@writes};".repeat(300).into_bytes()  // This spans several sectors.
+      @versions[page].push(contents)
+      store.write(page, contents)
+      @versions[page] = [contents]
+    }
+    :move(page) => {
+      store.finish_move()
+      group = page / 2
+      if store.homes.slot_of.get(group) is some(slot) {
+        store.begin_move(Move { group, slot, to: :slow })
+      } else if store.homes.free_slots().first() is some(slot) {
+        store.begin_move(Move { group, slot, to: :fast })
+      }
+    }
+    :copy_or_commit => store.continue_move()
+    :checkpoint => store.checkpoint()
+  }
+}
+
+// Opens the store, takes the steps, and drops it without a checkpoint, as a kill would.
+fn Model.run(edit self, steps: [Step]) {
+  var store = open("store")
+  @check(store)
+  for step in steps {
+    @step(edit store, step)
+    @check(store)
+  }
+}
+
+// A version that has been read once has to stay.
+fn Model.check(edit self, store: Store) {
+  for page in 0..5 {
+    contents = store.read(page)
+    expect @versions[page].has(contents)
+    @versions[page] = [contents]
+  }
+
+  expect Fs.files["store/fast.pages"].size <= small.fast_limit * 4096
+}
+
+type Run { steps: List<Step>, ends_in_power_cut: u8? }
+
+test "the store agrees with a plain list of pages, across kills and power cuts" (runs: List<Run>) {
+  create("store", small)
+  var model = Model {}
+  for run in runs {
+    model.run(run.steps)
+    if run.ends_in_power_cut is some(seed) { Disk.restart(seed) }
+  }
+
+  model.run([])
+}
+
+// A promotion, and then a swap that reuses its slot, with writes on both sides of each copy.
+const swap_with_writes: List<Step> = [
+  :write(0),
+  :write(3),
+  :checkpoint,
+  :move(0),
+  :write(1),
+  :copy_or_commit,
+  :write(0),
+  :copy_or_commit,
+  :copy_or_commit,
+  :write(1),
+  :move(0),
+  :copy_or_commit,
+  :checkpoint,
+  :write(0),
+  :copy_or_commit,
+  :copy_or_commit,
+  :move(2),
+  :copy_or_commit,
+  :write(2),
+  :copy_or_commit,
+  :copy_or_commit,
+  :write(2),
+]
+
+const max_changes = 80
+
+test "no write is lost if the power fails at any point of a swap, and again in the recovery" {
+  create("store", small)
+  var model = Model {}
+  Disk.garbles_torn_writes = true
+  changes = each(0..=max_changes)
+  Disk.power_loss_after = changes
+  is_cut_short = {
+    model.run(swap_with_writes)
+    false
+  } catch io.Error { .. } {
+    true
+  }
+
+  if changes == max_changes { expect not is_cut_short }  // So no point was left out.
+
+  Disk.restart(each(0..4))
+  Disk.power_loss_after = each(2, 6, 9, -1)
+  model.run([]) catch io.Error { .. } {}
+  Disk.restart(changes)
+  model.run([])
+}
+
+test "no write is lost if the disk fails at any point of a swap, and the power after that" {
+  create("store", small)
+  var model = Model {}
+  Disk.failing_changes = [each(0..=max_changes)]
+  model.run(swap_with_writes) catch io.Error { .. } {}
+  Disk.failing_changes = []
+
+  model.run(swap_with_writes[..each(0, 10)])
+  Disk.restart(each(0..3))
+  model.run([])
+}
+
+test "a long journal is emptied, even in the middle of a move" {
+  var store = new_store()
+  store.begin_move(Move { group: 0, slot: 0, to: :fast })
+  store.continue_move()
+  for version in 1..=1030 { store.write(0, "{version}") }
+  expect io.read("store/journal").size == 7 * 4096
+
+  store.finish_move()
+  expect store.read(0) == "1030".bytes
+}
