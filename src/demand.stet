@@ -1,0 +1,75 @@
+// Fading counts of how much each group is used, which leave out scans and short bursts.
+//
+// Time is counted in uses, and not in seconds, so an idle store forgets nothing. A use that isn't
+// counted doesn't make the counts fade either, so even a very long scan can't wear them down.
+import bytes { Bytes }
+import ./homes { Tier }
+import ./layout { Layout }
+
+// Counts are kept in hundredths of a use, so that small ones fade smoothly.
+pub const one_use = 100
+
+// A page that goes unused for this many rounds' worth of uses is new again.
+const rounds_remembered = 4
+
+// A page's current stretch of use, by the values that `now` had.
+data Stretch { first: Size, last: Size }
+
+pub type Demand {
+  pub readonly layout: Layout,
+  pub readonly counts: Map<Int, Size>,  // by group, leaving out those that have faded to nothing
+  stretches: Map<Int, Stretch>,         // by page
+  pub readonly now: Size = 0,           // the number of uses so far, counted or not
+  counted_this_round: Size = 0,
+}
+
+pub Demand is Bytes { is_saved = true }
+
+pub fn Demand.new(layout: Layout) -> Demand { Demand { layout, counts: Map(), stretches: Map() } }
+
+// A round is long enough for a working set that fills the fast file to be used twice over.
+pub fn round_length(layout: Layout) -> Int { max(2 * layout.fast_size(), 64) }
+
+// Losing an eighth each round makes a steady count equal to the uses of the last seven rounds.
+pub fn faded(count: Size) -> Size { count * 7 / 8 }
+
+pub fn Demand.count(self, group: Int) -> Size { @counts.get(group) else 0 }
+
+// Notes a use of a page whose home is in this tier. Returns true if that ended a round.
+pub fn Demand.record(edit self, page: Int, tier: Tier) -> Bool {
+  is_lasting = @extend_stretch(page)
+
+  // A fast page's use always counts. Heavy scanning spaces out the uses of a steady page, and could
+  // otherwise make each look like the first.
+  if tier is :slow and not is_lasting { return false }
+
+  group = @layout.group_of(page)
+  @counts[group] = @count(group) + one_use
+  @counted_this_round += 1
+  if @counted_this_round < round_length(@layout) { return false }
+
+  @counted_this_round = 0
+  fade(edit @counts)
+  true
+}
+
+// Returns whether the page has now been in use for at least a round's worth of uses.
+fn Demand.extend_stretch(edit self, page: Int) -> Bool {
+  round = round_length(@layout)
+  memory = rounds_remembered * round
+  @now += 1
+  now = @now
+  if now % memory == 0 {
+    @stretches.retain((_, stretch) => now - stretch.last <= memory)
+  }
+
+  edit stretch = @stretches.get_or_insert(page, Stretch { first: now, last: now })
+  if now - stretch.last > memory { stretch.first = now }
+  stretch.last = now
+  now - stretch.first >= round
+}
+
+fn fade(edit counts: Map<Int, Size>) {
+  for _, edit count in counts { count = faded(count) }
+  counts.retain((_, count) => count > 0)
+}

@@ -1,0 +1,57 @@
+// A round here is 64 uses, and a page is remembered for 256.
+const archive = Layout { pages: 10_000, fast_limit: 16, group_pages: 4 }
+
+// Uses the pages in this range once each, as slow pages.
+fn Demand.scan(edit self, from: Int, to: Int) {
+  for page in from..to { _ = @record(page, :slow) }
+}
+
+test "a slow page is counted once it has been in use for a round" {
+  var demand = Demand(archive)
+  for _ in 0..64 { _ = demand.record(5, :slow) }
+  expect demand.count(1) == 0
+
+  _ = demand.record(5, :slow)
+  expect demand.count(1) == 100
+}
+
+test "a slow page is remembered for four rounds" {
+  var demand = Demand(archive)
+  _ = demand.record(5, :slow)
+  others = each(255, 256, 1000)
+  demand.scan(100, 100 + others)
+  _ = demand.record(5, :slow)
+  expect demand.count(1) == if others == 255 { 100 } else { 0 }
+}
+
+test "counts fade by an eighth each round, and are dropped in the end" {
+  var demand = Demand(archive)
+  for use in 1..=64 { expect demand.record(0, :fast) == (use == 64) }
+  expect demand.count(0) == 5600
+
+  for _ in 0..64 { _ = demand.record(4, :fast) }
+  expect demand.count(0) == 4900
+
+  for _ in 0..64 * 60 { _ = demand.record(4, :fast) }
+  expect demand.counts.keys() == [1]
+}
+
+test "scans change no count, even if they're repeated or use each page several times" {
+  var demand = Demand(archive)
+  for _ in 0..10 { _ = demand.record(0, :fast) }
+
+  uses_of_each = each(1, 2, 10)
+  for _ in 0..2 {
+    for page in 4..2000 {
+      for _ in 0..uses_of_each { _ = demand.record(page, :slow) }
+    }
+  }
+
+  expect demand.counts == Map.of_pairs([(0, 1000)])
+}
+
+test "a scan of the whole archive doesn't fill memory" {
+  var demand = Demand(archive)
+  demand.scan(0, 10_000)
+  expect demand.stretches.size <= 2 * 256
+}
