@@ -1,0 +1,68 @@
+import ./layout { Layout }
+
+const two_slots = Layout { pages: 40, fast_limit: 4, group_pages: 2 }
+
+// A use saves 20, and a move costs 2 * (10 + 30) + 30 = 110.
+const prices = Costs { fast: 10, slow: 30 }
+
+// The groups are used this many times each, from group 0 on. It's all within one round.
+fn demand_of(uses: [Int]) -> Demand {
+  var counted = Demand(two_slots)
+  for group, times in uses {
+    for _ in 0..times { _ = counted.record(2 * group, :fast) }
+  }
+
+  counted
+}
+
+fn homes_with(fast_groups: [Int]) -> Homes {
+  var map = Homes(two_slots)
+  for slot, group in fast_groups { map.apply(Move { group, slot, to: :fast }) }
+  map
+}
+
+// The group that each planned move brings in, and the one that it evicts.
+fn planned(uses: [Int], fast_groups: [Int]) -> List<(Int, Int?)> {
+  plan(demand_of(uses), homes_with(fast_groups), prices).map(move => (move.group, move.evicts))
+}
+
+test planned {
+  [], []                 => []
+  [7], []                => []  // It would save (7 - 2) * 20 = 100.
+  [8], []                => [(0, none)]
+  [9, 8, 10], []         => [(2, none), (0, none)]
+  [8, 8, 8], []          => [(0, none), (1, none)]
+  [20, 20, 20], [0, 1]   => []
+  [9, 3, 16], [0, 1]     => []  // It would save (16 - 2 - 3) * 20 = 220, which is just the cost.
+  [9, 3, 17], [0, 1]     => [(2, some(1))]
+  [0, 20, 15], [0]       => [(1, none), (2, some(0))]
+  [1, 0, 20, 25], [0, 1] => [(3, some(1)), (2, some(0))]
+}
+
+test "a proposal gives its figures, and a swap demotes before it promotes" {
+  swap = plan(demand_of([9, 3, 17]), homes_with([0, 1]), prices)[0]
+  expect (swap.count, swap.evicted_count, swap.savings, swap.cost) == (1700, 300, 240, 220)
+  expect swap.moves()
+    == [Move { group: 1, slot: 1, to: :slow }, Move { group: 2, slot: 1, to: :fast }]
+}
+
+test "nothing moves if the files cost the same, even if that's nothing" {
+  price = each(0, 30)
+  expect plan(demand_of([60]), homes_with([]), Costs { fast: price, slow: price }).is_empty()
+}
+
+type Uses = Int where 0 <= it <= 200
+type FiveGroups = [Uses; 5]
+
+test "a plan can be carried out, and leaves nothing more that's worth doing" (uses: FiveGroups) {
+  counted = demand_of(uses.map(times => times))
+  var map = homes_with([3, 1][..each(0..=2)])
+  for proposal in plan(counted, map, prices) {
+    for move in proposal.moves() {
+      expect map.allows(move)
+      map.apply(move)
+    }
+  }
+
+  expect plan(counted, map, prices).is_empty()
+}
