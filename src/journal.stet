@@ -5,12 +5,13 @@
 import bytes { Bytes }
 import io
 import ./blocks
+import ./costs { Costs }
 import ./homes { Move }
 import ./layout { Layout }
 import ./page_files { Damaged }
 
 // The promotions are those that rebuild the map from an empty one.
-pub data Snapshot { layout: Layout, promotions: List<Move> }
+pub data Snapshot { layout: Layout, costs: Costs, promotions: List<Move> }
 
 pub type Entry = wrote(page: Int, contents: List<u8>) | moved(Move)
 

@@ -4,6 +4,7 @@ with Fs, Disk, FileInfo, FileControl = FakeDisk.new()
 
 const snapshot = Snapshot {
   layout: Layout { pages: 8, fast_limit: 2, group_pages: 2 },
+  costs: Costs { fast: 1, slow: 2 },
   promotions: [Move { group: 3, slot: 0, to: :fast }],
 }
 

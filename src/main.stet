@@ -1,6 +1,8 @@
 import cli
 import io
 import system
+import ./costs { Costs, Micros }
+import ./engine
 import ./layout { Layout, PageCount }
 import ./page_files { Damaged }
 import ./store { Refusal }
@@ -15,7 +17,11 @@ data CreateOptions {
   pages: PageCount = 4096,      // how many pages the store has
   fast_pages: PageCount = 256,  // the most pages that the fast file may hold
   group_pages: PageCount = 8,   // how many neighboring pages move together
-} where group_pages <= fast_pages, "--fast-pages is less than --group-pages"
+  fast_cost: Micros = 100,      // the simulated microseconds to read or write a fast page
+  slow_cost: Micros = 5000,     // the same for a slow page
+}
+  where group_pages <= fast_pages, "--fast-pages is less than --group-pages",
+    fast_cost <= slow_cost, "--fast-cost is more than --slow-cost"
 
 Command is cli.Cli
 CreateOptions is cli.Cli
@@ -26,8 +32,10 @@ table Exit | code: u8 {
   damaged  | 4
 }
 
-fn CreateOptions.layout(self) -> Layout {
-  Layout { pages: @pages, fast_limit: @fast_pages, group_pages: @group_pages }
+fn create_store(folder: Path, options: CreateOptions) {
+  CreateOptions { pages, fast_pages, group_pages, fast_cost, slow_cost } = options
+  layout = Layout { pages, fast_limit: fast_pages, group_pages }
+  store.create(folder, layout, Costs { fast: fast_cost, slow: slow_cost })
 }
 
 fn read_contents() -> List<u8> {
@@ -40,16 +48,20 @@ fn read_contents() -> List<u8> {
 fn write_page(folder: Path, page: Int) {
   // The input is read first, as it may come from another command that needs the store's lock.
   contents = read_contents()
-  var opened = store.open(folder)
+  var opened = engine.open(folder)
   opened.write(page, contents)
-  opened.checkpoint()
+  _ = opened.settle()
 }
 
-fn read_page(folder: Path, page: Int) { io.write_stdout(store.open(folder).read(page)) }
+fn read_page(folder: Path, page: Int) {
+  var opened = engine.open(folder)
+  io.write_stdout(opened.read(page))
+  _ = opened.settle()
+}
 
 fn perform(command: Command) {
   match command {
-    :create(folder, options) => store.create(folder.path(), options.layout())
+    :create(folder, options) => create_store(folder.path(), options)
     :write(folder, page) => write_page(folder.path(), page)
     :read(folder, page) => read_page(folder.path(), page)
   }

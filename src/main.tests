@@ -36,6 +36,7 @@ test "each mistake has its message and its exit code" with scenarios {
       == failure(1, "a page holds at most 4000 bytes")
     expect run_command(create_small) == failure(1, "that folder already has a store's files")
     expect run_command("create other --fast-pages 7").exit_code == 2
+    expect run_command("create other --fast-cost 5001").exit_code == 2
     expect run_command("create other --pages 0").exit_code == 2
 
     write_file("store/journal", "junk")
@@ -50,7 +51,7 @@ test "whatever fails during a write, the page is the old one or the new one" wit
       "write store 1",
       input: "new".repeat(1300),
       reads: ["read store 0", "read store 1"],
-      ignored_files: ["store/journal"],
+      ignored_files: ["store/journal", "store/counts"],
     )
   )
 }

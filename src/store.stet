@@ -1,6 +1,7 @@
 // Durable pages. A change goes to the journal first and to the page files second, so whatever a
 // crash interrupts can be done again from the journal.
 import io
+import ./costs { Costs }
 import ./homes { Homes, Move, Place, Tier }
 import ./journal { Entry, Journal, Snapshot }
 import ./layout { Layout }
@@ -24,6 +25,7 @@ pub data Transfer { move: Move, pages_copied: Int = 0 }
 
 pub unique type Store {
   pub readonly folder: Path,
+  pub readonly costs: Costs,
   pub readonly homes: Homes,
   pub readonly transfer: Transfer? = none,
   files: PageFiles,
@@ -38,7 +40,7 @@ fn journal_path(folder: Path) -> Path { "{folder}/journal" }
 
 // The journal is written first, under a draft's name, and renamed last. So the files of a creation
 // that was interrupted can be told from those of a store that has lost its journal.
-pub fn create(folder: Path, layout: Layout) {
+pub fn create(folder: Path, layout: Layout, costs: Costs = Costs {}) {
   io.make_folders(folder)
   _lock = io.lock("{folder}/")
   draft: Path = "{folder}/journal.draft"
@@ -48,7 +50,7 @@ pub fn create(folder: Path, layout: Layout) {
     fail Refusal.already_exists
   }
 
-  _ = journal.start(draft, Snapshot { layout, promotions: [] })
+  _ = journal.start(draft, Snapshot { layout, costs, promotions: [] })
   page_files.create(folder, layout)
   io.rename(draft, journal_path(folder))
 }
@@ -67,7 +69,7 @@ pub fn open(folder: Path) -> Store {
     if entry is :wrote(page, contents) { files.write(page, homes.home_of(page), contents) }
   }
 
-  var store = Store { folder, homes, files, journal: opened, lock }
+  var store = Store { folder, costs: snapshot.costs, homes, files, journal: opened, lock }
   store.checkpoint()
   store
 }
@@ -177,7 +179,8 @@ pub fn Store.checkpoint(edit self) {
   @files.sync(:fast)
   @files.sync(:slow)
   promotions = @homes.slot_of.map((group, slot) => Move { group, slot, to: :fast })
-  @journal = journal.start(journal_path(@folder), Snapshot { layout: @homes.layout, promotions })
+  snapshot = Snapshot { layout: @homes.layout, costs: @costs, promotions }
+  @journal = journal.start(journal_path(@folder), snapshot)
   @end_change()
 }
 

@@ -1,0 +1,122 @@
+// A store that moves its own pages. It counts each use, reviews the counts after each round, and
+// carries out the moves that pay, a page at a time.
+import bytes
+import io
+import ./blocks
+import ./demand { Demand }
+import ./policy { Proposal }
+import ./store { Store }
+
+// What has been done since the engine was opened. The costs are simulated microseconds.
+pub data Tally { uses: Int = 0, fast_uses: Int = 0, use_cost: Int = 0, move_cost: Int = 0 }
+
+// A proposal that has been carried out. The writes are those to a group while it was moving.
+pub data Outcome { proposal: Proposal, writes_meanwhile: Int }
+
+pub unique type Engine {
+  pub readonly store: Store,
+  pub readonly demand: Demand,
+  pub readonly tally: Tally = Tally {},
+  is_review_due: Bool = false,
+  plan: Deque<Proposal> = Deque(),  // The first is the one that's being carried out.
+  writes_meanwhile: Int = 0,
+}
+
+const counts_label = u64.max_value() - 1
+
+fn counts_path(folder: Path) -> Path { "{folder}/counts" }
+
+pub fn open(folder: Path) -> Engine {
+  opened = store.open(folder)
+  demand = load_counts(opened)
+  Engine { store: opened, demand }
+}
+
+// The counts are only advice, so losing them doesn't keep anyone from their pages.
+fn load_counts(opened: Store) -> Demand {
+  layout = opened.homes.layout
+  sealed = io.read(counts_path(opened.folder)) catch io.Error { reason: :missing, .. } {
+    return Demand(layout)
+  }
+
+  if blocks.unseal(counts_label, sealed) is some(payload)
+      and bytes.try_decode<Demand>(payload) is some(saved)
+      and saved.layout == layout {
+    return saved
+  }
+
+  Log.line("tiers: the counts of page use are damaged, so they start again from zero")
+  Demand(layout)
+}
+
+fn Engine.save_counts(self) {
+  io.save(counts_path(@store.folder), blocks.seal(counts_label, bytes.encode(@demand)))
+}
+
+pub fn Engine.read(edit self, page: Int) -> List<u8> {
+  contents = @store.read(page)
+  @note_use(page)
+  contents
+}
+
+// The write is durable once this returns.
+pub fn Engine.write(edit self, page: Int, contents: [u8]) {
+  @store.write(page, contents)
+  @note_use(page)
+  if @store.unofficial_copy_of(page) is some(place) {
+    @tally.move_cost += @store.costs.of(place.tier)
+  }
+
+  if @store.transfer?.move.group == @demand.layout.group_of(page) { @writes_meanwhile += 1 }
+}
+
+fn Engine.note_use(edit self, page: Int) {
+  tier = @store.homes.tier_of(page)
+  @tally.uses += 1
+  if tier is :fast { @tally.fast_uses += 1 }
+  @tally.use_cost += @store.costs.of(tier)
+  if @demand.record(page, tier) { @is_review_due = true }
+}
+
+// Does one step of moving, if there's any to do. Call it between reads and writes.
+pub fn Engine.work(edit self) -> Outcome? {
+  if @plan.is_empty() and @is_review_due { @review() }
+
+  proposal = try @plan.first()
+  if @store.transfer is none {
+    move = proposal.moves().first_where(move => @store.homes.allows(move))
+      else panic("only the plan changes the map, so its next move is still possible")
+    @store.begin_move(move)
+  }
+
+  @store.continue_move()
+  is_committed = @store.transfer is none
+  prices = @store.costs
+  @tally.move_cost += if is_committed { prices.slow } else { prices.fast + prices.slow }
+  if not @store.homes.slot_of.has(proposal.group) { return none }
+
+  _ = @plan.pop_front()
+  Outcome { proposal, writes_meanwhile: replace(edit @writes_meanwhile, 0) }
+}
+
+fn Engine.review(edit self) {
+  planned = policy.plan(@demand, @store.homes, @store.costs)
+
+  // With counts that were older than the map, the first review after a kill would undo these moves.
+  if not planned.is_empty() { @save_counts() }
+
+  for proposal in planned { @plan.push_back(proposal) }
+  @is_review_due = false
+}
+
+// Finishes the moves that are due, and saves the counts. The engine may still be used afterward.
+pub fn Engine.settle(edit self) -> List<Outcome> {
+  var outcomes = List<Outcome>()
+  while @is_review_due or not @plan.is_empty() {
+    if @work() is some(outcome) { outcomes.push(outcome) }
+  }
+
+  @store.checkpoint()
+  if @tally.uses > 0 { @save_counts() }
+  outcomes
+}

@@ -1,0 +1,94 @@
+import random
+import system { FakeDisk, FakeLog }
+import ./costs { Costs }
+import ./layout { Layout }
+
+with Fs, Disk, FileInfo, FileControl = FakeDisk.new()
+
+// There are two slots, and a round is 64 uses. A move costs 4 * (1 + 10) + 10 = 54.
+const small = Layout { pages: 400, fast_limit: 8, group_pages: 4 }
+
+fn new_engine() -> Engine {
+  store.create("store", small, Costs { fast: 1, slow: 10 })
+  open("store")
+}
+
+fn Engine.visit(edit self, page: Int) {
+  _ = @read(page)
+  _ = @work()
+}
+
+// Goes round the pages of these groups, until it has made this many uses.
+fn Engine.use_steadily(edit self, groups: [Int], uses: Int) {
+  for use in 0..uses { @visit(groups[use / 4 % groups.size] * 4 + use % 4) }
+}
+
+fn Engine.fast_groups(self) -> List<Int> { @store.homes.slot_of.keys().sorted() }
+
+test "steady groups move to the fast file, and give way when demand shifts" {
+  var engine = new_engine()
+  engine.use_steadily([3, 50], 600)
+  expect engine.fast_groups() == [3, 50] and engine.tally.move_cost == 2 * 54
+
+  engine.use_steadily([50, 70], 1000)
+  expect engine.fast_groups() == [50, 70] and engine.tally.move_cost == 4 * 54
+}
+
+test "a pass in any order moves nothing, alone or beside the steady uses" (seed: u8) {
+  var engine = new_engine()
+  engine.use_steadily([3, 50], 600)
+
+  var pages = List.filled_by(400, page => page), rng = random.new(seed)
+  rng.shuffle(edit pages)
+  steady_use_every = each(1, 40, 1000)
+  for at, page in pages {
+    engine.visit(page)
+    if at % steady_use_every == 0 { engine.visit(12 + at % 4) }
+  }
+
+  _ = engine.settle()
+  expect engine.fast_groups() == [3, 50] and engine.tally.move_cost == 2 * 54
+}
+
+test "writes during a move are kept and counted, and the copied ones are charged twice" {
+  var engine = new_engine()
+  for _ in 0..128 { _ = engine.read(0) }
+  expect engine.work() is none  // This copies page 0.
+
+  engine.write(0, "copied already")
+  engine.write(1, "not copied yet")
+  engine.write(4, "another group")
+  expect engine.settle().map(outcome => outcome.writes_meanwhile) == [2]
+  expect engine.read(0) == "copied already".bytes and engine.read(1) == "not copied yet".bytes
+  expect engine.tally == Tally { uses: 133, fast_uses: 2, use_cost: 1312, move_cost: 54 + 1 }
+}
+
+test "counts add up across runs" {
+  _ = new_engine()
+  for _ in 0..16 {
+    var engine = open("store")
+    engine.use_steadily([7], 8)
+    _ = engine.settle()
+  }
+
+  expect open("store").fast_groups() == [7]
+}
+
+test "after a kill, older counts don't undo a swap" {
+  var engine = new_engine()
+  engine.use_steadily([3, 50], 600)
+  _ = engine.settle()
+  engine.use_steadily([50, 70], 1000)
+  _ = take engine
+
+  var reopened = open("store")
+  reopened.use_steadily([50], 100)
+  expect reopened.fast_groups() == [50, 70] and reopened.tally.move_cost == 0
+}
+
+test "damaged counts start again, with a warning" with Log = FakeLog {} {
+  _ = new_engine()
+  io.save("store/counts", "junk")
+  expect open("store").demand.now == 0
+  expect Log.lines.size == 1
+}
