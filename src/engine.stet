@@ -61,6 +61,8 @@ pub fn Engine.read(edit self, page: Int) -> List<u8> {
 
 // The write is durable once this returns.
 pub fn Engine.write(edit self, page: Int, contents: [u8]) {
+  claim if succeeds { Store.write returned _ }
+
   @store.write(page, contents)
   @note_use(page)
   if @store.unofficial_copy_of(page) is some(place) {

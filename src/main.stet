@@ -5,6 +5,7 @@ import ./costs { Costs, Micros }
 import ./engine
 import ./layout { Layout, PageCount }
 import ./page_files { Damaged }
+import ./session { BadRequest }
 import ./store { Refusal }
 
 // Keeps pages in a small fast file and a large slow one, and moves them to follow lasting demand.
@@ -12,6 +13,7 @@ type Command =
   | create(folder: cli.File, CreateOptions)  // make a store of empty pages
   | write(folder: cli.File, page: Int)       // replace a page with standard input
   | read(folder: cli.File, page: Int)        // print a page
+  | run(folder: cli.File)                    // answer lines of "read PAGE" and "write PAGE TEXT"
 
 data CreateOptions {
   pages: PageCount = 4096,      // how many pages the store has
@@ -64,6 +66,7 @@ fn perform(command: Command) {
     :create(folder, options) => create_store(folder.path(), options)
     :write(folder, page) => write_page(folder.path(), page)
     :read(folder, page) => read_page(folder.path(), page)
+    :run(folder) => session.run(folder.path())
   }
 }
 
@@ -76,6 +79,8 @@ fn main() -> u8 {
   perform(command) catch e {
     return match e {
       Refusal(refusal) => report_error(:refused, refusal.message())
+      BadRequest(bad) =>
+        report_error(:refused, "line {bad.line_number} isn't \"read PAGE\" or \"write PAGE TEXT\"")
       io.Error(error) => report_error(:io_error, "{error}")
       Damaged(damage) => report_error(:damaged, "the store is damaged: {damage.what}")
     }

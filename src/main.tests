@@ -1,6 +1,7 @@
 // These tests run the real main on a simulated machine.
 import server/scenarios {
-  CommandResult, check_all_or_nothing, check_concurrent, run_command, write_file,
+  CommandResult, check_all_or_nothing, check_concurrent, power_loss, read_file_bytes, run_command,
+  write_file,
 }
 
 const create_small = "create store --pages 6 --fast-pages 2 --group-pages 2"
@@ -63,6 +64,55 @@ test "whatever fails during a creation, it can be finished by running it again" 
     expect again == CommandResult {}
       or again == failure(1, "that folder already has a store's files")
     expect run_command("read store 5") == CommandResult {}
+  })
+}
+
+test "run answers each line, and stops at one that it can't" with scenarios {
+  with_store(() => {
+    expect run_command("run store", input: "write 0 a\u{1b}b\n\nread 0\nread 1\nerase 1\nwrite 1 x")
+      == CommandResult {
+        exit_code: 1,
+        stdout: "wrote 0\nread 0 a\u{fffd}b\nread 1 old\n",
+        stderr: "tiers: line 5 isn't \"read PAGE\" or \"write PAGE TEXT\"\n",
+      }
+
+    expect run_command("read store 1").stdout == "old"
+  })
+}
+
+// The last of these reads ends the first round, and so begins a move of pages 2 and 3.
+const warm_up = "read 2\n".repeat(128)
+
+// The first write is to a page that has been copied, the second comes just before the journal
+// records the move, and the third just after.
+const writes_during_move = "write 2 first\nwrite 3 second\nwrite 2 third\n"
+
+test "run explains a move, and counts the writes that arrived during it" with scenarios {
+  with_store(() => {
+    expect run_command("run store", input: warm_up + writes_during_move).stdout.lines()[128..] == [
+      "wrote 2",
+      "wrote 3",
+      "moved pages 2-3 (count 56) into a free slot, to save 264.6 ms at a cost of 15.2 ms; "
+        + "2 writes arrived meanwhile",
+      "wrote 2",
+    ]
+  })
+}
+
+test "whatever fails, a write that was confirmed during a move is kept" with scenarios {
+  with_store(() => {
+    _ = run_command("run store", input: "read 2\n".repeat(127))
+    printed =
+      simulate(() => run_command("run store", input: "read 2\n" + writes_during_move).stdout)
+    power_loss()
+
+    // The write after the last confirmed one may have been made too.
+    states = [("", ""), ("first", ""), ("first", "second"), ("third", "second")]
+    expected = states[printed.count("wrote")..].first_items(2)
+      .map(((two, three)) => CommandResult { stdout: "read 1 old\nread 2 {two}\nread 3 {three}\n" })
+    found = run_command("run store", input: "read 1\nread 2\nread 3\n")
+    expect expected.any(state => found.exit_code == 0 and found.stdout.starts_with(state.stdout))
+    expect read_file_bytes("store/fast.pages")?.size == 2 * 4096
   })
 }
 

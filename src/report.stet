@@ -1,0 +1,36 @@
+// The wording of what the commands print.
+import ./demand { one_use }
+import ./engine { Outcome }
+import ./layout { Layout }
+import ./policy { Proposal }
+
+// Milliseconds, cut to a tenth.
+pub fn cost(micros: Int) -> Text {
+  sign = if micros < 0 { "-" } else { "" }
+  "{sign}{(micros.abs() / 1000).with_commas()}.{micros.abs() / 100 % 10} ms"
+}
+
+// A group's pages, and its count in whole uses.
+pub fn group(layout: Layout, number: Int, count: Int) -> Text {
+  first = number * layout.group_pages
+  last = min(first + layout.group_pages, layout.pages) - 1
+  pages = if first == last { "page {first}" } else { "pages {first}-{last}" }
+  "{pages} (count {count / one_use})"
+}
+
+pub fn proposal(layout: Layout, proposed: Proposal) -> Text {
+  place = if proposed.evicts is some(evicted) {
+    "in place of {group(layout, evicted, proposed.evicted_count)}"
+  } else {
+    "into a free slot"
+  }
+
+  figures = "to save {cost(proposed.savings)} at a cost of {cost(proposed.cost)}"
+  "{group(layout, proposed.group, proposed.count)} {place}, {figures}"
+}
+
+pub fn outcome(layout: Layout, done: Outcome) -> Text {
+  moved = "moved {proposal(layout, done.proposal)}"
+  if done.writes_meanwhile == 0 { return moved }
+  "{moved}; {done.writes_meanwhile.with_noun("write", "writes")} arrived meanwhile"
+}

@@ -1,0 +1,52 @@
+// The `run` command: reads and writes from standard input, with moves going on between them.
+import io
+import printf
+import ./engine { Engine, Outcome }
+import ./report
+
+pub data BadRequest { line_number: Int }
+
+type Request = read(page: Int) | write(page: Int, contents: [u8])
+
+// A line is "read PAGE" or "write PAGE TEXT".
+fn parse_request(line: [u8]) -> Request? {
+  (verb, operands) = line.cut(' ')
+  (number, text) = (try operands).cut(' ')
+  page = try number.to_int()
+  if verb == "read" and text is none { return :read(page) }
+  if verb == "write" { return :write(page, text else []) }
+  none
+}
+
+pub fn run(folder: Path) {
+  var opened = engine.open(folder), input = io.stdin(), line_number = 0
+  while input.read_line() is some(line) {
+    line_number += 1
+    if line.trim().is_empty() { continue }
+
+    answer(edit opened, parse_request(line) else fail BadRequest { line_number })
+    if opened.work() is some(outcome) { explain(opened, outcome) }
+  }
+
+  for outcome in opened.settle() { explain(opened, outcome) }
+}
+
+// Each answer is sent at once, since the caller may be waiting for it.
+fn answer(edit opened: Engine, request: Request) {
+  claim before io.write_stdout { request is :read(_) or Engine.write returned _ }
+
+  match request {
+    :read(page) => {
+      text = printf.replace_control_chars(opened.read(page).utf8_lossy())
+      io.write_stdout("read {page} {text}\n")
+    }
+    :write(page, contents) => {
+      opened.write(page, contents)
+      io.write_stdout("wrote {page}\n")
+    }
+  }
+}
+
+fn explain(opened: Engine, outcome: Outcome) {
+  io.write_stdout("{report.outcome(opened.demand.layout, outcome)}\n")
+}
