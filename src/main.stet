@@ -5,6 +5,7 @@ import ./costs { Costs, Micros }
 import ./engine
 import ./layout { Layout, PageCount }
 import ./page_files { Damaged }
+import ./report
 import ./session { BadRequest }
 import ./store { Refusal }
 
@@ -14,6 +15,8 @@ type Command =
   | write(folder: cli.File, page: Int)       // replace a page with standard input
   | read(folder: cli.File, page: Int)        // print a page
   | run(folder: cli.File)                    // answer lines of "read PAGE" and "write PAGE TEXT"
+  | status(folder: cli.File)                 // show what's in the fast file, and what may move next
+  | check(folder: cli.File)                  // verify every page's checksum
 
 data CreateOptions {
   pages: PageCount = 4096,      // how many pages the store has
@@ -61,12 +64,33 @@ fn read_page(folder: Path, page: Int) {
   _ = opened.settle()
 }
 
+// Goes to the store directly, so that its reads aren't taken for demand.
+fn check_pages(folder: Path) {
+  opened = store.open(folder)
+  pages = opened.homes.layout.pages
+  var damaged = 0
+  for page in 0..pages {
+    _ = opened.read(page) catch Damaged(damage) {
+      io.write_stdout("{damage.what}\n")
+      damaged += 1
+    }
+  }
+
+  if damaged > 0 {
+    fail Damaged { what: "{damaged} of {pages} pages can't be read" }
+  }
+
+  io.write_stdout("every page is intact\n")
+}
+
 fn perform(command: Command) {
   match command {
     :create(folder, options) => create_store(folder.path(), options)
     :write(folder, page) => write_page(folder.path(), page)
     :read(folder, page) => read_page(folder.path(), page)
     :run(folder) => session.run(folder.path())
+    :status(folder) => io.write_stdout(report.status(engine.open(folder.path())))
+    :check(folder) => check_pages(folder.path())
   }
 }
 

@@ -116,6 +116,39 @@ test "whatever fails, a write that was confirmed during a move is kept" with sce
   })
 }
 
+test "status shows the fast file, and why the next group stays out of it" with scenarios {
+  with_store(() => {
+    expect run_command("status store").stdout.ends_with("no slow page is in lasting demand\n")
+
+    _ = run_command("run store", input: warm_up + "read 5\n".repeat(70))
+    expect run_command("status store").stdout.lines() == [
+      "6 pages in groups of 2",
+      "a fast page costs 100 us to use, and a slow one 5000 us",
+      "the fast file holds 2 of at most 2 pages",
+      "  slot 0: pages 2-3 (count 56)",
+      "not worth moving: pages 4-5 (count 6) in place of pages 2-3 (count 56), "
+        + "to save -254.8 ms at a cost of 30.4 ms",
+    ]
+  })
+}
+
+test "check names each damaged page" with scenarios {
+  with_store(() => {
+    expect run_command("check store") == CommandResult { stdout: "every page is intact\n" }
+
+    var slow = read_file_bytes("store/slow.pages") else panic("the store was just created")
+    slow[4096 + 12] ^= 1
+    write_file("store/slow.pages", slow)
+    expect run_command("check store") == CommandResult {
+      ..failure(4, "the store is damaged: 1 of 6 pages can't be read"),
+      stdout: "page 1 in the slow file fails its checksum\n",
+    }
+
+    expect run_command("read store 1")
+      == failure(4, "the store is damaged: page 1 in the slow file fails its checksum")
+  })
+}
+
 table Concurrent | arguments: Str {
   create         | "create store"
   write          | "write store 1"

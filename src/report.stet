@@ -1,6 +1,6 @@
 // The wording of what the commands print.
 import ./demand { one_use }
-import ./engine { Outcome }
+import ./engine { Engine, Outcome }
 import ./layout { Layout }
 import ./policy { Proposal }
 
@@ -33,4 +33,23 @@ pub fn outcome(layout: Layout, done: Outcome) -> Text {
   moved = "moved {proposal(layout, done.proposal)}"
   if done.writes_meanwhile == 0 { return moved }
   "{moved}; {done.writes_meanwhile.with_noun("write", "writes")} arrived meanwhile"
+}
+
+// The store's shape, what's in each used slot, and the move that's closest to being made.
+pub fn status(opened: Engine) -> Text {
+  homes = opened.store.homes
+  layout = homes.layout
+  costs = opened.store.costs
+  fast_pages = homes.slot_of.size * layout.group_pages
+  var text = "{layout.pages.with_noun("page", "pages")} in groups of {layout.group_pages}\n"
+  text.add("a fast page costs {costs.fast} us to use, and a slow one {costs.slow} us\n")
+  text.add("the fast file holds {fast_pages} of at most {layout.fast_limit} pages\n")
+  for entry in homes.slot_of.entry_list().sorted_by(entry => entry.value) {
+    text.add("  slot {entry.value}: {group(layout, entry.key, opened.demand.count(entry.key))}\n")
+  }
+
+  best = policy.proposals(opened.demand, homes, costs).first()
+    else return text + "no slow page is in lasting demand\n"
+  verdict = if best.pays() { "worth moving" } else { "not worth moving" }
+  text + "{verdict}: {proposal(layout, best)}\n"
 }
