@@ -16,6 +16,10 @@ pub fn Layout.has_page(self, page: Int) -> Bool { 0 <= page < @pages }
 
 pub fn Layout.group_of(self, page: Int) -> Int { page / @group_pages }
 
+pub fn Layout.first_page(self, group: Int) -> Int { group * @group_pages }
+
+pub fn Layout.last_page(self, group: Int) -> Int { min(@first_page(group + 1), @pages) - 1 }
+
 pub fn Layout.groups(self) -> Int { @pages.ceil_div(@group_pages) }
 
 pub fn Layout.slots(self) -> Int { min(@fast_limit / @group_pages, @groups()) }

@@ -12,8 +12,8 @@ pub fn cost(micros: Int) -> Text {
 
 // A group's pages, and its count in whole uses.
 pub fn group(layout: Layout, number: Int, count: Int) -> Text {
-  first = number * layout.group_pages
-  last = min(first + layout.group_pages, layout.pages) - 1
+  first = layout.first_page(number)
+  last = layout.last_page(number)
   pages = if first == last { "page {first}" } else { "pages {first}-{last}" }
   "{pages} (count {count / one_use})"
 }

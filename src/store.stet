@@ -128,7 +128,7 @@ pub fn Store.write(edit self, page: Int, contents: [u8]) {
 // Where the move that's under way has put this page, if it has copied it yet.
 pub fn Store.unofficial_copy_of(self, page: Int) -> Place? {
   Transfer { move, pages_copied } = try @transfer
-  offset = page - move.group * @homes.layout.group_pages
+  offset = page - @homes.layout.first_page(move.group)
   if 0 <= offset < pages_copied { move.place(@homes.layout, move.to, offset) } else { none }
 }
 
