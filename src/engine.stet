@@ -8,7 +8,23 @@ import ./policy { Proposal }
 import ./store { Store }
 
 // What has been done since the engine was opened. The costs are simulated microseconds.
-pub data Tally { uses: Int = 0, fast_uses: Int = 0, use_cost: Int = 0, move_cost: Int = 0 }
+pub data Tally {
+  uses: Int = 0,
+  fast_uses: Int = 0,
+  promotions: Int = 0,
+  use_cost: Int = 0,
+  move_cost: Int = 0,
+}
+
+pub fn Tally.since(self, earlier: Tally) -> Tally {
+  Tally {
+    uses: @uses - earlier.uses,
+    fast_uses: @fast_uses - earlier.fast_uses,
+    promotions: @promotions - earlier.promotions,
+    use_cost: @use_cost - earlier.use_cost,
+    move_cost: @move_cost - earlier.move_cost,
+  }
+}
 
 // A proposal that has been carried out. The writes are those to a group while it was moving.
 pub data Outcome { proposal: Proposal, writes_meanwhile: Int }
@@ -98,6 +114,7 @@ pub fn Engine.work(edit self) -> Outcome? {
   if not @store.homes.slot_of.has(proposal.group) { return none }
 
   _ = @plan.pop_front()
+  @tally.promotions += 1
   Outcome { proposal, writes_meanwhile: replace(edit @writes_meanwhile, 0) }
 }
 

@@ -60,7 +60,8 @@ test "writes during a move are kept and counted, and the copied ones are charged
   engine.write(4, "another group")
   expect engine.settle().map(outcome => outcome.writes_meanwhile) == [2]
   expect engine.read(0) == "copied already".bytes and engine.read(1) == "not copied yet".bytes
-  expect engine.tally == Tally { uses: 133, fast_uses: 2, use_cost: 1312, move_cost: 54 + 1 }
+  expect engine.tally
+    == Tally { uses: 133, fast_uses: 2, promotions: 1, use_cost: 1312, move_cost: 54 + 1 }
 }
 
 test "counts add up across runs" {

@@ -5,9 +5,11 @@ import ./costs { Costs, Micros }
 import ./engine
 import ./layout { Layout, PageCount }
 import ./page_files { Damaged }
+import ./replay
 import ./report
 import ./session { BadRequest }
 import ./store { Refusal }
+import ./workload { Workload }
 
 // Keeps pages in a small fast file and a large slow one, and moves them to follow lasting demand.
 type Command =
@@ -17,6 +19,8 @@ type Command =
   | run(folder: cli.File)                    // answer lines of "read PAGE" and "write PAGE TEXT"
   | status(folder: cli.File)                 // show what's in the fast file, and what may move next
   | check(folder: cli.File)                  // verify every page's checksum
+  // explain the moves that a new store makes under steady, scan, shift, burst, crowd or noise
+  | replay(folder: cli.File, workload: Workload, CreateOptions, replay.Options)
 
 data CreateOptions {
   pages: PageCount = 4096,      // how many pages the store has
@@ -91,6 +95,10 @@ fn perform(command: Command) {
     :run(folder) => session.run(folder.path())
     :status(folder) => io.write_stdout(report.status(engine.open(folder.path())))
     :check(folder) => check_pages(folder.path())
+    :replay(folder, workload, shape, options) => {
+      create_store(folder.path(), shape)
+      replay.run(folder.path(), workload, options)
+    }
   }
 }
 

@@ -127,7 +127,7 @@ test "status shows the fast file, and why the next group stays out of it" with s
       "the fast file holds 2 of at most 2 pages",
       "  slot 0: pages 2-3 (count 56)",
       "not worth moving: pages 4-5 (count 6) in place of pages 2-3 (count 56), "
-        + "to save -254.8 ms at a cost of 30.4 ms",
+        + "to save -323.4 ms at a cost of 30.4 ms",
     ]
   })
 }
@@ -146,6 +146,57 @@ test "check names each damaged page" with scenarios {
 
     expect run_command("read store 1")
       == failure(4, "the store is damaged: page 1 in the slow file fails its checksum")
+  })
+}
+
+const small_replay = "--pages 256 --fast-pages 16 --group-pages 4"
+
+// The moves that a replay explains under this heading.
+fn moves_in(workload: Str, phase: Str) -> List<Text> {
+  replayed = run_command("replay {workload} {workload} {small_replay}")
+  expect replayed.exit_code == 0 and replayed.stdout.ends_with("as it was last written\n")
+
+  rest = replayed.stdout.cut_text("{phase}:\n").1 else panic("the workload has that phase")
+  moves = rest.cut_text(" uses (").0
+  moves.lines().filter(line => line.contains("moved")).map(line => copy line)
+}
+
+test "a replay follows lasting demand, and nothing else" with scenarios {
+  with_machine(() => match each(Workload.all) {
+    :steady => expect moves_in("steady", "steady use").size == 4
+    :scan => expect moves_in("scan", "one pass").is_empty()
+    :shift => expect moves_in("shift", "shifted use").count(move => move.contains("in place")) == 2
+    :burst => expect moves_in("burst", "a burst").is_empty()
+    :crowd => expect moves_in("crowd", "crowded use again").is_empty()
+    // In an archive this small, even a random group is used enough to pay for a free slot.
+    :noise => expect moves_in("noise", "random use").map(move => move.contains("a free slot"))
+      == [true, true, true, true]
+  })
+}
+
+test "a replay adds up its costs" with scenarios {
+  // The only page is counted from its 65th use, and has moved by its 130th.
+  with_machine(() => {
+    replayed = run_command("replay one steady --pages 1 --group-pages 1 --writes 0 --quiet")
+    expect replayed.stdout.lines() == [
+      "steady use:",
+      "  1,280 uses (89% fast) cost 760.1 ms and 1 move 10.1 ms, "
+        + "against 6,400.0 ms with no fast file",
+      "steady use again:",
+      "  1,280 uses (100% fast) cost 128.0 ms and 0 moves 0.0 ms, "
+        + "against 6,400.0 ms with no fast file",
+      "in all: 2,560 uses (94% fast) cost 888.1 ms and 1 move 10.1 ms, "
+        + "against 12,800.0 ms with no fast file",
+      "every page read back as it was last written",
+    ]
+  })
+}
+
+test "a replay never writes over an existing store" with scenarios {
+  with_store(() => {
+    expect run_command("replay store steady")
+      == failure(1, "that folder already has a store's files")
+    expect run_command("read store 1").stdout == "old"
   })
 }
 

@@ -54,7 +54,11 @@ fn weigh(demand: Demand, costs: Costs, group: Int, slot: Int, evicts: Int?) -> P
   // A scan does add to the counts of pages that were in use anyway. So that it can't tip the
   // balance, the newcomer gets no credit for one use of each of its pages.
   one_pass = demand.layout.group_pages * one_use
-  gain = max(count - one_pass, 0) - evicted_count
+  credit = max(count - one_pass, 0)
+
+  // Counts wobble by chance, and the idlest fast group is likely to be at a low point. Without the
+  // extra quarter, groups that are equally busy would keep trading places.
+  gain = credit - (evicted_count + evicted_count / 4)
   savings = gain * (costs.slow - costs.fast) / one_use
   cost = costs.of_move(demand.layout) * if evicts is none { 1 } else { 2 }
   Proposal { group, slot, evicts, count, evicted_count, savings, cost }

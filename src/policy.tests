@@ -33,15 +33,15 @@ test planned {
   [9, 8, 10], []         => [(2, none), (0, none)]
   [8, 8, 8], []          => [(0, none), (1, none)]
   [20, 20, 20], [0, 1]   => []
-  [9, 3, 16], [0, 1]     => []  // It would save (16 - 2 - 3) * 20 = 220, which is just the cost.
-  [9, 3, 17], [0, 1]     => [(2, some(1))]
+  [9, 4, 18], [0, 1]     => []  // It would save (18 - 2 - 5) * 20 = 220, which is just the cost.
+  [9, 4, 19], [0, 1]     => [(2, some(1))]
   [0, 20, 15], [0]       => [(1, none), (2, some(0))]
   [1, 0, 20, 25], [0, 1] => [(3, some(1)), (2, some(0))]
 }
 
 test "a proposal gives its figures, and a swap demotes before it promotes" {
-  swap = plan(demand_of([9, 3, 17]), homes_with([0, 1]), prices)[0]
-  expect (swap.count, swap.evicted_count, swap.savings, swap.cost) == (1700, 300, 240, 220)
+  swap = plan(demand_of([9, 4, 19]), homes_with([0, 1]), prices)[0]
+  expect (swap.count, swap.evicted_count, swap.savings, swap.cost) == (1900, 400, 240, 220)
   expect swap.moves()
     == [Move { group: 1, slot: 1, to: :slow }, Move { group: 2, slot: 1, to: :fast }]
 }

@@ -1,6 +1,7 @@
 // The wording of what the commands print.
+import ./costs { Costs }
 import ./demand { one_use }
-import ./engine { Engine, Outcome }
+import ./engine { Engine, Outcome, Tally }
 import ./layout { Layout }
 import ./policy { Proposal }
 
@@ -33,6 +34,16 @@ pub fn outcome(layout: Layout, done: Outcome) -> Text {
   moved = "moved {proposal(layout, done.proposal)}"
   if done.writes_meanwhile == 0 { return moved }
   "{moved}; {done.writes_meanwhile.with_noun("write", "writes")} arrived meanwhile"
+}
+
+// Compares what was spent with what the slow file alone would have cost.
+pub fn tally(spent: Tally, costs: Costs) -> Text {
+  require spent.uses > 0
+
+  uses = "{spent.uses.with_commas()} uses ({100 * spent.fast_uses / spent.uses}% fast)"
+  moves = spent.promotions.with_noun("move", "moves")
+  "{uses} cost {cost(spent.use_cost)} and {moves} {cost(spent.move_cost)}, "
+    + "against {cost(spent.uses * costs.slow)} with no fast file"
 }
 
 // The store's shape, what's in each used slot, and the move that's closest to being made.
