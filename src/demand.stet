@@ -31,12 +31,25 @@ pub fn Demand.new(layout: Layout) -> Demand { Demand { layout, counts: Map(), st
 pub fn round_length(layout: Layout) -> Int { max(2 * layout.fast_size(), 64) }
 
 // Losing an eighth each round makes a steady count equal to the uses of the last seven rounds.
-pub fn faded(count: Size) -> Size { count * 7 / 8 }
+fn faded(count: Size) -> Size { count * 7 / 8 }
 
 pub fn Demand.count(self, group: Int) -> Size { @counts.get(group) else 0 }
 
 // Notes a use of a page whose home is in this tier. Returns true if that ended a round.
 pub fn Demand.record(edit self, page: Int, tier: Tier) -> Bool {
+  claim @layout == old @layout
+
+  // Only the page's own group gains, by one use at most, and all groups fade together.
+  claim every group: Int {
+    spec least = (old self).count(group)
+    spec most = least + if group == @layout.group_of(page) { one_use } else { 0 }
+    if result {
+      least * 7 / 8 <= @count(group) <= most * 7 / 8
+    } else {
+      least <= @count(group) <= most
+    }
+  }
+
   is_lasting = @extend_stretch(page)
 
   // A fast page's use always counts. Heavy scanning spaces out the uses of a steady page, and could
@@ -70,6 +83,10 @@ fn Demand.extend_stretch(edit self, page: Int) -> Bool {
 }
 
 fn fade(edit counts: Map<Int, Size>) {
+  claim every group: Int {
+    (counts.get(group) else 0) == faded((old counts).get(group) else 0)
+  }
+
   for _, edit count in counts { count = faded(count) }
   counts.retain((_, count) => count > 0)
 }

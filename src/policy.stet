@@ -24,13 +24,36 @@ pub fn Proposal.moves(self) -> List<Move> {
   [Move { group: evicted, slot: @slot, to: :slow }, promotion]
 }
 
+// How much more the group has been used than the one that it would evict.
+pub spec fn lead(demand: Demand, group: Int, evicts: Int?) -> Int {
+  demand.count(group) - if evicts is some(evicted) { demand.count(evicted) } else { 0 }
+}
+
+// Whether this many more uses in the fast file, in hundredths, save more than the moves cost.
+pub spec fn repays(uses: Int, group_pages: Int, costs: Costs, evicts: Int?) -> Bool {
+  one_way = group_pages * costs.slow + group_pages * costs.fast + costs.slow
+  uses * (costs.slow - costs.fast) > 100 * if evicts is none { one_way } else { 2 * one_way }
+}
+
+// The move repays its cost, even without one use of each of the newcomer's pages.
+pub spec fn is_justified(demand: Demand, costs: Costs, group: Int, evicts: Int?) -> Bool {
+  pages = demand.layout.group_pages
+  repays(lead(demand, group, evicts) - 100 * pages, pages, costs, evicts)
+}
+
 // The moves to make, in order.
 pub fn plan(demand: Demand, homes: Homes, costs: Costs) -> List<Proposal> {
+  claim every move in result { is_justified(demand, costs, move.group, move.evicts) }
+
   proposals(demand, homes, costs).filter(proposal => proposal.pays())
 }
 
 // Pairs the busiest slow groups with the free slots, and then with the idlest fast groups.
 pub fn proposals(demand: Demand, homes: Homes, costs: Costs) -> List<Proposal> {
+  claim every move in result {
+    if move.pays() { is_justified(demand, costs, move.group, move.evicts) }
+  }
+
   candidates = demand.counts.keys()
     .filter(group => not homes.slot_of.has(group))
     .sorted_by(group => (-demand.count(group), group))
@@ -48,6 +71,9 @@ pub fn proposals(demand: Demand, homes: Homes, costs: Costs) -> List<Proposal> {
 }
 
 fn weigh(demand: Demand, costs: Costs, group: Int, slot: Int, evicts: Int?) -> Proposal {
+  claim result.group == group and result.evicts == evicts
+  claim if result.pays() { is_justified(demand, costs, group, evicts) }
+
   count = demand.count(group)
   evicted_count = if evicts is some(evicted) { demand.count(evicted) } else { 0 }
 
