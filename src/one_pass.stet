@@ -29,7 +29,6 @@ pub fn plan_during_pass(
 
   var counted = copy before
   for at, use in uses {
-    invariant counted.layout == before.layout
     invariant lead(counted, newcomer, evicts)
       <= max(lead(before, newcomer, evicts), 0)
         + 100 * uses[..at].count(use => before.layout.group_of(use.page) == newcomer)
