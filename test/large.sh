@@ -1,0 +1,14 @@
+#!/bin/sh
+# Replays a scan on a store of 256 MiB with the built program, $PROGRAM.
+set -eu
+
+"$PROGRAM" replay store scan --pages 65536 --fast-pages 4100 --writes 2 --quiet > out
+cat out
+
+# The working set fills all 512 slots, and the pass moves nothing.
+grep -A1 '^one pass:' out | grep -q ' and 0 moves '
+grep -q '^in all: .* and 512 moves ' out
+grep -q '^every page read back' out
+
+[ "$(wc -c < store/fast.pages)" -eq $((4096 * 4096)) ]
+"$PROGRAM" check store
