@@ -77,7 +77,7 @@ pub fn Engine.read(edit self, page: Int) -> List<u8> {
 
 // The write is durable once this returns.
 pub fn Engine.write(edit self, page: Int, contents: [u8]) {
-  claim if succeeds { Store.write returned _ }
+  claim if succeeds { Store.write(_, page, contents) returned _ }
 
   @store.write(page, contents)
   @note_use(page)

@@ -99,6 +99,21 @@ test "run explains a move, and counts the writes that arrived during it" with sc
   })
 }
 
+test "a move that's under way when the input ends is finished and explained" with scenarios {
+  with_store(() => {
+    expect run_command("run store", input: warm_up).stdout.lines()[128..]
+      == ["moved pages 2-3 (count 56) into a free slot, to save 264.6 ms at a cost of 15.2 ms"]
+  })
+}
+
+test "status shows a move that's waiting for the round to end" with scenarios {
+  with_store(() => {
+    _ = run_command("run store", input: "read 2\n".repeat(74))
+    expect run_command("status store").stdout.lines().last()
+      == "worth moving: pages 2-3 (count 10) into a free slot, to save 39.2 ms at a cost of 15.2 ms"
+  })
+}
+
 test "whatever fails, a write that was confirmed during a move is kept" with scenarios {
   with_store(() => {
     _ = run_command("run store", input: "read 2\n".repeat(127))

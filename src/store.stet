@@ -113,6 +113,10 @@ pub fn Store.read(self, page: Int) -> List<u8> {
 // new ones when the store is next opened.
 pub fn Store.write(edit self, page: Int, contents: [u8]) {
   claim if succeeds { Journal.append returned _ }
+  claim before Journal.append(_, entry) {
+    entry is :wrote(to, saved) and to == page and saved == contents
+  }
+
   claim before PageFiles.write { Journal.append returned _ }
 
   if refusal_of_write(@homes.layout, page, contents) is some(refusal) { fail refusal }
