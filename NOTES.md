@@ -1,11 +1,13 @@
 # Notes
 
 ## Open questions
-- **What counts as a single pass?** SPEC.md doesn't say. Here it's a visit to each page, in any
-  order, with or without other traffic beside it. A visit may use its page several times in quick
-  succession, as a read and then a rewrite does.
-- **Does the journal count toward the fast file's limit?** Here it doesn't. It's a third file, and
-  stays small.
+- **What counts as a single pass?** SPEC.md doesn't say. Here it's one use of each page, in any
+  order, with or without other traffic beside it. Several quick uses of a page are ignored too,
+  unless that page was in use anyway. Then they count as demand.
+- **May a move be made during a pass?** Here it may, if the newcomer had earned it before the pass
+  began. Nothing can tell a pass's first uses from ordinary ones.
+- **Does the journal count toward the fast file's limit?** Here it doesn't. It's a third file, which
+  holds the map and about 4 MiB of recent changes (or as much as the map, if that's larger).
 
 ## Rules that must always hold
 1. A write that was confirmed is never lost, even if it was made during a move, and even after a
@@ -15,3 +17,26 @@
 4. A single pass through the archive never displaces steadily used pages.
 5. Pages are moved only when the expected savings exceed the cost of moving them.
 6. Damaged data is reported, and never handed out as a page's contents.
+
+## Other rules
+- A round is twice as many counted uses as the fast file has pages, and at least 64. Time on the
+  clock plays no part.
+- A slow page that goes unused for four rounds' worth of uses is new again.
+- A group leaves the fast file only to make room for another.
+- A store's sizes and costs are fixed when it's created, and both files are written out in full then.
+  The fast file is rounded down to whole groups, and the slow file up.
+- A store has at most a billion pages, and a page costs at most a second, so that sums fit in 64 bits.
+- A move is charged a read and a write for each page, one slow write for its journal entry, and one
+  more write for each write that has to be repeated in the copy. The journal's other work is free.
+- `create` and `replay` refuse a folder that has a store's files, unless its creation was interrupted.
+- A command waits for as long as another has the store open.
+- A command finishes the moves that are due before it exits. Only `run` and `replay` explain them.
+- `read`, `write` and `run` add to the counts, and `status` and `check` don't. The counts are saved
+  when a command ends well, and before any move, so a kill or an error forgets the uses since then.
+- If the counts can't be saved, the command exits with 3, even though its read or write was done.
+- Damaged counts start again from zero, with a warning.
+- A write that wasn't confirmed is either made whole or not made at all.
+- A damaged page can't be read until it's written again, but its neighbors can. A damaged journal
+  stops the store from opening, except that a bad last entry is taken for a torn one, and dropped.
+- `run` skips blank lines, and stops at the first request that it can't do. It prints control
+  characters and invalid UTF-8 as U+FFFD, whereas `read` prints the exact bytes.
