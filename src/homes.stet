@@ -18,7 +18,9 @@ pub type Homes {
   // The two maps mirror each other, so no slot holds two groups.
   claim every group, slot in @slot_of { @occupant_of.get(slot) == group }
   claim every slot, group in @occupant_of { @slot_of.get(group) == slot }
-  claim every _, slot in @slot_of { 0 <= slot < @layout.slots() }
+  claim every group, slot in @slot_of {
+    0 <= group < @layout.groups() and 0 <= slot < @layout.slots()
+  }
 
 pub fn Homes.new(layout: Layout) -> Homes { Homes { layout, slot_of: Map(), occupant_of: Map() } }
 
@@ -80,6 +82,17 @@ pub fn Homes.apply(edit self, move: Move) {
     other == move.group or @slot_of.get(other) == (old @slot_of).get(other)
   }
 
+  // The group's pages are now at home where the move copied them, and all others stay put.
+  claim every page in 0..@layout.pages {
+    spec offset = page - @layout.first_page(move.group)
+    @home_of(page)
+      == if 0 <= offset < @layout.group_pages {
+        move.place(@layout, move.to, offset)
+      } else {
+        (old self).home_of(page)
+      }
+  }
+
   match move.to {
     :fast => {
       @slot_of[move.group] = move.slot
@@ -104,4 +117,12 @@ pub proof fn a_move_copies_into_spare_room(homes: Homes, move: Move, offset: Int
 
   claim move.place(homes.layout, move.to, offset) != homes.home_of(page)
   claim 0 <= move.place(homes.layout, :fast, offset).index < homes.layout.fast_limit
+}
+
+// A move copies each page of its group from that page's home, and copies no other page.
+pub proof fn a_move_copies_from_home(homes: Homes, move: Move, offset: Int, page: Int) {
+  require homes.allows(move), 0 <= offset < homes.layout.group_pages, homes.layout.has_page(page)
+
+  claim (move.place(homes.layout, move.from(), offset) == homes.home_of(page))
+    == (page == homes.layout.first_page(move.group) + offset)
 }

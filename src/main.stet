@@ -3,13 +3,20 @@ import io
 import system
 import ./costs { Costs, Micros }
 import ./engine
+import ./journal { Journal }
 import ./layout { Layout, PageCount }
-import ./page_files { Damaged }
+import ./page_files { Damaged, PageFiles }
 import ./replay
 import ./report
 import ./session { BadRequest }
-import ./store { Refusal }
+import ./store { Refusal, Store }
 import ./workload { Workload }
+
+// The store's claims are on these functions, so nothing may go around them.
+claim never uses io.File.write_at except [PageFiles.write_block, Journal.append]
+claim never uses PageFiles.write_block except [PageFiles.write, PageFiles.copy_page]
+claim never uses Journal.append except [Store.write, Store.commit_move]
+claim never uses journal.start except [store.create, Store.checkpoint]
 
 // Keeps pages in a small fast file and a large slow one, and moves them to follow lasting demand.
 type Command =

@@ -9,7 +9,21 @@ pub const max_page_bytes = 4000
 
 pub data Damaged { what: Text }
 
-pub unique type PageFiles { layout: Layout, fast: io.File, slow: io.File }
+// What a place holds: the block that some place had when the files were opened, or a later write.
+pub type Held = original(Place) | written(page: Int, contents: List<u8>)
+
+pub unique type PageFiles {
+  layout: Layout,
+  fast: io.File,
+  slow: io.File,
+  changes: ProofOnly<SpecMap<Place, Held>> = proof_only(SpecMap<Place, Held>()),
+}
+
+// This supposes that the disk reads back what was written. It says nothing once a write has failed.
+pub spec fn PageFiles.held_at(self, place: Place) -> Held {
+  opaque
+  @changes.get(place) else :original(place)
+}
 
 pub fn path_of(folder: Path, tier: Tier) -> Path {
   match tier {
@@ -46,24 +60,61 @@ pub fn open(folder: Path, layout: Layout) -> PageFiles {
 }
 
 pub fn PageFiles.read(self, page: Int, place: Place) -> List<u8> {
+  // All that's handed out is what this place holds under an intact seal with this page's number.
+  claim if succeeds {
+    any PageFiles.read_block(_, from) returned block {
+      from == place and blocks.unseal(u64(page), block) is some(intact) and intact == result
+    }
+  }
+
   block = @read_block(place)
   contents = blocks.unseal(u64(page), block)
     else fail Damaged { what: "page {page} in the {place.tier.name} file fails its checksum" }
   copy contents
 }
 
-pub fn PageFiles.write(self, page: Int, place: Place, contents: [u8]) {
+pub fn PageFiles.write(edit self, page: Int, place: Place, contents: [u8]) {
   require contents.size <= max_page_bytes
+  claim if succeeds { PageFiles.write_block returned _ }
+  claim before PageFiles.write_block(_, to, block) {
+    to == place and blocks.seal(u64(page), contents) returned block
+  }
+
+  claim if succeeds { @held_at(place) == :written(page, contents) }
+  claim every other: Place {
+    if fails or other != place { @held_at(other) == (old self).held_at(other) }
+  }
 
   @write_block(place, blocks.seal(u64(page), contents))
+  @changes = proof_only(@changes.with_entry(place, :written(page, contents)))
 }
 
 // The seal is copied unchecked, so a damaged page stays damaged and doesn't hold up its group.
-pub fn PageFiles.copy_page(self, from: Place, to: Place) { @write_block(to, @read_block(from)) }
+pub fn PageFiles.copy_page(edit self, from: Place, to: Place) {
+  claim if succeeds { PageFiles.write_block returned _ }
+  claim before PageFiles.write_block(_, place, block) {
+    place == to and PageFiles.read_block(_, from) returned block
+  }
 
-pub fn PageFiles.sync(self, tier: Tier) { @file(tier).sync() }
+  @write_block(to, @read_block(from))
+  @changes = proof_only(@changes.with_entry(to, @held_at(from)))
+}
+
+pub fn PageFiles.sync(self, tier: Tier) {
+  claim if succeeds {
+    any io.File.sync(file) returned _ { file.name == @name_of(tier) }
+  }
+
+  @file(tier).sync()
+}
 
 fn PageFiles.read_block(self, place: Place) -> List<u8> {
+  claim before io.File.read_exact(file, at, size) {
+    file.name == @name_of(place.tier) and at == place.index * 4096 and size == 4096
+  }
+
+  claim if succeeds { io.File.read_exact returned some(result) }
+
   @file(place.tier).read_exact(place.index * blocks.size, blocks.size)
     else fail Damaged { what: "the {place.tier.name} file has been cut short" }
 }
@@ -71,8 +122,16 @@ fn PageFiles.read_block(self, place: Place) -> List<u8> {
 // This is the only write to either file once it exists, so neither can grow.
 fn PageFiles.write_block(self, place: Place, block: [u8]) {
   require 0 <= place.index < @size(place.tier), block.size == blocks.size
+  claim if succeeds { io.File.write_at returned _ }
+  claim before io.File.write_at(file, at, data) {
+    file.name == @name_of(place.tier) and at == place.index * 4096 and data == block
+  }
 
   @file(place.tier).write_at(place.index * blocks.size, block)
+}
+
+spec fn PageFiles.name_of(self, tier: Tier) -> Str {
+  if tier is :fast { @fast.name } else { @slow.name }
 }
 
 fn PageFiles.file(self, tier: Tier) -> read io.File {

@@ -13,7 +13,7 @@ fn new_files() -> PageFiles {
 }
 
 test "a page starts empty, and can be written and copied" {
-  files = new_files()
+  var files = new_files()
   expect files.read(5, slow_5).is_empty()
 
   contents = List.filled(each(1, max_page_bytes), u8('x'))

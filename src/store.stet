@@ -5,7 +5,7 @@ import ./costs { Costs }
 import ./homes { Homes, Move, Place, Tier }
 import ./journal { Entry, Journal, Snapshot }
 import ./layout { Layout }
-import ./page_files { Damaged, PageFiles }
+import ./page_files { Damaged, Held, PageFiles }
 
 pub type Refusal = no_store | already_exists | no_such_page(Int) | too_long | needs_reopening
 
@@ -35,6 +35,27 @@ pub unique type Store {
   is_unsettled: Bool = false,
   lock: io.Lock,
 }
+  claim if @transfer is some(Transfer { move, pages_copied }) {
+    @homes.allows(move) and 0 <= pages_copied <= @homes.layout.group_pages
+  }
+  claim @is_unsettled or @is_copy_current()
+  // Only a write changes what's at a page's official home. No step of a move does, even the last.
+  claim every method except [write] {
+    @homes.layout == old @homes.layout
+      and every page in 0..@homes.layout.pages { @held(page) == (old self).held(page) }
+  }
+
+// Each page that a move has copied is the same in both places, whatever has been written since.
+spec fn Store.is_copy_current(self) -> Bool {
+  Transfer { move, pages_copied } = @transfer else return true
+  every offset in 0..pages_copied {
+    @files.held_at(move.place(@homes.layout, :fast, offset))
+      == @files.held_at(move.place(@homes.layout, :slow, offset))
+  }
+}
+
+// What's at the page's official home.
+pub spec fn Store.held(self, page: Int) -> Held { @files.held_at(@homes.home_of(page)) }
 
 fn journal_path(folder: Path) -> Path { "{folder}/journal" }
 
@@ -62,7 +83,7 @@ pub fn open(folder: Path) -> Store {
   lock = io.lock("{folder}/")
   (opened, snapshot, entries) = journal.open(journal_path(folder))
   homes = rebuild_map(snapshot, entries)
-  files = page_files.open(folder, snapshot.layout)
+  var files = page_files.open(folder, snapshot.layout)
 
   // Each write is redone at the page's final home. An earlier home may hold another page by now.
   for entry in entries {
@@ -103,6 +124,10 @@ fn refusal_of_write(layout: Layout, page: Int, contents: [u8]) -> Refusal? {
 }
 
 pub fn Store.read(self, page: Int) -> List<u8> {
+  claim if succeeds {
+    PageFiles.read(_, page, @homes.home_of(page)) returned result
+  }
+
   @check_settled()
   if not @homes.layout.has_page(page) { fail Refusal.no_such_page(page) }
 
@@ -119,6 +144,15 @@ pub fn Store.write(edit self, page: Int, contents: [u8]) {
 
   claim before PageFiles.write { Journal.append returned _ }
 
+  // The page's home gets these contents, and no other page changes.
+  claim if succeeds {
+    @held(page) is :written(to, saved) and to == page and saved == contents
+  }
+
+  claim every other in 0..@homes.layout.pages {
+    other == page or @held(other) == (old self).held(other)
+  }
+
   if refusal_of_write(@homes.layout, page, contents) is some(refusal) { fail refusal }
   if @journal.is_long() { @checkpoint() }
 
@@ -126,7 +160,30 @@ pub fn Store.write(edit self, page: Int, contents: [u8]) {
   @journal.append(:wrote(page, copy contents))
   @files.write(page, @homes.home_of(page), contents)
   if @unofficial_copy_of(page) is some(place) { @files.write(page, place, contents) }
+
+  proof @writes_stay_apart(page)
   @end_change()
+}
+
+// A page's home and its copy are no other page's home or copy.
+proof fn Store.writes_stay_apart(self, page: Int) {
+  require @homes.layout.has_page(page)
+
+  claim every other in 0..@homes.layout.pages {
+    other == page or @homes.home_of(other) != @homes.home_of(page)
+  } by {
+    if other != page { homes.no_two_pages_share_a_home(@homes, page, other) }
+  }
+
+  claim every other in 0..@homes.layout.pages { @unofficial_copy_of(page) != @homes.home_of(other) }
+
+  claim if @transfer is some(Transfer { move, pages_copied }) {
+    every offset in 0..pages_copied {
+      move.place(@homes.layout, move.to, offset) != @homes.home_of(page)
+        and (move.place(@homes.layout, move.from(), offset) == @homes.home_of(page))
+          == (@unofficial_copy_of(page) == move.place(@homes.layout, move.to, offset))
+    }
+  }
 }
 
 // Where the move that's under way has put this page, if it has copied it yet.
@@ -149,34 +206,49 @@ pub fn Store.continue_move(edit self) {
   layout = @homes.layout
   if @journal.is_long() { @checkpoint() }
 
-  @begin_change()
-  if pages_copied < layout.group_pages {
-    @files.copy_page(
-      move.place(layout, move.from(), pages_copied),
-      move.place(layout, move.to, pages_copied),
-    )
-    @transfer = Transfer { move, pages_copied: pages_copied + 1 }
-  } else {
-    @commit_move(move)
-  }
+  if pages_copied == layout.group_pages { return @commit_move(move) }
 
+  @begin_change()
+  @files.copy_page(
+    move.place(layout, move.from(), pages_copied),
+    move.place(layout, move.to, pages_copied),
+  )
+  @transfer = Transfer { move, pages_copied: pages_copied + 1 }
   @end_change()
 }
 
 fn Store.commit_move(edit self, move: Move) {
+  // Every page has been copied.
+  proved require @transfer == Transfer { move, pages_copied: @homes.layout.group_pages }
+  claim before Journal.append(_, entry) { entry == :moved(move) }
+
   // The copy is durable before the journal names it, and the old home is kept until that's durable.
   claim before Journal.append { PageFiles.sync(tier: move.to) returned _ }
   claim before Homes.apply { Journal.append returned _ }
 
+  @begin_change()
   @files.sync(move.to)
   @journal.append(:moved(move))
   @homes.apply(move)
   @transfer = none
+  @end_change()
 }
 
 // Makes the page files durable, and then empties the journal. Dropping a store without this loses
 // nothing, and only leaves the work to the next `open`.
 pub fn Store.checkpoint(edit self) {
+  claim before journal.start {
+    PageFiles.sync(tier: :fast) returned _ and PageFiles.sync(tier: :slow) returned _
+  }
+
+  // The new journal begins with the whole map.
+  claim before journal.start(_, snapshot) {
+    every move: Move {
+      snapshot.promotions.has(move)
+        == (move.to is :fast and (old @homes).slot_of.get(move.group) == move.slot)
+    }
+  }
+
   if not @journal.has_entries() { return }
 
   @begin_change()
@@ -197,4 +269,8 @@ fn Store.begin_change(edit self) {
   @is_unsettled = true
 }
 
-fn Store.end_change(edit self) { @is_unsettled = false }
+fn Store.end_change(edit self) {
+  proved require @is_copy_current()
+
+  @is_unsettled = false
+}
