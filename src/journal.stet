@@ -86,6 +86,18 @@ pub fn Journal.append(edit self, entry: Entry) {
     after io.File.write_at returned _ { io.File.sync returned _ }
   }
 
+  // The entry goes in the block after the last one, so it overwrites none.
+  claim before io.File.write_at(file, at, block) {
+    file.name == old @file.name
+      and at == old @end
+      and any bytes.encode<Entry>(saved) returned payload {
+        saved == entry and blocks.seal(old @entry_label, payload) returned block
+      }
+  }
+
+  claim before io.File.sync(file) { file.name == old @file.name }
+  claim if succeeds { @end == old @end + 4096 }
+
   block = blocks.seal(@entry_label, bytes.encode(entry))
   if block.size != blocks.size { panic("an entry fits in one block") }
 

@@ -127,6 +127,10 @@ fn PageFiles.write_block(self, place: Place, block: [u8]) {
     file.name == @name_of(place.tier) and at == place.index * 4096 and data == block
   }
 
+  claim before io.File.write_at(_, at, data) {
+    place.tier is :slow or at + data.size <= @layout.fast_limit * 4096
+  }
+
   @file(place.tier).write_at(place.index * blocks.size, block)
 }
 

@@ -2,7 +2,7 @@
 // crash interrupts can be done again from the journal.
 import io
 import ./costs { Costs }
-import ./homes { Homes, Move, Place, Tier }
+import ./homes { Homes, Move, Place, Tier, no_two_pages_share_a_home }
 import ./journal { Entry, Journal, Snapshot }
 import ./layout { Layout }
 import ./page_files { Damaged, Held, PageFiles }
@@ -78,21 +78,57 @@ pub fn create(folder: Path, layout: Layout, costs: Costs = Costs {}) {
 
 // Waits until nobody else has the store open, and recovers it if the last run didn't close it.
 pub fn open(folder: Path) -> Store {
+  // Each page holds the last write to it that the journal has.
+  claim if succeeds {
+    any journal.open(_) returned found {
+      every page in 0..result.homes.layout.pages {
+        if last_write(found.2, page) is some(held) { result.held(page) == held }
+      }
+    }
+  }
+
   if not io.exists(journal_path(folder)) { fail Refusal.no_store }
 
   lock = io.lock("{folder}/")
   (opened, snapshot, entries) = journal.open(journal_path(folder))
   homes = rebuild_map(snapshot, entries)
   var files = page_files.open(folder, snapshot.layout)
-
-  // Each write is redone at the page's final home. An earlier home may hold another page by now.
-  for entry in entries {
-    if entry is :wrote(page, contents) { files.write(page, homes.home_of(page), contents) }
-  }
+  redo_writes(edit files, homes, entries)
 
   var store = Store { folder, costs: snapshot.costs, homes, files, journal: opened, lock }
   store.checkpoint()
   store
+}
+
+spec fn last_write(entries: [Entry], page: Int) -> Held? {
+  latest = entries.last() else return none
+  if latest is :wrote(to, contents) and to == page { return :written(to, contents) }
+  last_write(entries[..entries.size - 1], page)
+}
+
+// Each write is redone at the page's final home. An earlier home may hold another page by now.
+fn redo_writes(edit files: PageFiles, homes: Homes, entries: [Entry]) {
+  claim if succeeds {
+    every page in 0..homes.layout.pages {
+      if last_write(entries, page) is some(held) { files.held_at(homes.home_of(page)) == held }
+    }
+  }
+
+  for at, entry in entries {
+    invariant every page in 0..homes.layout.pages {
+      if last_write(entries[..at], page) is some(held) {
+        files.held_at(homes.home_of(page)) == held
+      }
+    }
+
+    :wrote(page, contents) = entry else continue
+    files.write(page, homes.home_of(page), contents)
+    prove every other in 0..homes.layout.pages {
+      if other != page { homes.home_of(other) != homes.home_of(page) }
+    } by {
+      no_two_pages_share_a_home(homes, page, other)
+    }
+  }
 }
 
 fn rebuild_map(snapshot: Snapshot, entries: [Entry]) -> Homes {
@@ -172,7 +208,7 @@ proof fn Store.writes_stay_apart(self, page: Int) {
   claim every other in 0..@homes.layout.pages {
     other == page or @homes.home_of(other) != @homes.home_of(page)
   } by {
-    if other != page { homes.no_two_pages_share_a_home(@homes, page, other) }
+    if other != page { no_two_pages_share_a_home(@homes, page, other) }
   }
 
   claim every other in 0..@homes.layout.pages { @unofficial_copy_of(page) != @homes.home_of(other) }
