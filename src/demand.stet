@@ -28,26 +28,59 @@ pub Demand is Bytes { is_saved = true }
 pub fn Demand.new(layout: Layout) -> Demand { Demand { layout, counts: Map(), stretches: Map() } }
 
 // A round is long enough for a working set that fills the fast file to be used twice over.
-pub fn round_length(layout: Layout) -> Int { max(2 * layout.fast_size(), 64) }
+pub fn round_length(layout: Layout) -> Int {
+  claim result >= 64 and result >= 2 * layout.fast_size()
+
+  max(2 * layout.fast_size(), 64)
+}
 
 // Losing an eighth each round makes a steady count equal to the uses of the last seven rounds.
 fn faded(count: Size) -> Size { count * 7 / 8 }
 
 pub fn Demand.count(self, group: Int) -> Size { @counts.get(group) else 0 }
 
+// When the page's stretch began, if a use of it now would continue one.
+spec fn Demand.in_use_since(self, page: Int) -> Size? {
+  stretch = try @stretches.get(page)
+  if @now + 1 - stretch.last <= 4 * round_length(@layout) { stretch.first } else { none }
+}
+
+// A use counts if its page is fast, or has been in use for a round with no gap of over four.
+pub spec fn Demand.would_count(self, page: Int, tier: Tier) -> Bool {
+  tier is :fast
+    or (@in_use_since(page) is some(first) and @now + 1 - first >= round_length(@layout))
+}
+
+// What a use makes of a count.
+pub spec fn next_count(count: Int, gains_a_use: Bool, ends_round: Bool) -> Int {
+  raised = if gains_a_use { count + 100 } else { count }
+  if ends_round { raised * 7 / 8 } else { raised }
+}
+
 // Notes a use of a page whose home is in this tier. Returns true if that ended a round.
 pub fn Demand.record(edit self, page: Int, tier: Tier) -> Bool {
-  claim @layout == old @layout
+  spec is_counted = (old self).would_count(page, tier)
+  claim @layout == old @layout and @now == old @now + 1
 
-  // Only the page's own group gains, by one use at most, and all groups fade together.
+  // A use that counts adds one to its own group, and all groups fade together when a round ends.
   claim every group: Int {
-    spec least = (old self).count(group)
-    spec most = least + if group == @layout.group_of(page) { one_use } else { 0 }
-    if result {
-      least * 7 / 8 <= @count(group) <= most * 7 / 8
-    } else {
-      least <= @count(group) <= most
-    }
+    spec gains = is_counted and group == @layout.group_of(page)
+    @count(group) == next_count((old self).count(group), gains, result)
+  }
+
+  // A round ends when it has had its number of counted uses, and no sooner.
+  spec counted = old @counted_this_round + if is_counted { 1 } else { 0 }
+  claim result == (is_counted and counted >= round_length(@layout))
+  claim @counted_this_round == if result { 0 } else { counted }
+
+  // The page's stretch goes on or begins, and no other page is forgotten early.
+  claim @stretches.get(page)
+    == Stretch { first: (old self).in_use_since(page) else @now, last: @now }
+  claim every other: Int {
+    spec stretch = (old @stretches).get(other)
+    other == page
+      or @stretches.get(other) == stretch
+      or (not @stretches.has(other) and (old self).in_use_since(other) is none)
   }
 
   is_lasting = @extend_stretch(page)
