@@ -36,7 +36,13 @@ pub fn Homes.home_of(self, page: Int) -> Place {
   Place { tier: :fast, index: slot * @layout.group_pages + page % @layout.group_pages }
 }
 
+pub spec fn Homes.is_free(self, slot: Int) -> Bool {
+  0 <= slot < @layout.slots() and not @occupant_of.has(slot)
+}
+
 pub fn Homes.free_slots(self) -> List<Int> {
+  claim every slot: Int { result.has(slot) == @is_free(slot) }
+
   var free = List<Int>()
   for slot in 0..@layout.slots() {
     if not @occupant_of.has(slot) { free.push(slot) }

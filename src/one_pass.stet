@@ -36,5 +36,8 @@ pub fn plan_during_pass(
     _ = counted.record(use.page, use.tier)
   }
 
+  spec pages = before.layout.group_pages
+  spec credit = lead(counted, newcomer, evicts) - 100 * pages
+  proof policy.a_greater_lead_repays(credit, lead(before, newcomer, evicts), pages, costs, evicts)
   policy.plan(counted, homes, costs)
 }

@@ -15,6 +15,9 @@ pub data Proposal {
   cost: Int,
 }
 
+// A slot, and the group that's in it, if any.
+data Opening { slot: Int, evicts: Int? }
+
 pub fn Proposal.pays(self) -> Bool { @savings > @cost }
 
 // The slot is emptied before it's filled, so a swap needs no extra space.
@@ -29,10 +32,20 @@ pub spec fn lead(demand: Demand, group: Int, evicts: Int?) -> Int {
   demand.count(group) - if evicts is some(evicted) { demand.count(evicted) } else { 0 }
 }
 
+spec fn cost_of_moves(group_pages: Int, costs: Costs, evicts: Int?) -> Int {
+  one_way = group_pages * costs.slow + group_pages * costs.fast + costs.slow
+  if evicts is none { one_way } else { 2 * one_way }
+}
+
 // Whether this many more uses in the fast file, in hundredths, save more than the moves cost.
 pub spec fn repays(uses: Int, group_pages: Int, costs: Costs, evicts: Int?) -> Bool {
-  one_way = group_pages * costs.slow + group_pages * costs.fast + costs.slow
-  uses * (costs.slow - costs.fast) > 100 * if evicts is none { one_way } else { 2 * one_way }
+  uses * (costs.slow - costs.fast) > 100 * cost_of_moves(group_pages, costs, evicts)
+}
+
+pub proof fn a_greater_lead_repays(uses: Int, more: Int, pages: Size, costs: Costs, evicts: Int?) {
+  claim if repays(uses, pages, costs, evicts) {
+    uses > 0 and (more < uses or repays(more, pages, costs, evicts))
+  }
 }
 
 // The move repays its cost, even without one use of each of the newcomer's pages.
@@ -41,9 +54,39 @@ pub spec fn is_justified(demand: Demand, costs: Costs, group: Int, evicts: Int?)
   repays(lead(demand, group, evicts) - 100 * pages, pages, costs, evicts)
 }
 
-// The moves to make, in order.
+// The whole rule. A newcomer with this count, less one use of each page, leads the other group's
+// count and a quarter by enough to save a microsecond more than the moves cost.
+pub spec fn is_worthwhile(demand: Demand, costs: Costs, count: Int, evicts: Int?) -> Bool {
+  pages = demand.layout.group_pages
+  rival = if evicts is some(evicted) { demand.count(evicted) * 5 / 4 } else { 0 }
+  (count - 100 * pages - rival) * (costs.slow - costs.fast)
+    >= 100 * (cost_of_moves(pages, costs, evicts) + 1)
+}
+
+// The slot holds the group that would be evicted, or is free if there's none.
+pub spec fn is_opening(homes: Homes, slot: Int, evicts: Int?) -> Bool {
+  if evicts is some(evicted) { homes.slot_of.get(evicted) == slot } else { homes.is_free(slot) }
+}
+
+// The moves that are worth making, in order.
 pub fn plan(demand: Demand, homes: Homes, costs: Costs) -> List<Proposal> {
   claim every move in result { is_justified(demand, costs, move.group, move.evicts) }
+  claim every move in result {
+    is_worthwhile(demand, costs, demand.count(move.group), move.evicts)
+      and not homes.slot_of.has(move.group)
+      and is_opening(homes, move.slot, move.evicts)
+  }
+
+  // The plan is empty only if no slow group is worth bringing into any slot.
+  claim every group: Int {
+    every opening: Opening {
+      if not homes.slot_of.has(group)
+          and is_opening(homes, opening.slot, opening.evicts)
+          and is_worthwhile(demand, costs, demand.count(group), opening.evicts) {
+        not result.is_empty()
+      }
+    }
+  }
 
   proposals(demand, homes, costs).filter(proposal => proposal.pays())
 }
@@ -54,24 +97,88 @@ pub fn proposals(demand: Demand, homes: Homes, costs: Costs) -> List<Proposal> {
     if move.pays() { is_justified(demand, costs, move.group, move.evicts) }
   }
 
-  candidates = demand.counts.keys()
-    .filter(group => not homes.slot_of.has(group))
-    .sorted_by(group => (-demand.count(group), group))
-  residents = homes.slot_of.keys().sorted_by(group => (demand.count(group), group))
-  var slots: List<(Int, Int?)> = homes.free_slots().map(slot => (slot, none))
-  for group in residents { slots.push((homes.slot_of[group], group)) }
-
-  var paired = List<Proposal>()
-  for rank, (slot, evicts) in slots {
-    group = candidates.get(rank) else break
-    paired.push(weigh(demand, costs, group, slot, evicts))
+  claim every move in result {
+    move.pays() == is_worthwhile(demand, costs, demand.count(move.group), move.evicts)
+      and not homes.slot_of.has(move.group)
+      and is_opening(homes, move.slot, move.evicts)
   }
 
-  paired
+  // If any move would pay, the first of these does.
+  claim every group: Int {
+    every opening: Opening {
+      if not homes.slot_of.has(group)
+          and is_opening(homes, opening.slot, opening.evicts)
+          and is_worthwhile(demand, costs, demand.count(group), opening.evicts) {
+        result.size > 0 and result[0].pays()
+      }
+    }
+  } by {
+    an_unused_group_stays_out(demand, costs, opening.evicts)
+    prove result.size > 0
+    a_better_pair_pays(demand, costs, group, opening.evicts, result[0].group, result[0].evicts)
+  }
+
+  groups = candidates(demand, homes)
+  slots = openings(demand, homes)
+  List.filled_by(
+    min(groups.size, slots.size),
+    rank => weigh(demand, costs, groups[rank], slots[rank].slot, slots[rank].evicts),
+  )
+}
+
+// The slow groups that have a count, busiest first.
+fn candidates(demand: Demand, homes: Homes) -> List<Int> {
+  claim every group in result { not homes.slot_of.has(group) }
+  claim every group, count in demand.counts {
+    homes.slot_of.has(group) or (result.size > 0 and demand.count(result[0]) >= count)
+  }
+
+  demand.counts.keys()
+    .filter(group => not homes.slot_of.has(group))
+    .sorted_by(group => (-demand.count(group), group))
+}
+
+// The free slots, and then the others, idlest first.
+fn openings(demand: Demand, homes: Homes) -> List<Opening> {
+  claim every opening in result { is_opening(homes, opening.slot, opening.evicts) }
+  claim every opening: Opening {
+    if is_opening(homes, opening.slot, opening.evicts) {
+      result.size > 0 and is_as_easy(demand, result[0].evicts, opening.evicts)
+    }
+  }
+
+  residents = homes.slot_of.keys().sorted_by(group => (demand.count(group), group))
+  homes.free_slots().map(slot => Opening { slot, evicts: none })
+    + residents.map(group => Opening { slot: homes.slot_of[group], evicts: group })
+}
+
+// The first slot is free, or its group is no busier than the other slot's.
+spec fn is_as_easy(demand: Demand, evicts: Int?, other: Int?) -> Bool {
+  evicted = evicts else return true
+  other is some(rival) and demand.count(evicted) <= demand.count(rival)
+}
+
+proof fn an_unused_group_stays_out(demand: Demand, costs: Costs, evicts: Int?) {
+  claim not is_worthwhile(demand, costs, 0, evicts)
+}
+
+proof fn a_better_pair_pays(
+  demand: Demand,
+  costs: Costs,
+  group: Int,
+  evicts: Int?,
+  busier: Int,
+  easier: Int?,
+) {
+  require is_worthwhile(demand, costs, demand.count(group), evicts)
+  require demand.count(busier) >= demand.count(group), is_as_easy(demand, easier, evicts)
+
+  claim is_worthwhile(demand, costs, demand.count(busier), easier)
 }
 
 fn weigh(demand: Demand, costs: Costs, group: Int, slot: Int, evicts: Int?) -> Proposal {
-  claim result.group == group and result.evicts == evicts
+  claim result.group == group and result.slot == slot and result.evicts == evicts
+  claim result.pays() == is_worthwhile(demand, costs, demand.count(group), evicts)
   claim if result.pays() { is_justified(demand, costs, group, evicts) }
 
   count = demand.count(group)
