@@ -4,6 +4,8 @@ import bytes
 import io
 import ./blocks
 import ./demand { Demand }
+import ./layout { Layout }
+import ./planner { Planner }
 import ./policy { Proposal }
 import ./store { Store }
 
@@ -31,10 +33,8 @@ pub data Outcome { proposal: Proposal, writes_meanwhile: Int }
 
 pub unique type Engine {
   pub readonly store: Store,
-  pub readonly demand: Demand,
+  pub readonly planner: Planner,
   pub readonly tally: Tally = Tally {},
-  is_review_due: Bool = false,
-  plan: Deque<Proposal> = Deque(),  // The first is the one that's being carried out.
   writes_meanwhile: Int = 0,
 }
 
@@ -44,9 +44,11 @@ fn counts_path(folder: Path) -> Path { "{folder}/counts" }
 
 pub fn open(folder: Path) -> Engine {
   opened = store.open(folder)
-  demand = load_counts(opened)
-  Engine { store: opened, demand }
+  planner = Planner(load_counts(opened), opened.costs)
+  Engine { store: opened, planner }
 }
+
+pub fn Engine.layout(self) -> Layout { @store.homes.layout }
 
 // The counts are only advice, so losing them doesn't keep anyone from their pages.
 fn load_counts(opened: Store) -> Demand {
@@ -66,7 +68,7 @@ fn load_counts(opened: Store) -> Demand {
 }
 
 fn Engine.save_counts(self) {
-  io.save(counts_path(@store.folder), blocks.seal(counts_label, bytes.encode(@demand)))
+  io.save(counts_path(@store.folder), blocks.seal(counts_label, bytes.encode(@planner.demand)))
 }
 
 pub fn Engine.read(edit self, page: Int) -> List<u8> {
@@ -85,7 +87,7 @@ pub fn Engine.write(edit self, page: Int, contents: [u8]) {
     @tally.move_cost += @store.costs.of(place.tier)
   }
 
-  if @store.transfer?.move.group == @demand.layout.group_of(page) { @writes_meanwhile += 1 }
+  if @store.transfer?.move.group == @layout().group_of(page) { @writes_meanwhile += 1 }
 }
 
 fn Engine.note_use(edit self, page: Int) {
@@ -93,14 +95,14 @@ fn Engine.note_use(edit self, page: Int) {
   @tally.uses += 1
   if tier is :fast { @tally.fast_uses += 1 }
   @tally.use_cost += @store.costs.of(tier)
-  if @demand.record(page, tier) { @is_review_due = true }
+  @planner.note_use(page, tier)
 }
 
 // Does one step of moving, if there's any to do. Call it between reads and writes.
 pub fn Engine.work(edit self) -> Outcome? {
-  if @plan.is_empty() and @is_review_due { @review() }
+  if @planner.can_review() { @review() }
 
-  proposal = try @plan.first()
+  proposal = try @planner.plan.first()
   if @store.transfer is none {
     move = proposal.moves().first_where(move => @store.homes.allows(move))
       else panic("only the plan changes the map, so its next move is still possible")
@@ -113,25 +115,22 @@ pub fn Engine.work(edit self) -> Outcome? {
   @tally.move_cost += if is_committed { prices.slow } else { prices.fast + prices.slow }
   if not @store.homes.slot_of.has(proposal.group) { return none }
 
-  _ = @plan.pop_front()
+  @planner.finish_first()
   @tally.promotions += 1
   Outcome { proposal, writes_meanwhile: replace(edit @writes_meanwhile, 0) }
 }
 
 fn Engine.review(edit self) {
-  planned = policy.plan(@demand, @store.homes, @store.costs)
+  @planner.review(@store.homes)
 
   // With counts that were older than the map, the first review after a kill would undo these moves.
-  if not planned.is_empty() { @save_counts() }
-
-  for proposal in planned { @plan.push_back(proposal) }
-  @is_review_due = false
+  if not @planner.plan.is_empty() { @save_counts() }
 }
 
 // Finishes the moves that are due, and saves the counts. The engine may still be used afterward.
 pub fn Engine.settle(edit self) -> List<Outcome> {
   var outcomes = List<Outcome>()
-  while @is_review_due or not @plan.is_empty() {
+  while @planner.has_work() {
     if @work() is some(outcome) { outcomes.push(outcome) }
   }
 

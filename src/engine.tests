@@ -90,6 +90,6 @@ test "after a kill, older counts don't undo a swap" {
 test "damaged counts start again, with a warning" with Log = FakeLog {} {
   _ = new_engine()
   io.save("store/counts", "junk")
-  expect open("store").demand.now == 0
+  expect open("store").planner.demand.now == 0
   expect Log.lines.size == 1
 }

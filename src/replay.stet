@@ -27,7 +27,7 @@ unique type Replay {
 // The store has to be a new one, since the workload writes over its pages.
 pub fn run(folder: Path, workload: Workload, options: Options) {
   var replay = Replay { options, engine: engine.open(folder), rng: random.new(options.seed) }
-  for phase in workload.phases(replay.engine.demand.layout, edit replay.rng) { replay.play(phase) }
+  for phase in workload.phases(replay.engine.layout(), edit replay.rng) { replay.play(phase) }
 
   for page, _ in replay.written { replay.verify(page, replay.engine.store.read(page)) }
   print("in all: {report.tally(replay.engine.tally, replay.engine.store.costs)}")
@@ -38,7 +38,7 @@ fn Replay.play(edit self, phase: Phase) {
   print("{phase.title}:")
   before = @engine.tally
   for index in 0..phase.uses {
-    @use_page(phase.traffic.page(@engine.demand.layout, index, edit @rng))
+    @use_page(phase.traffic.page(@engine.layout(), index, edit @rng))
     if @engine.work() is some(outcome) { @explain(outcome) }
   }
 
@@ -66,9 +66,7 @@ fn Replay.verify(self, page: Int, contents: [u8]) {
 
 fn Replay.explain(self, outcome: Outcome) {
   if @options.quiet { return }
-  print(
-    "  use {@engine.tally.uses.with_commas()}: {report.outcome(@engine.demand.layout, outcome)}"
-  )
+  print("  use {@engine.tally.uses.with_commas()}: {report.outcome(@engine.layout(), outcome)}")
 }
 
 fn print(line: Str) { io.write_stdout("{line}\n") }

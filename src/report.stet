@@ -51,15 +51,16 @@ pub fn status(opened: Engine) -> Text {
   homes = opened.store.homes
   layout = homes.layout
   costs = opened.store.costs
+  counted = opened.planner.demand
   fast_pages = homes.slot_of.size * layout.group_pages
   var text = "{layout.pages.with_noun("page", "pages")} in groups of {layout.group_pages}\n"
   text.add("a fast page costs {costs.fast} us to use, and a slow one {costs.slow} us\n")
   text.add("the fast file holds {fast_pages} of at most {layout.fast_limit} pages\n")
   for entry in homes.slot_of.entry_list().sorted_by(entry => entry.value) {
-    text.add("  slot {entry.value}: {group(layout, entry.key, opened.demand.count(entry.key))}\n")
+    text.add("  slot {entry.value}: {group(layout, entry.key, counted.count(entry.key))}\n")
   }
 
-  best = policy.proposals(opened.demand, homes, costs).first()
+  best = policy.proposals(counted, homes, costs).first()
     else return text + "no slow page is in lasting demand\n"
   verdict = if best.pays() { "worth moving" } else { "not worth moving" }
   text + "{verdict}: {proposal(layout, best)}\n"

@@ -48,5 +48,5 @@ fn answer(edit opened: Engine, request: Request) {
 }
 
 fn explain(opened: Engine, outcome: Outcome) {
-  io.write_stdout("{report.outcome(opened.demand.layout, outcome)}\n")
+  io.write_stdout("{report.outcome(opened.layout(), outcome)}\n")
 }
