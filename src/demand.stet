@@ -1,7 +1,8 @@
-// Fading counts of how much each group is used, which leave out scans and short bursts.
+// Fading counts of how much each group is used. They leave out scans and short bursts of slow pages
+// that weren't in use, but not of fast pages, or of slow ones that were in use anyway.
 //
 // Time is counted in uses, and not in seconds, so an idle store forgets nothing. A use that isn't
-// counted doesn't make the counts fade either, so even a very long scan can't wear them down.
+// counted doesn't make the counts fade either, however many such uses there are.
 import bytes { Bytes }
 import ./homes { Tier }
 import ./layout { Layout }
@@ -15,12 +16,20 @@ const rounds_remembered = 4
 // A page's current stretch of use, by the values that `now` had.
 data Stretch { first: Size, last: Size }
 
+// A second count for a group that seems worth a swap, which starts from nothing. A pass can make a
+// swap look worthwhile, but it doesn't come back to the same pages, so it can't confirm it too.
+data Trial {
+  count: Size = 0,
+  first_uses: Map<Int, Size> = Map(),  // when each page was first counted during the trial
+}
+
 pub type Demand {
   pub readonly layout: Layout,
   pub readonly counts: Map<Int, Size>,  // by group, leaving out those that have faded to nothing
   stretches: Map<Int, Stretch>,         // by page
   pub readonly now: Size = 0,           // the number of uses so far, counted or not
   counted_this_round: Size = 0,
+  trials: Map<Int, Trial> = Map(),  // by group
 }
 
 pub Demand is Bytes { is_saved = true }
@@ -38,6 +47,18 @@ pub fn round_length(layout: Layout) -> Int {
 fn faded(count: Size) -> Size { count * 7 / 8 }
 
 pub fn Demand.count(self, group: Int) -> Size { @counts.get(group) else 0 }
+
+pub fn Demand.is_on_trial(self, group: Int) -> Bool { @trials.has(group) }
+
+pub fn Demand.trial_count(self, group: Int) -> Size { @trials.get(group)?.count else 0 }
+
+// Begins or continues a trial for each of these groups, and ends all others.
+pub fn Demand.set_on_trial(edit self, groups: Set<Int>) {
+  @trials.retain((group, _) => groups.has(group))
+  for group in groups {
+    if not @trials.has(group) { @trials[group] = Trial {} }
+  }
+}
 
 // When the page's stretch began, if a use of it now would continue one.
 spec fn Demand.in_use_since(self, page: Int) -> Size? {
@@ -91,12 +112,21 @@ pub fn Demand.record(edit self, page: Int, tier: Tier) -> Bool {
 
   group = @layout.group_of(page)
   @counts[group] = @count(group) + one_use
+  if edit @trials.get(group) is some(trial) { trial.record(page, @now, round_length(@layout)) }
+
   @counted_this_round += 1
   if @counted_this_round < round_length(@layout) { return false }
 
   @counted_this_round = 0
   fade(edit @counts)
+  for _, edit trial in @trials { trial.count = faded(trial.count) }
   true
+}
+
+// As with a page that's new, the uses in its first round are left out.
+fn Trial.record(edit self, page: Int, now: Size, round: Int) {
+  first = @first_uses.get_or_insert(page, now)
+  if now - first >= round { @count += one_use }
 }
 
 // Returns whether the page has now been in use for at least a round's worth of uses.

@@ -55,3 +55,21 @@ test "a scan of the whole archive doesn't fill memory" {
   demand.scan(0, 10_000)
   expect demand.stretches.size <= 2 * 256
 }
+
+test "a trial counts a page from its second round, fades, and starts again once it has ended" {
+  var demand = Demand(archive)
+  for _ in 0..128 { _ = demand.record(5, :slow) }
+  demand.set_on_trial(Set.of([1]))
+  for _ in 0..64 { _ = demand.record(5, :slow) }
+  expect demand.trial_count(1) == 0
+
+  for _ in 0..64 { _ = demand.record(5, :slow) }
+  _ = demand.record(6, :slow)
+  demand.set_on_trial(Set.of([1, 2]))
+  expect demand.trial_count(1) == 5600 and demand.trial_count(2) == 0
+
+  demand.set_on_trial(Set.of([2]))
+  demand.set_on_trial(Set.of([1]))
+  _ = demand.record(5, :slow)
+  expect demand.trial_count(1) == 0
+}

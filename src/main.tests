@@ -147,6 +147,19 @@ test "status shows the fast file, and why the next group stays out of it" with s
   })
 }
 
+test "a swap waits for its trial, which goes on from one command to the next" with scenarios {
+  with_store(() => {
+    _ = run_command("run store", input: warm_up + "read 5\n".repeat(192))
+    expect run_command("status store").stdout.lines().last()
+      == "worth moving if it lasts: pages 4-5 (count 105) in place of pages 2-3 (count 42), "
+        + "to save 242.1 ms at a cost of 30.4 ms"
+
+    round = "read 5\n".repeat(64)
+    expect not run_command("run store", input: round).stdout.contains("moved")
+    expect run_command("run store", input: round).stdout.contains("moved pages 4-5")
+  })
+}
+
 test "check names each damaged page" with scenarios {
   with_store(() => {
     expect run_command("check store") == CommandResult { stdout: "every page is intact\n" }

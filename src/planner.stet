@@ -20,10 +20,15 @@ pub fn Planner.note_use(edit self, page: Int, tier: Tier) {
 // A review follows each round, but waits until the last plan has been carried out.
 pub fn Planner.can_review(self) -> Bool { @is_review_due and @plan.is_empty() }
 
+// Plans the moves that are worthwhile and confirmed. A group stays on trial for as long as each
+// review finds it worth a swap.
 pub fn Planner.review(edit self, homes: Homes) {
   require @can_review()
 
-  @plan = Deque.of(policy.plan(@demand, homes, @costs))
+  worthwhile = policy.plan(@demand, homes, @costs)
+  swaps = worthwhile.filter(move => move.evicts is not none)
+  @plan = Deque.of(worthwhile.filter(move => move.is_confirmed(@demand, @costs)))
+  @demand.set_on_trial(Set.of(swaps.map(swap => swap.group)))
   @is_review_due = false
 }
 

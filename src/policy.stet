@@ -3,6 +3,7 @@
 import ./costs { Costs }
 import ./demand { Demand, one_use }
 import ./homes { Homes, Move }
+import ./layout { Layout }
 
 // Bringing a group into a slot of the fast file, with the figures for and against.
 pub data Proposal {
@@ -183,16 +184,26 @@ fn weigh(demand: Demand, costs: Costs, group: Int, slot: Int, evicts: Int?) -> P
 
   count = demand.count(group)
   evicted_count = if evicts is some(evicted) { demand.count(evicted) } else { 0 }
+  savings = expected_savings(demand.layout, costs, count, evicted_count)
+  cost = costs.of_move(demand.layout) * if evicts is none { 1 } else { 2 }
+  Proposal { group, slot, evicts, count, evicted_count, savings, cost }
+}
 
-  // A scan does add to the counts of pages that were in use anyway. So that it can't tip the
-  // balance, the newcomer gets no credit for one use of each of its pages.
-  one_pass = demand.layout.group_pages * one_use
+fn expected_savings(layout: Layout, costs: Costs, count: Size, evicted_count: Size) -> Int {
+  // A pass adds to the counts of pages that were in use anyway. So that its uses never pay for a
+  // move, the newcomer gets no credit for one use of each of its pages. A pass can still tip a move
+  // that was close, which is why a swap also needs a trial.
+  one_pass = layout.group_pages * one_use
   credit = max(count - one_pass, 0)
 
   // Counts wobble by chance, and the idlest fast group is likely to be at a low point. Without the
   // extra quarter, groups that are equally busy would keep trading places.
   gain = credit - (evicted_count + evicted_count / 4)
-  savings = gain * (costs.slow - costs.fast) / one_use
-  cost = costs.of_move(demand.layout) * if evicts is none { 1 } else { 2 }
-  Proposal { group, slot, evicts, count, evicted_count, savings, cost }
+  gain * (costs.slow - costs.fast) / one_use
+}
+
+// Taking a free slot harms nobody, but a swap has to pay on the newcomer's trial count too.
+pub fn Proposal.is_confirmed(self, demand: Demand, costs: Costs) -> Bool {
+  @evicts is none
+    or expected_savings(demand.layout, costs, demand.trial_count(@group), @evicted_count) > @cost
 }

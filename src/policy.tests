@@ -1,5 +1,3 @@
-import ./layout { Layout }
-
 const two_slots = Layout { pages: 40, fast_limit: 4, group_pages: 2 }
 
 // A use saves 20, and a move costs 2 * (10 + 30) + 30 = 110.

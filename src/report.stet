@@ -1,6 +1,6 @@
 // The wording of what the commands print.
 import ./costs { Costs }
-import ./demand { one_use }
+import ./demand { Demand, one_use }
 import ./engine { Engine, Outcome, Tally }
 import ./layout { Layout }
 import ./policy { Proposal }
@@ -62,6 +62,10 @@ pub fn status(opened: Engine) -> Text {
 
   best = policy.proposals(counted, homes, costs).first()
     else return text + "no slow page is in lasting demand\n"
-  verdict = if best.pays() { "worth moving" } else { "not worth moving" }
-  text + "{verdict}: {proposal(layout, best)}\n"
+  text + "{verdict(best, counted, costs)}: {proposal(layout, best)}\n"
+}
+
+fn verdict(proposed: Proposal, counted: Demand, costs: Costs) -> Str {
+  if not proposed.pays() { return "not worth moving" }
+  if proposed.is_confirmed(counted, costs) { "worth moving" } else { "worth moving if it lasts" }
 }

@@ -1,0 +1,106 @@
+import random
+import ./layout { Layout }
+
+// A planner whose moves are made at once, on a map with no files.
+type Archive { planner: Planner, homes: Homes, evictions: Int = 0 }
+
+fn Archive.new(layout: Layout) -> Archive {
+  Archive { planner: Planner(Demand(layout), Costs {}), homes: Homes(layout) }
+}
+
+fn Archive.read(edit self, pages: [Int], times: Int = 1) {
+  for _ in 0..times {
+    for page in pages {
+      @planner.note_use(page, @homes.tier_of(page))
+      if @planner.can_review() { @planner.review(@homes) }
+      while @planner.plan.first() is some(proposal) {
+        for move in proposal.moves() { @homes.apply(move) }
+        if proposal.evicts is not none { @evictions += 1 }
+        @planner.finish_first()
+      }
+    }
+  }
+}
+
+// The pages in order, each of them this many times in a row.
+fn in_order(from: Int, to: Int, times: Int = 1) -> List<Int> {
+  List.filled_by((to - from) * times, at => from + at / times)
+}
+
+fn round_first_group(reads: Int) -> List<Int> { List.filled_by(reads, at => at % 8) }
+
+const default_sizes = Layout { pages: 4096, fast_limit: 256, group_pages: 8 }
+
+test "a pass doesn't tip a swap that steady use nearly makes" {
+  var archive = Archive(default_sizes)
+  fast = in_order(3840, 4096)
+  cycle = fast + fast + round_first_group(22)
+  archive.read(fast, times: 40)
+  archive.read(cycle, times: 42)
+
+  archive.read(in_order(0, 4096))
+  expect archive.planner.demand.is_on_trial(0)  // So the pass did make the swap look worthwhile.
+
+  archive.read(cycle, times: 30)
+  expect archive.evictions == 0 and not archive.planner.demand.is_on_trial(0)
+}
+
+test "a pass that reads each page eight times doesn't swap groups that are equally busy" {
+  var archive = Archive(default_sizes)
+  archive.read(in_order(256, 512), times: 40)
+  archive.read(in_order(0, 512), times: 40)
+
+  archive.read(in_order(0, 4096, times: 8))
+  archive.read(in_order(0, 512), times: 30)
+  expect archive.homes.slot_of.keys().sorted() == in_order(32, 64) and archive.evictions == 0
+}
+
+// A round is 64 uses.
+const four_slots = Layout { pages: 128, fast_limit: 32, group_pages: 8 }
+
+// Each fast group gets 16 of these reads, and the slow group 0 gets the rest.
+fn steady_cycle(slow_reads: Int) -> List<Int> {
+  in_order(96, 128) + in_order(96, 128) + round_first_group(slow_reads)
+}
+
+fn full_archive() -> Archive {
+  var archive = Archive(four_slots)
+  archive.read(in_order(96, 128), times: 40)
+  archive
+}
+
+// From 23 reads, some reviews find the swap worthwhile. From 26 it pays on average, and from 28 at
+// enough reviews in a row to finish a trial.
+test "steady use makes one swap if the slow group is busy enough, and otherwise none" {
+  var archive = full_archive()
+  slow_reads = each(16..=32)
+  archive.read(steady_cycle(slow_reads), times: 100)
+  expect archive.evictions == if slow_reads >= 28 { 1 } else { 0 }
+}
+
+// With 27 reads, trials come so close to finishing that a pass can finish one. See NOTES.md.
+test "no pass brings in a group that's nearly busy enough, then or later" (seed: u16) {
+  var archive = full_archive(), rng = random.new(seed)
+  cycle = steady_cycle(rng.between(21, 26))
+  archive.read(cycle, times: 20)
+
+  var pass = in_order(0, 128), steady_reads = 0
+  if rng.below(2) == 0 { rng.shuffle(edit pass) }
+  reads_of_each = [1, 2, 8][rng.below(3)]
+  steady_between = [0, 1, 5][rng.below(3)]
+
+  archive.go_on(cycle, edit steady_reads, rng.below(500))
+  for page in pass {
+    archive.read([page], times: reads_of_each)
+    archive.go_on(cycle, edit steady_reads, steady_between)
+  }
+
+  archive.go_on(cycle, edit steady_reads, 2000)
+  expect archive.evictions == 0
+}
+
+// Makes more of a cycle's reads, from where they left off.
+fn Archive.go_on(edit self, cycle: [Int], edit done: Int, more: Int) {
+  @read(List.filled_by(more, at => cycle[(done + at) % cycle.size]))
+  done += more
+}

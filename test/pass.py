@@ -1,0 +1,42 @@
+#!/usr/bin/env python3
+"""Runs passes over busy slow pages through the built program, $PROGRAM, at its default sizes."""
+import os
+import subprocess
+
+PROGRAM = os.environ["PROGRAM"]
+
+
+def create(store):
+    subprocess.run([PROGRAM, "create", store], check=True)
+
+
+def swaps(store, pages):
+    """Reads the pages in one run, and returns the number of groups that were evicted."""
+    requests = "".join(f"read {page}\n" for page in pages)
+    answers = subprocess.check_output([PROGRAM, "run", store], input=requests, text=True)
+    return answers.count("in place of")
+
+
+def pass_over_a_group_that_is_nearly_busy_enough():
+    fast = [*range(3840, 4096)]
+
+    def cycle(slow_reads):
+        return fast * 2 + [read % 8 for read in range(slow_reads)]
+
+    create("nearly")
+    assert swaps("nearly", fast * 40 + cycle(22) * 42) == 0
+    assert swaps("nearly", range(4096)) == 0
+    assert swaps("nearly", cycle(22) * 60) == 0
+    assert swaps("nearly", cycle(25) * 60) == 1, "a little more lasting demand should be enough"
+
+
+def pass_that_reads_each_page_eight_times():
+    create("eightfold")
+    assert swaps("eightfold", [*range(256, 512)] * 40 + [*range(512)] * 40) == 0
+    assert swaps("eightfold", [page for page in range(4096) for _ in range(8)]) == 0
+    assert swaps("eightfold", [*range(512)] * 60) == 0
+    assert swaps("eightfold", [*range(256)] * 40) == 32, "a lasting shift should be followed"
+
+
+pass_over_a_group_that_is_nearly_busy_enough()
+pass_that_reads_each_page_eight_times()
