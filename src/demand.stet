@@ -52,8 +52,26 @@ pub fn Demand.is_on_trial(self, group: Int) -> Bool { @trials.has(group) }
 
 pub fn Demand.trial_count(self, group: Int) -> Size { @trials.get(group)?.count else 0 }
 
+pub spec fn Demand.first_trial_use(self, group: Int, page: Int) -> Size? {
+  (try @trials.get(group)).first_uses.get(page)
+}
+
+// The counts are as they were, and so is each trial that goes on. A new trial is empty.
+pub spec fn Demand.only_begins_or_ends_trials(self, last: Demand) -> Bool {
+  identical(self, Demand { ..last, trials: @trials }) and every group, trial in @trials {
+    if last.trials.get(group) is some(running) {
+      identical(trial, running)
+    } else {
+      trial.count == 0 and trial.first_uses.is_empty()
+    }
+  }
+}
+
 // Begins or continues a trial for each of these groups, and ends all others.
 pub fn Demand.set_on_trial(edit self, groups: Set<Int>) {
+  claim @only_begins_or_ends_trials(old self)
+  claim every group: Int { @is_on_trial(group) == groups.has(group) }
+
   @trials.retain((group, _) => groups.has(group))
   for group in groups {
     if not @trials.has(group) { @trials[group] = Trial {} }
@@ -73,21 +91,42 @@ pub spec fn Demand.would_count(self, page: Int, tier: Tier) -> Bool {
 }
 
 // What a use makes of a count.
-pub spec fn next_count(count: Int, gains_a_use: Bool, ends_round: Bool) -> Int {
+spec fn next_count(count: Int, gains_a_use: Bool, ends_round: Bool) -> Int {
   raised = if gains_a_use { count + 100 } else { count }
   if ends_round { raised * 7 / 8 } else { raised }
+}
+
+// These are the counts that one more use makes of the last ones. A use that's counted adds one to
+// its own group, and to its trial if the page was first counted there a round ago or more. All
+// counts fade together when a round ends.
+pub spec fn Demand.follows(
+  self,
+  last: Demand,
+  page: Int,
+  is_counted: Bool,
+  ends_round: Bool,
+) -> Bool {
+  own = @layout.group_of(page)
+  first = last.first_trial_use(own, page) else @now
+  has_lasted = @now - first >= round_length(@layout)
+  @layout == last.layout and @now == last.now + 1 and every group: Int {
+    gains = is_counted and group == own
+    is_tried = gains and last.is_on_trial(group)
+    @count(group) == next_count(last.count(group), gains, ends_round)
+      and @is_on_trial(group) == last.is_on_trial(group)
+      and @trial_count(group)
+        == next_count(last.trial_count(group), is_tried and has_lasted, ends_round)
+      and every used: Int {
+        @first_trial_use(group, used)
+          == if is_tried and used == page { some(first) } else { last.first_trial_use(group, used) }
+      }
+  }
 }
 
 // Notes a use of a page whose home is in this tier. Returns true if that ended a round.
 pub fn Demand.record(edit self, page: Int, tier: Tier) -> Bool {
   spec is_counted = (old self).would_count(page, tier)
-  claim @layout == old @layout and @now == old @now + 1
-
-  // A use that counts adds one to its own group, and all groups fade together when a round ends.
-  claim every group: Int {
-    spec gains = is_counted and group == @layout.group_of(page)
-    @count(group) == next_count((old self).count(group), gains, result)
-  }
+  claim @follows(old self, page, is_counted, result)
 
   // A round ends when it has had its number of counted uses, and no sooner.
   spec counted = old @counted_this_round + if is_counted { 1 } else { 0 }

@@ -2,19 +2,54 @@
 import ./costs { Costs }
 import ./demand { Demand }
 import ./homes { Homes, Tier }
-import ./policy { Proposal }
+import ./one_pass { can_become, only_passes_over, uses_of }
+import ./policy { Proposal, has_passed, is_justified, lead, repays }
 
 pub type Planner {
   pub readonly demand: Demand,
   pub readonly costs: Costs,
   pub readonly is_review_due: Bool = false,
   pub readonly plan: Deque<Proposal> = Deque(),  // The first is the one that's being carried out.
+  // For each use so far, its page and the counts just before it.
+  pages: ProofOnly<List<Int>> = proof_only([]),
+  counts_before: ProofOnly<List<Demand>> = proof_only([]),
 }
+  claim @pages.size == @counts_before.size
+  claim every start, before in @counts_before { can_become(before, @pages[start..], @demand) }
+  // Only a review adds to the plan, or puts a group on trial.
+  claim every method except [review] {
+    (every move in @plan { (old @plan).items().has(move) }) and every group: Int {
+      @demand.is_on_trial(group) == (old @demand).is_on_trial(group)
+    }
+  }
 
 pub fn Planner.new(take demand: Demand, costs: Costs) -> Planner { Planner { demand, costs } }
 
 pub fn Planner.note_use(edit self, page: Int, tier: Tier) {
-  if @demand.record(page, tier) { @is_review_due = true }
+  claim Demand.record.calls.size == 1 and Demand.record(_, page, tier) returned _
+  claim @is_review_due == (old @is_review_due or Demand.record returned true)
+  claim @pages == old @pages + [page]
+
+  spec last = @demand
+  spec pages = @pages
+  ends_round = @demand.record(page, tier)
+  if ends_round { @is_review_due = true }
+
+  @pages = proof_only(pages + [page])
+  @counts_before = proof_only(@counts_before + [last])
+  prove every start, before in @counts_before { can_become(before, @pages[start..], @demand) } by {
+    one_pass.at_first(last)
+    one_pass.after_a_use(
+      before,
+      pages[start..],
+      last,
+      page,
+      @demand,
+      last.would_count(page, tier),
+      ends_round,
+    )
+    prove @pages[start..] == pages[start..] + [page]
+  }
 }
 
 // A review follows each round, but waits until the last plan has been carried out.
@@ -24,14 +59,84 @@ pub fn Planner.can_review(self) -> Bool { @is_review_due and @plan.is_empty() }
 // review finds it worth a swap.
 pub fn Planner.review(edit self, homes: Homes) {
   require @can_review()
+  claim every move in @plan { is_justified(@demand, @costs, move.group, move.evicts) }
+
+  // A pass may begin at any use. If it's all that a group has had since, then that group displaces
+  // another only if it was on trial before the pass.
+  claim every start, before in @counts_before {
+    every move in @plan {
+      if move.evicts is not none and only_passes_over(@demand.layout, @pages[start..], move.group) {
+        before.is_on_trial(move.group)
+      }
+    }
+  } by {
+    one_pass.a_pass_confirms_nothing(before, @pages[start..], old @demand, move.group)
+  }
+
+  // If the pass used each page once, the group is only moved in if that was already worth its cost.
+  // So it never displaces a group that was used as much, and never earns even a free slot.
+  claim every start, before in @counts_before {
+    every move in @plan {
+      spec size = @demand.layout.group_pages
+      spec earned = lead(before, move.group, move.evicts)
+      if uses_of(@demand.layout, @pages[start..], move.group) <= size {
+        earned > 0 and repays(earned, size, @costs, move.evicts)
+      }
+    }
+  } by {
+    one_pass.a_pass_pays_for_nothing(
+      before,
+      @pages[start..],
+      old @demand,
+      @costs,
+      move.group,
+      move.evicts,
+    )
+  }
+
+  // The plan has just the worthwhile moves that need no trial or have passed it, and the groups on
+  // trial are just those that are worth a swap.
+  spec last = old @demand
+  spec paying = policy.plan(last, homes, old @costs)
+  claim every move: Proposal {
+    @plan.items().has(move) == (paying.has(move) and has_passed(last, @costs, move))
+  }
+
+  claim every group: Int {
+    @demand.is_on_trial(group)
+      == paying.any(move => move.group == group and move.evicts is not none)
+  }
+
+  claim @demand.only_begins_or_ends_trials(last)
 
   worthwhile = policy.plan(@demand, homes, @costs)
+  for at, proposal in worthwhile {
+    invariant every move: Proposal {
+      @plan.items().has(move) == (worthwhile[..at].has(move) and has_passed(@demand, @costs, move))
+    }
+
+    if proposal.is_confirmed(@demand, @costs) { @plan.push_back(proposal) }
+  }
+
   swaps = worthwhile.filter(move => move.evicts is not none)
-  @plan = Deque.of(worthwhile.filter(move => move.is_confirmed(@demand, @costs)))
   @demand.set_on_trial(Set.of(swaps.map(swap => swap.group)))
   @is_review_due = false
+
+  prove every move in @plan {
+    is_justified(last, @costs, move.group, move.evicts)
+      and (move.evicts is none or last.trial_count(move.group) > 0)
+  }
+
+  prove every start, before in @counts_before { can_become(before, @pages[start..], @demand) } by {
+    one_pass.after_a_review(before, @pages[start..], last, @demand)
+  }
 }
 
-pub fn Planner.finish_first(edit self) { _ = @plan.pop_front() }
+pub fn Planner.finish_first(edit self) {
+  require not @plan.is_empty()
+  claim @plan.items() == (old @plan).items()[1..]
+
+  _ = @plan.pop_front()
+}
 
 pub fn Planner.has_work(self) -> Bool { @is_review_due or not @plan.is_empty() }

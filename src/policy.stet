@@ -123,7 +123,7 @@ pub fn proposals(demand: Demand, homes: Homes, costs: Costs) -> List<Proposal> {
   slots = openings(demand, homes)
   List.filled_by(
     min(groups.size, slots.size),
-    rank => weigh(demand, costs, groups[rank], slots[rank].slot, slots[rank].evicts),
+    rank => weigh(demand, costs, groups[rank], demand.count(groups[rank]), slots[rank]),
   )
 }
 
@@ -177,12 +177,14 @@ proof fn a_better_pair_pays(
   claim is_worthwhile(demand, costs, demand.count(busier), easier)
 }
 
-fn weigh(demand: Demand, costs: Costs, group: Int, slot: Int, evicts: Int?) -> Proposal {
-  claim result.group == group and result.slot == slot and result.evicts == evicts
-  claim result.pays() == is_worthwhile(demand, costs, demand.count(group), evicts)
-  claim if result.pays() { is_justified(demand, costs, group, evicts) }
+fn weigh(demand: Demand, costs: Costs, group: Int, count: Size, opening: Opening) -> Proposal {
+  claim result.group == group and result.slot == opening.slot and result.evicts == opening.evicts
+  claim result.pays() == is_worthwhile(demand, costs, count, opening.evicts)
+  claim if result.pays() and count == demand.count(group) {
+    is_justified(demand, costs, group, opening.evicts)
+  }
 
-  count = demand.count(group)
+  Opening { slot, evicts } = opening
   evicted_count = if evicts is some(evicted) { demand.count(evicted) } else { 0 }
   savings = expected_savings(demand.layout, costs, count, evicted_count)
   cost = costs.of_move(demand.layout) * if evicts is none { 1 } else { 2 }
@@ -203,7 +205,17 @@ fn expected_savings(layout: Layout, costs: Costs, count: Size, evicted_count: Si
 }
 
 // Taking a free slot harms nobody, but a swap has to pay on the newcomer's trial count too.
+pub spec fn has_passed(demand: Demand, costs: Costs, move: Proposal) -> Bool {
+  move.evicts is none or is_worthwhile(demand, costs, demand.trial_count(move.group), move.evicts)
+}
+
 pub fn Proposal.is_confirmed(self, demand: Demand, costs: Costs) -> Bool {
+  claim result == has_passed(demand, costs, self)
+  claim if result and @evicts is not none { demand.trial_count(@group) > 0 }
+
   @evicts is none
-    or expected_savings(demand.layout, costs, demand.trial_count(@group), @evicted_count) > @cost
+    or weigh(demand, costs, @group, demand.trial_count(@group), Opening {
+      slot: @slot,
+      evicts: @evicts,
+    }).pays()
 }
