@@ -4,6 +4,7 @@ import bytes
 import io
 import ./blocks
 import ./demand { Demand }
+import ./homes { Tier }
 import ./layout { Layout }
 import ./planner { Planner }
 import ./policy { Proposal }
@@ -37,6 +38,11 @@ pub unique type Engine {
   pub readonly tally: Tally = Tally {},
   writes_meanwhile: Int = 0,
 }
+  // Only a write changes a page.
+  claim every method except [write] {
+    @layout() == (old self).layout()
+      and every page in 0..@layout().pages { @store.held(page) == (old @store).held(page) }
+  }
 
 const counts_label = u64.max_value() - 1
 
@@ -71,7 +77,16 @@ fn Engine.save_counts(self) {
   io.save(counts_path(@store.folder), blocks.seal(counts_label, bytes.encode(@planner.demand)))
 }
 
+// The planner has been told of one use, which was of this page in this file.
+spec fn is_noted_once(page: Int, tier: Tier) -> Bool {
+  Planner.note_use.calls.size == 1 and Planner.note_use(_, page, tier) returned _
+}
+
 pub fn Engine.read(edit self, page: Int) -> List<u8> {
+  claim if succeeds { Store.read(_, page) returned result }
+  claim if succeeds { is_noted_once(page, @store.homes.home_of(page).tier) }
+  claim if fails { Planner.note_use never called }
+
   contents = @store.read(page)
   @note_use(page)
   contents
@@ -80,6 +95,8 @@ pub fn Engine.read(edit self, page: Int) -> List<u8> {
 // The write is durable once this returns.
 pub fn Engine.write(edit self, page: Int, contents: [u8]) {
   claim if succeeds { Store.write(_, page, contents) returned _ }
+  claim if succeeds { is_noted_once(page, @store.homes.home_of(page).tier) }
+  claim if fails { Planner.note_use never called }
 
   @store.write(page, contents)
   @note_use(page)
@@ -100,7 +117,27 @@ fn Engine.note_use(edit self, page: Int) {
 
 // Does one step of moving, if there's any to do. Call it between reads and writes.
 pub fn Engine.work(edit self) -> Outcome? {
+  claim Planner.note_use never called
+  claim before Planner.review(_, homes) { identical(homes, old @store.homes) }
+  claim if succeeds and (old @planner).can_review() { Planner.review returned _ }
+
   if @planner.can_review() { @review() }
+  @follow_plan()
+}
+
+fn Engine.follow_plan(edit self) -> Outcome? {
+  // A move is begun only for the plan's first proposal: its newcomer in, or the slot's group out.
+  claim before Store.begin_move(_, move) {
+    (old @planner.plan).first() is some(next)
+      and move.slot == next.slot
+      and if move.to is :fast { move.group == next.group } else { next.evicts == move.group }
+  }
+
+  // The proposal is worked on, and stays in the plan, until its newcomer is in the fast file.
+  claim if succeeds and (old @planner.plan).first() is some(next) {
+    spec done = if @store.homes.slot_of.has(next.group) { 1 } else { 0 }
+    Store.continue_move returned _ and @planner.plan.items() == (old @planner.plan).items()[done..]
+  }
 
   proposal = try @planner.plan.first()
   if @store.transfer is none {
@@ -129,6 +166,9 @@ fn Engine.review(edit self) {
 
 // Finishes the moves that are due, and saves the counts. The engine may still be used afterward.
 pub fn Engine.settle(edit self) -> List<Outcome> {
+  claim Planner.note_use never called
+  claim if succeeds { not @planner.has_work() }
+
   var outcomes = List<Outcome>()
   while @planner.has_work() {
     if @work() is some(outcome) { outcomes.push(outcome) }

@@ -2,10 +2,12 @@ import cli
 import io
 import system
 import ./costs { Costs, Micros }
-import ./engine
+import ./engine { Engine }
+import ./homes { Homes }
 import ./journal { Journal }
 import ./layout { Layout, PageCount }
 import ./page_files { Damaged, PageFiles }
+import ./planner { Planner }
 import ./replay
 import ./report
 import ./session { BadRequest }
@@ -17,6 +19,11 @@ claim never uses io.File.write_at except [PageFiles.write_block, Journal.append]
 claim never uses PageFiles.write_block except [PageFiles.write, PageFiles.copy_page]
 claim never uses Journal.append except [Store.write, Store.commit_move]
 claim never uses journal.start except [store.create, Store.checkpoint]
+claim never uses Homes.apply except [store.open, Store.commit_move]
+
+// Only reads and writes are counted, and only the plan moves pages.
+claim never uses Planner.note_use except [Engine.read, Engine.write]
+claim never uses Store.begin_move except [Engine.follow_plan]
 
 // Keeps pages in a small fast file and a large slow one, and moves them to follow lasting demand.
 type Command =

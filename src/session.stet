@@ -34,6 +34,8 @@ pub fn run(folder: Path) {
 // Each answer is sent at once, since the caller may be waiting for it.
 fn answer(edit opened: Engine, request: Request) {
   claim before io.write_stdout { request is :read(_) or Engine.write returned _ }
+  claim before Engine.write(_, page, contents) { request == :write(page, contents) }
+  claim Engine.read.calls.size + Engine.write.calls.size <= 1
 
   match request {
     :read(page) => {

@@ -39,6 +39,10 @@ pub unique type Store {
     @homes.allows(move) and 0 <= pages_copied <= @homes.layout.group_pages
   }
   claim @is_unsettled or @is_copy_current()
+  // The move that's under way is the one that was begun.
+  claim every method except [begin_move] {
+    @transfer is none or @transfer?.move == (old @transfer)?.move
+  }
   // Only a write changes what's at a page's official home. No step of a move does, even the last.
   claim every method except [write] {
     @homes.layout == old @homes.layout
@@ -231,6 +235,7 @@ pub fn Store.unofficial_copy_of(self, page: Int) -> Place? {
 
 pub fn Store.begin_move(edit self, move: Move) {
   require @transfer is none, @homes.allows(move)
+  claim @transfer?.move == move
 
   @transfer = Transfer { move }
 }
