@@ -108,5 +108,6 @@ pub proof fn a_pass_pays_for_nothing(
     earned > 0 and repays(earned, size, costs, evicts)
   }
 
+  // The policy gives no credit for one use of each page, and the pass has added no more than that.
   policy.a_greater_lead_repays(lead(after, group, evicts) - 100 * size, earned, size, costs, evicts)
 }

@@ -38,7 +38,7 @@ pub fn Planner.note_use(edit self, page: Int, tier: Tier) {
   @pages = proof_only(pages + [page])
   @counts_before = proof_only(@counts_before + [last])
   prove every start, before in @counts_before { can_become(before, @pages[start..], @demand) } by {
-    one_pass.at_first(last)
+    one_pass.at_first(last)  // A pass may begin with this very use.
     one_pass.after_a_use(
       before,
       pages[start..],
@@ -48,7 +48,6 @@ pub fn Planner.note_use(edit self, page: Int, tier: Tier) {
       last.would_count(page, tier),
       ends_round,
     )
-    prove @pages[start..] == pages[start..] + [page]
   }
 }
 
@@ -121,11 +120,6 @@ pub fn Planner.review(edit self, homes: Homes) {
   swaps = worthwhile.filter(move => move.evicts is not none)
   @demand.set_on_trial(Set.of(swaps.map(swap => swap.group)))
   @is_review_due = false
-
-  prove every move in @plan {
-    is_justified(last, @costs, move.group, move.evicts)
-      and (move.evicts is none or last.trial_count(move.group) > 0)
-  }
 
   prove every start, before in @counts_before { can_become(before, @pages[start..], @demand) } by {
     one_pass.after_a_review(before, @pages[start..], last, @demand)

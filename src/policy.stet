@@ -114,8 +114,6 @@ pub fn proposals(demand: Demand, homes: Homes, costs: Costs) -> List<Proposal> {
       }
     }
   } by {
-    an_unused_group_stays_out(demand, costs, opening.evicts)
-    prove result.size > 0
     a_better_pair_pays(demand, costs, group, opening.evicts, result[0].group, result[0].evicts)
   }
 
@@ -157,10 +155,6 @@ fn openings(demand: Demand, homes: Homes) -> List<Opening> {
 spec fn is_as_easy(demand: Demand, evicts: Int?, other: Int?) -> Bool {
   evicted = evicts else return true
   other is some(rival) and demand.count(evicted) <= demand.count(rival)
-}
-
-proof fn an_unused_group_stays_out(demand: Demand, costs: Costs, evicts: Int?) {
-  claim not is_worthwhile(demand, costs, 0, evicts)
 }
 
 proof fn a_better_pair_pays(

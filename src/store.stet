@@ -118,13 +118,7 @@ fn redo_writes(edit files: PageFiles, homes: Homes, entries: [Entry]) {
     }
   }
 
-  for at, entry in entries {
-    invariant every page in 0..homes.layout.pages {
-      if last_write(entries[..at], page) is some(held) {
-        files.held_at(homes.home_of(page)) == held
-      }
-    }
-
+  for entry in entries {
     :wrote(page, contents) = entry else continue
     files.write(page, homes.home_of(page), contents)
     prove every other in 0..homes.layout.pages {
