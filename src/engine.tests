@@ -83,8 +83,25 @@ test "after a kill, older counts don't undo a swap" {
   _ = take engine
 
   var reopened = open("store")
-  reopened.use_steadily([50], 100)
+  reopened.use_steadily([50], 1000)  // This is long enough for a trial.
   expect reopened.fast_groups() == [50, 70] and reopened.tally.move_cost == 0
+}
+
+test "the counts are saved before a move begins" {
+  var engine = new_engine()
+  for _ in 0..128 { _ = engine.read(0) }
+  _ = engine.work()
+  _ = take engine
+  expect open("store").planner.demand.count(0) == 5600
+}
+
+test "counts from a store of another shape aren't used" with Log = FakeLog {} {
+  var engine = new_engine()
+  engine.visit(0)
+  _ = engine.settle()
+  store.create("other", Layout { ..small, pages: 8 })
+  io.copy_file("store/counts", "other/counts")
+  expect open("other").planner.demand.now == 0 and Log.lines.size == 1
 }
 
 test "damaged counts start again, with a warning" with Log = FakeLog {} {

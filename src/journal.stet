@@ -42,6 +42,8 @@ pub fn start(path: Path, snapshot: Snapshot) -> Journal {
 
 // Returns the journal and what it holds, all of which is durable by then.
 pub fn open(path: Path) -> (Journal, Snapshot, List<Entry>) {
+  claim if succeeds { io.sync_parent(path) returned _ }
+
   saved = io.read(path)
   payload = blocks.unseal(header_label, saved)
     else fail Damaged { what: "the journal's map fails its checksum" }

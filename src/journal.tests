@@ -64,3 +64,9 @@ test "an entry whose sync failed is durable if the next open finds it" {
   Disk.restart(each(0..4))
   expect saved_entries() == samples[..1]
 }
+
+test "a last entry that's intact but can't be understood isn't dropped as a torn one" {
+  journal = start("journal", snapshot)
+  journal.file.add(blocks.seal(journal.entry_label, "junk"))
+  expect saved_entries() fails Damaged { what: "entry 1 of the journal is in an unknown format" }
+}

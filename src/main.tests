@@ -160,6 +160,17 @@ test "a swap waits for its trial, which goes on from one command to the next" wi
   })
 }
 
+test "read and write each count as one use, and status and check as none" with scenarios {
+  with_store(() => {
+    _ = run_command("run store", input: warm_up)
+    for command in ["read store 2", "write store 3", "check store", "status store"] {
+      expect run_command(command).exit_code == 0
+    }
+
+    expect run_command("status store").stdout.lines()[3] == "  slot 0: pages 2-3 (count 58)"
+  })
+}
+
 test "check names each damaged page" with scenarios {
   with_store(() => {
     expect run_command("check store") == CommandResult { stdout: "every page is intact\n" }
@@ -245,6 +256,16 @@ test "two commands at once act as if one ran after the other" (
       reads: ["read store 1"],
       first_input: "first",
       second_input: "second",
+    )
+  )
+}
+
+test "of two creations at once, one makes the whole store and the other is refused" with scenarios {
+  with_machine(
+    () => check_concurrent(
+      create_small,
+      "create store --pages 4 --fast-pages 4 --group-pages 1",
+      reads: ["status store", "check store"],
     )
   )
 }

@@ -34,3 +34,9 @@ test "a file of the wrong size is refused" {
   io.open_to_write(path_of("store", each(Tier.all))).resize(4096)
   expect open("store", small) fails Damaged { .. }
 }
+
+test "a file that's cut short while it's open is damaged" {
+  files = new_files()
+  io.open_to_write(path_of("store", :slow)).resize(4096)
+  expect files.read(5, slow_5) fails Damaged { what: "the slow file has been cut short" }
+}

@@ -39,6 +39,15 @@ pub unique type Store {
     @homes.allows(move) and 0 <= pages_copied <= @homes.layout.group_pages
   }
   claim @is_unsettled or @is_copy_current()
+  // If the disk fails during a change, no more is written until the store is opened again.
+  claim every method except [read, write] {
+    if fails { @is_unsettled }
+  }
+  claim every method except [end_change] {
+    if old @is_unsettled {
+      @is_unsettled and io.File.write_at never called and journal.start never called
+    }
+  }
   // The move that's under way is the one that was begun.
   claim every method except [begin_move] {
     @transfer is none or @transfer?.move == (old @transfer)?.move
@@ -177,6 +186,7 @@ pub fn Store.write(edit self, page: Int, contents: [u8]) {
   }
 
   claim before PageFiles.write { Journal.append returned _ }
+  claim if fails io.Error { @is_unsettled }
 
   // The page's home gets these contents, and no other page changes.
   claim if succeeds {

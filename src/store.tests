@@ -228,3 +228,13 @@ test "a long journal is emptied, even in the middle of a move" {
   store.finish_move()
   expect store.read(0) == "1030".bytes
 }
+
+test "a journal that's long with moves alone is emptied too" {
+  var store = new_store()
+  for turn in 0..1030 {
+    store.begin_move(Move { group: 0, slot: 0, to: Tier.all[turn % 2] })
+    store.finish_move()
+  }
+
+  expect io.read("store/journal").size == 7 * 4096
+}
