@@ -38,7 +38,7 @@ pub fn Demand.new(layout: Layout) -> Demand { Demand { layout, counts: Map(), st
 
 // A round is long enough for a working set that fills the fast file to be used twice over.
 pub fn round_length(layout: Layout) -> Int {
-  claim result >= 64 and result >= 2 * layout.fast_size()
+  claim result >= 64 and 2 * layout.fast_size() <= result <= max(2 * layout.fast_limit, 64)
 
   max(2 * layout.fast_size(), 64)
 }

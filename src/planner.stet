@@ -29,6 +29,7 @@ pub fn Planner.note_use(edit self, page: Int, tier: Tier) {
   claim Demand.record.calls.size == 1 and Demand.record(_, page, tier) returned _
   claim @is_review_due == (old @is_review_due or Demand.record returned true)
   claim @pages == old @pages + [page]
+  claim identical(@counts_before, old @counts_before + [old @demand])
 
   spec last = @demand
   spec pages = @pages

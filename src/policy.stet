@@ -207,9 +207,6 @@ pub fn Proposal.is_confirmed(self, demand: Demand, costs: Costs) -> Bool {
   claim result == has_passed(demand, costs, self)
   claim if result and @evicts is not none { demand.trial_count(@group) > 0 }
 
-  @evicts is none
-    or weigh(demand, costs, @group, demand.trial_count(@group), Opening {
-      slot: @slot,
-      evicts: @evicts,
-    }).pays()
+  opening = Opening { slot: @slot, evicts: @evicts }
+  @evicts is none or weigh(demand, costs, @group, demand.trial_count(@group), opening).pays()
 }

@@ -38,5 +38,14 @@ def pass_that_reads_each_page_eight_times():
     assert swaps("eightfold", [*range(256)] * 40) == 32, "a lasting shift should be followed"
 
 
+def pass_that_takes_several_commands():
+    create("pieces")
+    assert swaps("pieces", [*range(256, 512)] * 40 + [*range(512)] * 40) == 0
+    pages = [page for page in range(4096) for _ in range(8)]
+    for start in range(0, len(pages), 900):
+        assert swaps("pieces", pages[start : start + 900]) == 0
+
+
 pass_over_a_group_that_is_nearly_busy_enough()
 pass_that_reads_each_page_eight_times()
+pass_that_takes_several_commands()
