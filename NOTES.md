@@ -1,11 +1,15 @@
 # Notes
 
 ## Open questions
-- **What counts as a single pass?** SPEC.md doesn't say. Here it's one use of each page, in any
-  order, with or without other traffic beside it. Several quick uses of a page are ignored too,
-  unless that page was in use anyway. Then they count as demand.
-- **May a move be made during a pass?** Here it may, if the newcomer had earned it before the pass
-  began. Nothing can tell a pass's first uses from ordinary ones.
+- **What counts as a single pass?** SPEC.md doesn't say. Here it's one visit to each page, in any
+  order, with or without other traffic beside it. A visit may be several uses, if they're less than
+  a round apart. Uses that are further apart are demand.
+- **May a move be made during a pass?** Here it may, since nothing can tell a pass's first uses from
+  ordinary ones. So a pass can finish the trial of a swap that steady use had already made
+  worthwhile, even if that trial would have lapsed. At the default sizes, with a slow group about
+  1.5 times as busy as the fast ones, a pass of eight reads a page sometimes does.
+- **Is rule 4 worth slower swaps?** Here it is. Trials add a fifth to the simulated cost of the
+  `shift` workload.
 - **Does the journal count toward the fast file's limit?** Here it doesn't. It's a third file, which
   holds the map and about 4 MiB of recent changes (or as much as the map, if that's larger).
 
@@ -22,6 +26,8 @@
 - A round is twice as many counted uses as the fast file has pages, and at least 64. Time on the
   clock plays no part.
 - A slow page that goes unused for four rounds' worth of uses is new again.
+- A trial ends at the first review that doesn't find its group worth a swap. `status` calls a swap
+  that hasn't passed its trial "worth moving if it lasts".
 - A group leaves the fast file only to make room for another.
 - A store's sizes and costs are fixed when it's created, and both files are written out in full then.
   The fast file is rounded down to whole groups, and the slow file up.
@@ -31,8 +37,9 @@
 - `create` and `replay` refuse a folder that has a store's files, unless its creation was interrupted.
 - A command waits for as long as another has the store open.
 - A command finishes the moves that are due before it exits. Only `run` and `replay` explain them.
-- `read`, `write` and `run` add to the counts, and `status` and `check` don't. The counts are saved
-  when a command ends well, and before any move, so a kill or an error forgets the uses since then.
+- `read`, `write` and `run` add to the counts, and `status` and `check` don't. The counts and trials
+  are saved when a command ends well, and before any move, so a kill or an error forgets the uses
+  since then.
 - If the counts can't be saved, the command exits with 3, even though its read or write was done.
 - Damaged counts start again from zero, with a warning.
 - A write that wasn't confirmed is either made whole or not made at all.
