@@ -239,6 +239,15 @@ test "a replay never writes over an existing store" with scenarios {
   })
 }
 
+test "a creation doesn't take over a file that was in its folder" with scenarios {
+  with_machine(() => {
+    name = each("counts", "journal.draft")
+    write_file("store/{name}", "my own notes")
+    expect run_command(create_small) == failure(1, "that folder already has a store's files")
+    expect read_file_bytes("store/{name}") == "my own notes".bytes
+  })
+}
+
 table Concurrent | arguments: Str {
   create         | "create store"
   write          | "write store 1"
