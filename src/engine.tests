@@ -110,3 +110,29 @@ test "damaged counts start again, with a warning" with Log = FakeLog {} {
   expect open("store").planner.demand.now == 0
   expect Log.lines.size == 1
 }
+
+fn create_and_use(folder: Path) {
+  store.create(folder, Layout { ..small, pages: 8 })
+  var engine = open(folder)
+  engine.write(0, "page")
+  _ = engine.settle()
+}
+
+const max_changes = 60
+
+// The names come from a store that's stopped at each point, so a new kind of file is covered too.
+test "no file that a store makes replaces one that was there" {
+  io.make_folders("sample")
+  changes = each(0..=max_changes)
+  Disk.failing_changes = [changes]
+  create_and_use("sample") catch io.Error { .. } { expect changes < max_changes }
+  Disk.failing_changes = []
+
+  for name in io.list_names("sample") {
+    folder: Path = "has-{name}"
+    io.make_folders(folder)
+    io.save("{folder}/{name}", "mine")
+    create_and_use(folder) catch store.Refusal(_) {}
+    expect io.read("{folder}/{name}") == "mine".bytes
+  }
+}
