@@ -34,7 +34,8 @@
 - A store has at most a billion pages, and a page costs at most a second, so that sums fit in 64 bits.
 - A move is charged a read and a write for each page, one slow write for its journal entry, and one
   more write for each write that has to be repeated in the copy. The journal's other work is free.
-- `create` and `replay` refuse a folder that has a store's files, unless its creation was interrupted.
+- `create` and `replay` refuse a folder that has a file called `journal`, `journal.draft`, `counts`,
+  `fast.pages` or `slow.pages`, unless an interrupted creation left it there.
 - A command waits for as long as another has the store open.
 - A command finishes the moves that are due before it exits. Only `run` and `replay` explain them.
 - `read`, `write` and `run` add to the counts, and `status` and `check` don't. The counts and trials

@@ -8,7 +8,7 @@ import ./homes { Tier }
 import ./layout { Layout }
 import ./planner { Planner }
 import ./policy { Proposal }
-import ./store { Store }
+import ./store { Store, counts_path }
 
 // What has been done since the engine was opened. The costs are simulated microseconds.
 pub data Tally {
@@ -45,8 +45,6 @@ pub unique type Engine {
   }
 
 const counts_label = u64.max_value() - 1
-
-fn counts_path(folder: Path) -> Path { "{folder}/counts" }
 
 pub fn open(folder: Path) -> Engine {
   opened = store.open(folder)

@@ -40,6 +40,12 @@ pub fn start(path: Path, snapshot: Snapshot) -> Journal {
   }
 }
 
+// Whether `start` made this file for a new store, whose map fits in one block.
+pub fn is_draft(path: Path) -> Bool {
+  block = io.open(path).read_exact(0, blocks.size) else return false
+  blocks.unseal(header_label, block) is not none
+}
+
 // Returns the journal and what it holds, all of which is durable by then.
 pub fn open(path: Path) -> (Journal, Snapshot, List<Entry>) {
   claim if succeeds { io.sync_parent(path) returned _ }

@@ -72,21 +72,31 @@ pub spec fn Store.held(self, page: Int) -> Held { @files.held_at(@homes.home_of(
 
 fn journal_path(folder: Path) -> Path { "{folder}/journal" }
 
+fn draft_path(folder: Path) -> Path { "{folder}/journal.draft" }
+
+// The engine keeps its counts of use here.
+pub fn counts_path(folder: Path) -> Path { "{folder}/counts" }
+
+// Whether a new store would replace any file but those of a creation that was interrupted.
+fn is_taken(folder: Path) -> Bool {
+  if io.exists(journal_path(folder)) or io.exists(counts_path(folder)) { return true }
+  if io.exists(draft_path(folder)) { return not journal.is_draft(draft_path(folder)) }
+  Tier.all.any(tier => io.exists(page_files.path_of(folder, tier)))
+}
+
 // The journal is written first, under a draft's name, and renamed last. So the files of a creation
 // that was interrupted can be told from those of a store that has lost its journal.
 pub fn create(folder: Path, layout: Layout, costs: Costs = Costs {}) {
   io.make_folders(folder)
   _lock = io.lock("{folder}/")
-  draft: Path = "{folder}/journal.draft"
-  has_pages = Tier.all.any(tier => io.exists(page_files.path_of(folder, tier)))
-  if io.exists(journal_path(folder)) or (has_pages and not io.exists(draft)) {
+  if is_taken(folder) {
     io.sync(folder)  // An interrupted creation may have finished all but this.
     fail Refusal.already_exists
   }
 
-  _ = journal.start(draft, Snapshot { layout, costs, promotions: [] })
+  _ = journal.start(draft_path(folder), Snapshot { layout, costs, promotions: [] })
   page_files.create(folder, layout)
-  io.rename(draft, journal_path(folder))
+  io.rename(draft_path(folder), journal_path(folder))
 }
 
 // Waits until nobody else has the store open, and recovers it if the last run didn't close it.
