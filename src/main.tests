@@ -278,3 +278,14 @@ test "of two creations at once, one makes the whole store and the other is refus
     )
   )
 }
+
+test "a write can't get in between a replay's creation and its workload" with scenarios {
+  with_machine(
+    () => check_concurrent(
+      "replay store steady --pages 1 --group-pages 1 --writes 0 --quiet",
+      "write store 0",
+      reads: ["read store 0"],
+      second_input: "mine",
+    )
+  )
+}
