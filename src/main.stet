@@ -102,6 +102,9 @@ fn check_pages(folder: Path) {
 }
 
 fn perform(command: Command) {
+  // A command has one turn at the store, so no other can come between two parts of it.
+  claim io.lock.calls.size <= 1
+
   match command {
     :create(folder, options) => create_store(folder.path(), options)
     :write(folder, page) => write_page(folder.path(), page)
