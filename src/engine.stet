@@ -46,8 +46,9 @@ pub unique type Engine {
 
 const counts_label = u64.max_value() - 1
 
-pub fn open(folder: Path) -> Engine {
-  opened = store.open(folder)
+pub fn open(folder: Path) -> Engine { Engine(store.open(folder)) }
+
+pub fn Engine.new(take opened: Store) -> Engine {
   planner = Planner(load_counts(opened), opened.costs)
   Engine { store: opened, planner }
 }

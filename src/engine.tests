@@ -9,8 +9,7 @@ with Fs, Disk, FileInfo, FileControl = FakeDisk.new()
 const small = Layout { pages: 400, fast_limit: 8, group_pages: 4 }
 
 fn new_engine() -> Engine {
-  store.create("store", small, Costs { fast: 1, slow: 10 })
-  open("store")
+  Engine(store.create("store", small, Costs { fast: 1, slow: 10 }))
 }
 
 fn Engine.visit(edit self, page: Int) {
@@ -99,7 +98,7 @@ test "counts from a store of another shape aren't used" with Log = FakeLog {} {
   var engine = new_engine()
   engine.visit(0)
   _ = engine.settle()
-  store.create("other", Layout { ..small, pages: 8 })
+  _ = store.create("other", Layout { ..small, pages: 8 })
   io.copy_file("store/counts", "other/counts")
   expect open("other").planner.demand.now == 0 and Log.lines.size == 1
 }
@@ -112,8 +111,7 @@ test "damaged counts start again, with a warning" with Log = FakeLog {} {
 }
 
 fn create_and_use(folder: Path) {
-  store.create(folder, Layout { ..small, pages: 8 })
-  var engine = open(folder)
+  var engine = Engine(store.create(folder, Layout { ..small, pages: 8 }))
   engine.write(0, "page")
   _ = engine.settle()
 }

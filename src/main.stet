@@ -19,7 +19,7 @@ claim never uses io.File.write_at except [PageFiles.write_block, Journal.append]
 claim never uses PageFiles.write_block except [PageFiles.write, PageFiles.copy_page]
 claim never uses Journal.append except [Store.write, Store.commit_move]
 claim never uses journal.start except [store.create, Store.checkpoint]
-claim never uses Homes.apply except [store.open, Store.commit_move]
+claim never uses Homes.apply except [store.rebuild_map, Store.commit_move]
 
 // Only reads and writes are counted, and only the plan moves pages.
 claim never uses Planner.note_use except [Engine.read, Engine.write]
@@ -55,7 +55,7 @@ table Exit | code: u8 {
   damaged  | 4
 }
 
-fn create_store(folder: Path, options: CreateOptions) {
+fn create_store(folder: Path, options: CreateOptions) -> Store {
   CreateOptions { pages, fast_pages, group_pages, fast_cost, slow_cost } = options
   layout = Layout { pages, fast_limit: fast_pages, group_pages }
   store.create(folder, layout, Costs { fast: fast_cost, slow: slow_cost })
@@ -106,16 +106,14 @@ fn perform(command: Command) {
   claim io.lock.calls.size <= 1
 
   match command {
-    :create(folder, options) => create_store(folder.path(), options)
+    :create(folder, options) => { _created = create_store(folder.path(), options) }
     :write(folder, page) => write_page(folder.path(), page)
     :read(folder, page) => read_page(folder.path(), page)
     :run(folder) => session.run(folder.path())
     :status(folder) => io.write_stdout(report.status(engine.open(folder.path())))
     :check(folder) => check_pages(folder.path())
-    :replay(folder, workload, shape, options) => {
-      create_store(folder.path(), shape)
-      replay.run(folder.path(), workload, options)
-    }
+    :replay(folder, workload, shape, options) =>
+      replay.run(create_store(folder.path(), shape), workload, options)
   }
 }
 

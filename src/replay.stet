@@ -5,6 +5,7 @@ import random
 import ./engine { Engine, Outcome }
 import ./page_files { Damaged }
 import ./report
+import ./store { Store }
 import ./workload { Phase, Workload }
 
 pub type Percent = Int where 0 <= it <= 100
@@ -25,8 +26,8 @@ unique type Replay {
 }
 
 // The store has to be a new one, since the workload writes over its pages.
-pub fn run(folder: Path, workload: Workload, options: Options) {
-  var replay = Replay { options, engine: engine.open(folder), rng: random.new(options.seed) }
+pub fn run(take created: Store, workload: Workload, options: Options) {
+  var replay = Replay { options, engine: Engine(created), rng: random.new(options.seed) }
   for phase in workload.phases(replay.engine.layout(), edit replay.rng) { replay.play(phase) }
 
   for page, _ in replay.written { replay.verify(page, replay.engine.store.read(page)) }

@@ -84,11 +84,13 @@ fn is_taken(folder: Path) -> Bool {
   Tier.all.any(tier => io.exists(page_files.path_of(folder, tier)))
 }
 
+// Returns the new store, open, before anyone else has had a turn at it.
+//
 // The journal is written first, under a draft's name, and renamed last. So the files of a creation
 // that was interrupted can be told from those of a store that has lost its journal.
-pub fn create(folder: Path, layout: Layout, costs: Costs = Costs {}) {
+pub fn create(folder: Path, layout: Layout, costs: Costs = Costs {}) -> Store {
   io.make_folders(folder)
-  _lock = io.lock("{folder}/")
+  lock = io.lock("{folder}/")
   if is_taken(folder) {
     io.sync(folder)  // An interrupted creation may have finished all but this.
     fail Refusal.already_exists
@@ -97,6 +99,7 @@ pub fn create(folder: Path, layout: Layout, costs: Costs = Costs {}) {
   _ = journal.start(draft_path(folder), Snapshot { layout, costs, promotions: [] })
   page_files.create(folder, layout)
   io.rename(draft_path(folder), journal_path(folder))
+  open_locked(folder, lock)
 }
 
 // Waits until nobody else has the store open, and recovers it if the last run didn't close it.
@@ -112,7 +115,10 @@ pub fn open(folder: Path) -> Store {
 
   if not io.exists(journal_path(folder)) { fail Refusal.no_store }
 
-  lock = io.lock("{folder}/")
+  open_locked(folder, io.lock("{folder}/"))
+}
+
+fn open_locked(folder: Path, take lock: io.Lock) -> Store {
   (opened, snapshot, entries) = journal.open(journal_path(folder))
   homes = rebuild_map(snapshot, entries)
   var files = page_files.open(folder, snapshot.layout)

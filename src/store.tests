@@ -5,10 +5,7 @@ with Fs, Disk, FileInfo, FileControl = FakeDisk.new()
 // Three groups, the last of them short, and two slots.
 const small = Layout { pages: 5, fast_limit: 5, group_pages: 2 }
 
-fn new_store() -> Store {
-  create("store", small)
-  open("store")
-}
+fn new_store() -> Store { create("store", small) }
 
 test "a write survives a power cut, with or without a checkpoint" {
   var store = new_store()
@@ -34,7 +31,7 @@ test "a page that doesn't exist and contents that don't fit are refused" {
 
 test "a store is never created over another, even one that has lost its journal" {
   expect open("store") fails Refusal.no_store
-  create("store", small)
+  _ = create("store", small)
   if each(true, false) { io.remove("store/journal") }
   expect create("store", small) fails Refusal.already_exists
 }
@@ -52,7 +49,7 @@ test "after the disk fails, the store refuses all work until it's reopened" {
 }
 
 test "a journal that asks for the impossible is damaged" {
-  create("store", small)
+  _ = create("store", small)
   var opened = journal.open("store/journal").0
   opened.append(each(Entry.wrote(5, []), Entry.moved(Move { group: 0, slot: 2, to: :fast })))
   expect open("store") fails Damaged { .. }
@@ -81,7 +78,7 @@ test "a write at any point of a move, in either direction, arrives with its grou
 }
 
 test "a damaged page is still reported after a move, and a write mends it" {
-  create("store", small)
+  _ = create("store", small)
   io.open_to_write("store/slow.pages").write_at(0, "junk")
   var store = open("store")
   store.begin_move(Move { group: 0, slot: 0, to: :fast })
@@ -146,7 +143,7 @@ fn Model.check(edit self, store: Store) {
 type Run { steps: List<Step>, ends_in_power_cut: u8? }
 
 test "the store agrees with a plain list of pages, across kills and power cuts" (runs: List<Run>) {
-  create("store", small)
+  _ = create("store", small)
   var model = Model {}
   for run in runs {
     model.run(run.steps)
@@ -185,7 +182,7 @@ const swap_with_writes: List<Step> = [
 const max_changes = 80
 
 test "no write is lost if the power fails at any point of a swap, and again in the recovery" {
-  create("store", small)
+  _ = create("store", small)
   var model = Model {}
   Disk.garbles_torn_writes = true
   changes = each(0..=max_changes)
@@ -207,7 +204,7 @@ test "no write is lost if the power fails at any point of a swap, and again in t
 }
 
 test "no write is lost if the disk fails at any point of a swap, and the power after that" {
-  create("store", small)
+  _ = create("store", small)
   var model = Model {}
   Disk.failing_changes = [each(0..=max_changes)]
   model.run(swap_with_writes) catch io.Error { .. } {}
