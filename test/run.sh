@@ -27,6 +27,12 @@ cmp page out
 expect_exit 1 "$PROGRAM" read store 100
 expect_text err "there's no page 100"
 
+# A line that's too long to be a request is refused without reading the rest of it.
+head -c 10000000 /dev/zero | {
+  expect_exit 1 "$PROGRAM" run store
+  [ "$(wc -c)" -gt 9000000 ] || { echo "run read far more than a request can hold"; exit 1; }
+}
+
 # The fast file may be a link to another disk, if FAST_FOLDER says so.
 mkdir other-disk
 mv store/fast.pages other-disk/
