@@ -48,3 +48,4 @@
   stops the store from opening, except that a bad last entry is taken for a torn one, and dropped.
 - `run` skips blank lines, and stops at the first request that it can't do. It prints control
   characters and invalid UTF-8 as U+FFFD, whereas `read` prints the exact bytes.
+- `run` refuses any line of over 8,000 bytes, as too long for a page.

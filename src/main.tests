@@ -80,6 +80,18 @@ test "run answers each line, and stops at one that it can't" with scenarios {
   })
 }
 
+test "run takes a full page, and refuses any more" with scenarios {
+  with_store(() => {
+    size = each(4000, 4001, 100_000)
+    expect run_command("run store", input: "write 1 {"x".repeat(size)}\r\n")
+      == if size == 4000 {
+        CommandResult { stdout: "wrote 1\n" }
+      } else {
+        failure(1, "a page holds at most 4000 bytes")
+      }
+  })
+}
+
 // The last of these reads ends the first round, and so begins a move of pages 2 and 3.
 const warm_up = "read 2\n".repeat(128)
 

@@ -2,7 +2,9 @@
 import io
 import printf
 import ./engine { Engine, Outcome }
+import ./page_files { max_page_bytes }
 import ./report
+import ./store { Refusal }
 
 pub data BadRequest { line_number: Int }
 
@@ -18,9 +20,18 @@ fn parse_request(line: [u8]) -> Request? {
   none
 }
 
+// This is ample for a full page and the words before it.
+const max_line_bytes = 2 * max_page_bytes
+
+fn next_line(edit input: io.Reader) -> List<u8>? {
+  input.read_line(max_line_bytes) catch io.Error { reason: :too_large, .. } {
+    fail Refusal.too_long
+  }
+}
+
 pub fn run(folder: Path) {
   var opened = engine.open(folder), input = io.stdin(), line_number = 0
-  while input.read_line() is some(line) {
+  while next_line(edit input) is some(line) {
     line_number += 1
     if line.trim().is_empty() { continue }
 
