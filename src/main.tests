@@ -172,6 +172,14 @@ test "a swap waits for its trial, which goes on from one command to the next" wi
   })
 }
 
+test "a refused request doesn't leave a swap half made" with scenarios {
+  with_store(() => {
+    requests = warm_up + "read 5\n".repeat(323) + "read 6\n"
+    expect run_command("run store", input: requests).stderr == "tiers: there's no page 6\n"
+    expect run_command("status store").stdout.contains("slot 0: pages 4-5")
+  })
+}
+
 test "read and write each count as one use, and status and check as none" with scenarios {
   with_store(() => {
     _ = run_command("run store", input: warm_up)
