@@ -180,6 +180,31 @@ test "a refused request doesn't leave a swap half made" with scenarios {
   })
 }
 
+table Impossible | request: Str | exit_code: Int {
+  unknown        | "erase 1"    | 1
+  no_such_page   | "write 6 x"  | 1
+  damaged_page   | "read 0"     | 4
+}
+
+// A promotion begins after two rounds of 64 reads, and a swap after seven.
+test "an impossible request ends a run just as the end of its input would" with scenarios {
+  with_machine(() => {
+    for folder in ["ended", "stopped"] {
+      expect run_command(create_small.replace("store", folder)) == CommandResult {}
+      var slow = read_file_bytes("{folder}/slow.pages") else panic("the store was just created")
+      slow[0] ^= 1
+      write_file("{folder}/slow.pages", slow)
+    }
+
+    requests = warm_up + "read 5\n".repeat(each(0, 5 * 64) + each(0..=6))
+    last = each(Impossible.all)
+    ended = run_command("run ended", input: requests)
+    stopped = run_command("run stopped", input: "{requests}{last.request}\nread 1\n")
+    expect stopped.exit_code == last.exit_code and stopped.stdout == ended.stdout
+    expect run_command("status stopped") == run_command("status ended")
+  })
+}
+
 test "read and write each count as one use, and status and check as none" with scenarios {
   with_store(() => {
     _ = run_command("run store", input: warm_up)
