@@ -37,10 +37,12 @@
 - `create` and `replay` refuse a folder that has a file called `journal`, `journal.draft`, `counts`,
   `fast.pages` or `slow.pages`, unless an interrupted creation left it there.
 - A command waits for as long as another has the store open.
-- A command finishes the moves that are due before it exits. Only `run` and `replay` explain them.
+- A command finishes the moves that are due before it exits, unless its input, output or disk
+  fails. Only `run` and `replay` explain them. Such a failure, or a kill, may leave a swap's slot
+  empty until the next review.
 - `read`, `write` and `run` add to the counts, and `status` and `check` don't. The counts and trials
-  are saved when a command ends well, and before any move, so a kill or an error forgets the uses
-  since then.
+  are saved when a command ends, and before any move, so a kill or a failure of input, output or the
+  disk forgets the uses since then.
 - If the counts can't be saved, the command exits with 3, even though its read or write was done.
 - Damaged counts start again from zero, with a warning.
 - A write that wasn't confirmed is either made whole or not made at all.

@@ -30,7 +30,18 @@ fn next_line(edit input: io.Reader) -> List<u8>? {
 }
 
 pub fn run(folder: Path) {
-  var opened = engine.open(folder), input = io.stdin(), line_number = 0
+  var opened = engine.open(folder)
+  answer_all(edit opened) catch e {
+    // If only the request was at fault, a swap mustn't be left half made.
+    if e is not io.Error(_) and not opened.store.is_unsettled { finish(edit opened) }
+    fail e
+  }
+
+  finish(edit opened)
+}
+
+fn answer_all(edit opened: Engine) {
+  var input = io.stdin(), line_number = 0
   while next_line(edit input) is some(line) {
     line_number += 1
     if line.trim().is_empty() { continue }
@@ -38,7 +49,9 @@ pub fn run(folder: Path) {
     answer(edit opened, parse_request(line) else fail BadRequest { line_number })
     if opened.work() is some(outcome) { explain(opened, outcome) }
   }
+}
 
+fn finish(edit opened: Engine) {
   for outcome in opened.settle() { explain(opened, outcome) }
 }
 

@@ -32,7 +32,7 @@ pub unique type Store {
   journal: Journal,
   // Set while the files are being changed, so it stays set if that fails. Memory and the disk may
   // then disagree, and only opening the store again can tell which changes were made.
-  is_unsettled: Bool = false,
+  pub readonly is_unsettled: Bool = false,
   lock: io.Lock,
 }
   claim if @transfer is some(Transfer { move, pages_copied }) {
