@@ -90,11 +90,7 @@ test "no pass brings in a group that's nearly busy enough, then or later" (seed:
   steady_between = [0, 1, 5][rng.below(3)]
 
   archive.go_on(cycle, edit steady_reads, rng.below(500))
-  for page in pass {
-    archive.read([page], times: reads_of_each)
-    archive.go_on(cycle, edit steady_reads, steady_between)
-  }
-
+  archive.pass_beside(pass, reads_of_each, cycle, edit steady_reads, steady_between)
   archive.go_on(cycle, edit steady_reads, 2000)
   expect archive.evictions == 0
 }
@@ -103,4 +99,47 @@ test "no pass brings in a group that's nearly busy enough, then or later" (seed:
 fn Archive.go_on(edit self, cycle: [Int], edit done: Int, more: Int) {
   @read(List.filled_by(more, at => cycle[(done + at) % cycle.size]))
   done += more
+}
+
+// Reads each page of the pass some times in a row, and after each goes on with the cycle.
+fn Archive.pass_beside(
+  edit self,
+  pass: [Int],
+  times: Int,
+  cycle: [Int],
+  edit done: Int,
+  between: Int,
+) {
+  for page in pass {
+    @read([page], times)
+    @go_on(cycle, edit done, between)
+  }
+}
+
+fn pages_of(group: Int) -> List<Int> { in_order(8 * group, 8 * group + 8) }
+
+const busy = in_order(800, 1040)
+const light_group = 400
+const newcomer = 300
+
+// This is about a round at the default sizes.
+const usual = busy + busy + [8 * light_group]
+
+// The fast file is full, of 30 busy groups, one in light but steady use and one that's not used.
+fn archive_with_idle(idle_group: Int) -> Archive {
+  var archive = Archive(default_sizes)
+  archive.read(busy + pages_of(light_group) + pages_of(idle_group), times: 40)
+  archive.read(usual, times: 60)
+  archive
+}
+
+test "a group that a pass put on trial doesn't keep the idlest slot from a real newcomer" {
+  var archive = archive_with_idle(500), done = 0
+  archive.read(usual + usual + usual + pages_of(0), times: 20)
+
+  round = usual + pages_of(newcomer) + pages_of(newcomer)[..4]
+  cycle = round + round + round + pages_of(0)
+  archive.go_on(cycle, edit done, 4900)
+  archive.pass_beside(in_order(0, 4096), 8, cycle, edit done, 8)
+  expect archive.homes.slot_of.has(newcomer) and archive.homes.slot_of.has(light_group)
 }
