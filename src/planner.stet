@@ -60,6 +60,7 @@ pub fn Planner.can_review(self) -> Bool { @is_review_due and @plan.is_empty() }
 pub fn Planner.review(edit self, homes: Homes) {
   require @can_review()
   claim every move in @plan { is_justified(@demand, @costs, move.group, move.evicts) }
+  claim policy.takes_the_idlest(old @demand, homes, @plan.items())
 
   // A pass may begin at any use. If it's all that a group has had since, then that group displaces
   // another only if it was on trial before the pass.

@@ -69,6 +69,18 @@ pub spec fn is_opening(homes: Homes, slot: Int, evicts: Int?) -> Bool {
   if evicts is some(evicted) { homes.slot_of.get(evicted) == slot } else { homes.is_free(slot) }
 }
 
+// These moves evict no group while they leave a slot free, or an idler group in the fast file.
+pub spec fn takes_the_idlest(demand: Demand, homes: Homes, moves: [Proposal]) -> Bool {
+  every move in moves {
+    every opening: Opening {
+      if is_opening(homes, opening.slot, opening.evicts) {
+        is_as_easy(demand, move.evicts, opening.evicts)
+          or any other in moves { other.slot == opening.slot }
+      }
+    }
+  }
+}
+
 // The moves that are worth making, in order.
 pub fn plan(demand: Demand, homes: Homes, costs: Costs) -> List<Proposal> {
   claim every move in result { is_justified(demand, costs, move.group, move.evicts) }
