@@ -3,7 +3,7 @@ import ./costs { Costs }
 import ./demand { Demand }
 import ./homes { Homes, Tier }
 import ./one_pass { can_become, only_passes_over, uses_of }
-import ./policy { Proposal, has_passed, is_justified, lead, repays }
+import ./policy { Proposal, is_justified, lead, repays }
 
 pub type Planner {
   pub readonly demand: Demand,
@@ -95,14 +95,10 @@ pub fn Planner.review(edit self, homes: Homes) {
     )
   }
 
-  // The plan has just the worthwhile moves that need no trial or have passed it, and the groups on
-  // trial are just those that are worth a swap.
+  // The plan has just the confirmed moves, and the groups on trial are just those worth a swap.
   spec last = old @demand
   spec paying = policy.plan(last, homes, old @costs)
-  claim every move: Proposal {
-    @plan.items().has(move) == (paying.has(move) and has_passed(last, @costs, move))
-  }
-
+  claim @plan.items() == policy.confirmed_moves(last, homes, old @costs)
   claim every group: Int {
     @demand.is_on_trial(group)
       == paying.any(move => move.group == group and move.evicts is not none)
@@ -110,16 +106,9 @@ pub fn Planner.review(edit self, homes: Homes) {
 
   claim @demand.only_begins_or_ends_trials(last)
 
-  worthwhile = policy.plan(@demand, homes, @costs)
-  for at, proposal in worthwhile {
-    invariant every move: Proposal {
-      @plan.items().has(move) == (worthwhile[..at].has(move) and has_passed(@demand, @costs, move))
-    }
+  for move in policy.confirmed_moves(@demand, homes, @costs) { @plan.push_back(move) }
 
-    if proposal.is_confirmed(@demand, @costs) { @plan.push_back(proposal) }
-  }
-
-  swaps = worthwhile.filter(move => move.evicts is not none)
+  swaps = policy.plan(@demand, homes, @costs).filter(move => move.evicts is not none)
   @demand.set_on_trial(Set.of(swaps.map(swap => swap.group)))
   @is_review_due = false
 

@@ -81,7 +81,7 @@ pub spec fn takes_the_idlest(demand: Demand, homes: Homes, moves: [Proposal]) ->
   }
 }
 
-// The moves that are worth making, in order.
+// The moves that are worth making if their demand lasts, in order.
 pub fn plan(demand: Demand, homes: Homes, costs: Costs) -> List<Proposal> {
   claim every move in result { is_justified(demand, costs, move.group, move.evicts) }
   claim every move in result {
@@ -153,9 +153,11 @@ fn candidates(demand: Demand, homes: Homes) -> List<Int> {
 fn openings(demand: Demand, homes: Homes) -> List<Opening> {
   claim every opening in result { is_opening(homes, opening.slot, opening.evicts) }
   claim every opening: Opening {
-    if is_opening(homes, opening.slot, opening.evicts) {
-      result.size > 0 and is_as_easy(demand, result[0].evicts, opening.evicts)
-    }
+    if is_opening(homes, opening.slot, opening.evicts) { result.has(opening) }
+  }
+
+  claim every later, opening in result {
+    every earlier in 0..=later { is_as_easy(demand, result[earlier].evicts, opening.evicts) }
   }
 
   residents = homes.slot_of.keys().sorted_by(group => (demand.count(group), group))
@@ -211,14 +213,54 @@ fn expected_savings(layout: Layout, costs: Costs, count: Size, evicted_count: Si
 }
 
 // Taking a free slot harms nobody, but a swap has to pay on the newcomer's trial count too.
-pub spec fn has_passed(demand: Demand, costs: Costs, move: Proposal) -> Bool {
-  move.evicts is none or is_worthwhile(demand, costs, demand.trial_count(move.group), move.evicts)
+spec fn has_passed(demand: Demand, costs: Costs, group: Int, evicts: Int?) -> Bool {
+  evicts is none or is_worthwhile(demand, costs, demand.trial_count(group), evicts)
 }
 
 pub fn Proposal.is_confirmed(self, demand: Demand, costs: Costs) -> Bool {
-  claim result == has_passed(demand, costs, self)
+  claim result == has_passed(demand, costs, @group, @evicts)
   claim if result and @evicts is not none { demand.trial_count(@group) > 0 }
 
   opening = Opening { slot: @slot, evicts: @evicts }
   @evicts is none or weigh(demand, costs, @group, demand.trial_count(@group), opening).pays()
+}
+
+spec fn has_earned(demand: Demand, costs: Costs, group: Int, evicts: Int?) -> Bool {
+  is_worthwhile(demand, costs, demand.count(group), evicts)
+    and has_passed(demand, costs, group, evicts)
+}
+
+// The moves to make now. A group that hasn't passed its trial holds no place in the line, or it
+// would push the next newcomer onto a busier group.
+pub fn confirmed_moves(demand: Demand, homes: Homes, costs: Costs) -> List<Proposal> {
+  claim takes_the_idlest(demand, homes, result)
+  claim every move in result { is_justified(demand, costs, move.group, move.evicts) }
+  claim every move in result { move.evicts is none or demand.trial_count(move.group) > 0 }
+  claim every move in result {
+    has_earned(demand, costs, move.group, move.evicts)
+      and not homes.slot_of.has(move.group)
+      and is_opening(homes, move.slot, move.evicts)
+  }
+
+  // A group is left out only if the slots ran out, or it hadn't earned one that was next in line.
+  spec line = openings(demand, homes)
+  claim every group in candidates(demand, homes) {
+    result.size == line.size
+      or (any move in result { move.group == group })
+      or any rank in 0..=result.size { not has_earned(demand, costs, group, line[rank].evicts) }
+  }
+
+  slots = openings(demand, homes)
+  var moves = List<Proposal>()
+  for group in candidates(demand, homes) {
+    invariant moves.size <= slots.size and every rank, move in moves {
+      move.slot == slots[rank].slot and move.evicts == slots[rank].evicts
+    }
+
+    opening = slots.get(moves.size) else break
+    move = weigh(demand, costs, group, demand.count(group), opening)
+    if move.pays() and move.is_confirmed(demand, costs) { moves.push(move) }
+  }
+
+  moves
 }
