@@ -143,3 +143,11 @@ test "a group that a pass put on trial doesn't keep the idlest slot from a real 
   archive.pass_beside(in_order(0, 4096), 8, cycle, edit done, 8)
   expect archive.homes.slot_of.has(newcomer) and archive.homes.slot_of.has(light_group)
 }
+
+test "a pass over an idle fast group doesn't get a steadily used one evicted in its place" {
+  var archive = archive_with_idle(0), done = 0
+  cycle = usual + pages_of(newcomer) + pages_of(newcomer)
+  archive.go_on(cycle, edit done, 3600)
+  archive.pass_beside(in_order(0, 4096), 2, cycle, edit done, 8)
+  expect archive.homes.slot_of.has(newcomer) and archive.homes.slot_of.has(light_group)
+}
