@@ -151,3 +151,25 @@ test "a pass over an idle fast group doesn't get a steadily used one evicted in 
   archive.pass_beside(in_order(0, 4096), 2, cycle, edit done, 8)
   expect archive.homes.slot_of.has(newcomer) and archive.homes.slot_of.has(light_group)
 }
+
+test "whatever pass goes on, a newcomer gets the slot of the group that nobody uses" (seed: u16) {
+  var rng = random.new(seed), done = 0
+  idle_group = rng.below(100)
+  var archive = archive_with_idle(idle_group)
+
+  // The light group has one read a round, of one page or of several in turn.
+  light_pages = pages_of(light_group)[..rng.between(1, 8)].map(page => page)
+  archive.read(light_pages.flat_map(page => busy + busy + [page]), times: 5)
+  cycle =
+    light_pages.flat_map(page => busy + busy + [page] + pages_of(newcomer) + pages_of(newcomer))
+
+  var pass = in_order(0, 4096)
+  if rng.below(2) == 0 { rng.shuffle(edit pass) }
+  reads_of_each = [1, 2, 8, 32][rng.below(4)]
+  steady_between = [0, 1, 8][rng.below(3)]
+
+  archive.go_on(cycle, edit done, rng.below(5000))
+  archive.pass_beside(pass, reads_of_each, cycle, edit done, steady_between)
+  archive.go_on(cycle, edit done, 20_000)
+  expect archive.evictions == 1 and not archive.homes.slot_of.has(idle_group)
+}
