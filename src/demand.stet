@@ -16,11 +16,21 @@ const rounds_remembered = 4
 // A page's current stretch of use, by the values that `now` had.
 data Stretch { first: Size, last: Size }
 
+// Where a use comes in its page's stretch.
+type Stage = first_use | first_round | lasting
+
 // A second count for a group that seems worth a swap, which starts from nothing. A pass can make a
 // swap look worthwhile, but it doesn't come back to the same pages, so it can't confirm it too.
 data Trial {
   count: Size = 0,
   first_uses: Map<Int, Size> = Map(),  // when each page was first counted during the trial
+}
+
+// The counts again, but without a page's first visit until the page is used once more. A pass adds
+// to the count of a fast group that nobody uses, and this shows that the group is still the idlest.
+data Lasting {
+  counts: Map<Int, Size> = Map(),        // by group
+  first_visits: Map<Int, Size> = Map(),  // by page, the counted uses in its stretch's first round
 }
 
 pub type Demand {
@@ -30,6 +40,7 @@ pub type Demand {
   pub readonly now: Size = 0,           // the number of uses so far, counted or not
   counted_this_round: Size = 0,
   trials: Map<Int, Trial> = Map(),  // by group
+  lasting: Lasting = Lasting {},
 }
 
 pub Demand is Bytes { is_saved = true }
@@ -47,6 +58,8 @@ pub fn round_length(layout: Layout) -> Int {
 fn faded(count: Size) -> Size { count * 7 / 8 }
 
 pub fn Demand.count(self, group: Int) -> Size { @counts.get(group) else 0 }
+
+pub fn Demand.lasting_count(self, group: Int) -> Size { @lasting.count(group) }
 
 pub fn Demand.is_on_trial(self, group: Int) -> Bool { @trials.has(group) }
 
@@ -84,10 +97,13 @@ spec fn Demand.in_use_since(self, page: Int) -> Size? {
   if @now + 1 - stretch.last <= 4 * round_length(@layout) { stretch.first } else { none }
 }
 
-// A use counts if its page is fast, or has been in use for a round with no gap of over four.
+// By its next use, the page will have been in use for a round, with no gap of over four.
+spec fn Demand.has_lasted(self, page: Int) -> Bool {
+  @in_use_since(page) is some(first) and @now + 1 - first >= round_length(@layout)
+}
+
 pub spec fn Demand.would_count(self, page: Int, tier: Tier) -> Bool {
-  tier is :fast
-    or (@in_use_since(page) is some(first) and @now + 1 - first >= round_length(@layout))
+  tier is :fast or @has_lasted(page)
 }
 
 // What a use makes of a count.
@@ -143,14 +159,25 @@ pub fn Demand.record(edit self, page: Int, tier: Tier) -> Bool {
       or (not @stretches.has(other) and (old self).in_use_since(other) is none)
   }
 
-  is_lasting = @extend_stretch(page)
+  // The lasting counts are told of each counted use, and fade with the others.
+  claim Lasting.record.calls.size == if is_counted { 1 } else { 0 }
+  claim Lasting.end_round.calls.size == if result { 1 } else { 0 }
+  claim before Lasting.record(_, group, used, stage) {
+    used == page
+      and group == (old @layout).group_of(page)
+      and (stage is :first_use) == ((old self).in_use_since(page) is none)
+      and (stage is :lasting) == (old self).has_lasted(page)
+  }
+
+  stage = @extend_stretch(page)
 
   // A fast page's use always counts. Heavy scanning spaces out the uses of a steady page, and could
   // otherwise make each look like the first.
-  if tier is :slow and not is_lasting { return false }
+  if tier is :slow and stage is not :lasting { return false }
 
   group = @layout.group_of(page)
   @counts[group] = @count(group) + one_use
+  @lasting.record(group, page, stage)
   if edit @trials.get(group) is some(trial) { trial.record(page, @now, round_length(@layout)) }
 
   @counted_this_round += 1
@@ -158,8 +185,45 @@ pub fn Demand.record(edit self, page: Int, tier: Tier) -> Bool {
 
   @counted_this_round = 0
   fade(edit @counts)
+  @lasting.end_round()
   for _, edit trial in @trials { trial.count = faded(trial.count) }
   true
+}
+
+fn Lasting.count(self, group: Int) -> Size { @counts.get(group) else 0 }
+
+spec fn Lasting.first_visit(self, page: Int) -> Int { @first_visits.get(page) else 0 }
+
+// A first visit is held back until its page has lasted, or has begun a new stretch.
+fn Lasting.record(edit self, group: Int, page: Int, stage: Stage) {
+  spec released = if stage is not :first_round { (old self).first_visit(page) } else { 0 }
+  spec gain = released + if stage is :lasting { 100 } else { 0 }
+  claim every other: Int {
+    @count(other) == (old self).count(other) + if other == group { gain } else { 0 }
+  }
+
+  claim every other: Int {
+    @first_visit(other)
+      == (old self).first_visit(other) + if other == page { 100 - gain } else { 0 }
+  }
+
+  if stage is not :first_round and @first_visits.swap_remove(page) is some(visit) {
+    @counts.get_or_insert(group, 0) += visit
+  }
+
+  if stage is :lasting {
+    @counts.get_or_insert(group, 0) += one_use
+  } else {
+    @first_visits.get_or_insert(page, 0) += one_use
+  }
+}
+
+fn Lasting.end_round(edit self) {
+  claim every group: Int { @count(group) == (old self).count(group) * 7 / 8 }
+  claim every page: Int { @first_visit(page) == (old self).first_visit(page) * 7 / 8 }
+
+  fade(edit @counts)
+  fade(edit @first_visits)
 }
 
 // As with a page that's new, the uses in its first round are left out.
@@ -168,8 +232,7 @@ fn Trial.record(edit self, page: Int, now: Size, round: Int) {
   if now - first >= round { @count += one_use }
 }
 
-// Returns whether the page has now been in use for at least a round's worth of uses.
-fn Demand.extend_stretch(edit self, page: Int) -> Bool {
+fn Demand.extend_stretch(edit self, page: Int) -> Stage {
   round = round_length(@layout)
   memory = rounds_remembered * round
   @now += 1
@@ -178,10 +241,13 @@ fn Demand.extend_stretch(edit self, page: Int) -> Bool {
     @stretches.retain((_, stretch) => now - stretch.last <= memory)
   }
 
-  edit stretch = @stretches.get_or_insert(page, Stretch { first: now, last: now })
-  if now - stretch.last > memory { stretch.first = now }
-  stretch.last = now
-  now - stretch.first >= round
+  if edit @stretches.get(page) is some(stretch) and now - stretch.last <= memory {
+    stretch.last = now
+    return if now - stretch.first >= round { :lasting } else { :first_round }
+  }
+
+  @stretches[page] = Stretch { first: now, last: now }
+  :first_use
 }
 
 fn fade(edit counts: Map<Int, Size>) {

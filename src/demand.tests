@@ -73,3 +73,14 @@ test "a trial counts a page from its second round, fades, and starts again once 
   _ = demand.record(5, :slow)
   expect demand.trial_count(1) == 0
 }
+
+test "a fast page's first visit is left out of the lasting count until its next, however late" {
+  var demand = Demand(archive)
+  for _ in 0..10 { _ = demand.record(0, :fast) }
+  expect demand.count(0) == 1000 and demand.lasting_count(0) == 0
+
+  others = each(64, 1000)
+  demand.scan(100, 100 + others)
+  _ = demand.record(0, :fast)
+  expect demand.lasting_count(0) == if others == 64 { 1100 } else { 1000 }
+}

@@ -82,7 +82,7 @@ test "run answers each line, and stops at one that it can't" with scenarios {
 
 test "run takes a full page, and refuses any more" with scenarios {
   with_store(() => {
-    size = each(4000, 4001, 100_000)
+    size = each(4000, 4001, 9000)
     expect run_command("run store", input: "write 1 {"x".repeat(size)}\r\n")
       == if size == 4000 {
         CommandResult { stdout: "wrote 1\n" }

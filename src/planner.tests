@@ -36,10 +36,12 @@ test "a pass doesn't tip a swap that steady use nearly makes" {
   fast = in_order(3840, 4096)
   cycle = fast + fast + round_first_group(22)
   archive.read(fast, times: 40)
-  archive.read(cycle, times: 42)
+  cycles = each(42, 60)
+  archive.read(cycle, times: cycles)
 
+  // Whether the pass makes the swap look worthwhile depends on where in it the round ends.
   archive.read(in_order(0, 4096))
-  expect archive.planner.demand.is_on_trial(0)  // So the pass did make the swap look worthwhile.
+  expect archive.planner.demand.is_on_trial(0) == (cycles == 60)
 
   archive.read(cycle, times: 30)
   expect archive.evictions == 0 and not archive.planner.demand.is_on_trial(0)

@@ -74,7 +74,7 @@ pub spec fn takes_the_idlest(demand: Demand, homes: Homes, moves: [Proposal]) ->
   every move in moves {
     every opening: Opening {
       if is_opening(homes, opening.slot, opening.evicts) {
-        is_as_easy(demand, move.evicts, opening.evicts)
+        is_as_idle(demand, move.evicts, opening.evicts)
           or any other in moves { other.slot == opening.slot }
       }
     }
@@ -90,11 +90,11 @@ pub fn plan(demand: Demand, homes: Homes, costs: Costs) -> List<Proposal> {
       and is_opening(homes, move.slot, move.evicts)
   }
 
-  // The plan is empty only if no slow group is worth bringing into any slot.
+  // The plan is empty only if no slow group is worth a free slot, or the idlest group's.
   claim every group: Int {
     every opening: Opening {
       if not homes.slot_of.has(group)
-          and is_opening(homes, opening.slot, opening.evicts)
+          and is_idlest(demand, homes, opening)
           and is_worthwhile(demand, costs, demand.count(group), opening.evicts) {
         not result.is_empty()
       }
@@ -116,11 +116,11 @@ pub fn proposals(demand: Demand, homes: Homes, costs: Costs) -> List<Proposal> {
       and is_opening(homes, move.slot, move.evicts)
   }
 
-  // If any move would pay, the first of these does.
+  // If any move into a free slot or the idlest group's would pay, the first of these does.
   claim every group: Int {
     every opening: Opening {
       if not homes.slot_of.has(group)
-          and is_opening(homes, opening.slot, opening.evicts)
+          and is_idlest(demand, homes, opening)
           and is_worthwhile(demand, costs, demand.count(group), opening.evicts) {
         result.size > 0 and result[0].pays()
       }
@@ -157,15 +157,32 @@ fn openings(demand: Demand, homes: Homes) -> List<Opening> {
   }
 
   claim every later, opening in result {
-    every earlier in 0..=later { is_as_easy(demand, result[earlier].evicts, opening.evicts) }
+    every earlier in 0..=later { is_as_idle(demand, result[earlier].evicts, opening.evicts) }
   }
 
-  residents = homes.slot_of.keys().sorted_by(group => (demand.count(group), group))
+  residents = homes.slot_of.keys()
+    .sorted_by(group => (demand.lasting_count(group), demand.count(group), group))
   homes.free_slots().map(slot => Opening { slot, evicts: none })
     + residents.map(group => Opening { slot: homes.slot_of[group], evicts: group })
 }
 
-// The first slot is free, or its group is no busier than the other slot's.
+// A free slot comes first. The others go by their groups' lasting counts, and then by their counts.
+spec fn is_as_idle(demand: Demand, evicts: Int?, other: Int?) -> Bool {
+  evicted = evicts else return true
+  rival = other else return false
+  (demand.lasting_count(evicted), demand.count(evicted))
+    <= (demand.lasting_count(rival), demand.count(rival))
+}
+
+// The slot is free, or no fast group has a lower lasting count than its own.
+spec fn is_idlest(demand: Demand, homes: Homes, opening: Opening) -> Bool {
+  evicted = opening.evicts else return homes.is_free(opening.slot)
+  is_opening(homes, opening.slot, evicted) and every group, _ in homes.slot_of {
+    demand.lasting_count(evicted) <= demand.lasting_count(group)
+  }
+}
+
+// The first slot is free, or its group's count is no higher than that of the other slot's.
 spec fn is_as_easy(demand: Demand, evicts: Int?, other: Int?) -> Bool {
   evicted = evicts else return true
   other is some(rival) and demand.count(evicted) <= demand.count(rival)
