@@ -27,6 +27,7 @@ pub fn Layout.slots(self) -> Int { min(@fast_limit / @group_pages, @groups()) }
 // The size of the fast file, in pages.
 pub fn Layout.fast_size(self) -> Int {
   claim result <= @fast_limit
+  claim result + @group_pages > @fast_limit or result >= @pages  // No usable room is left out.
 
   @slots() * @group_pages
 }

@@ -302,7 +302,11 @@ pub fn Store.checkpoint(edit self) {
     PageFiles.sync(tier: :fast) returned _ and PageFiles.sync(tier: :slow) returned _
   }
 
-  // The new journal begins with the whole map.
+  // The new journal begins with the same sizes and costs, and the whole map.
+  claim before journal.start(_, snapshot) {
+    snapshot.layout == old @homes.layout and snapshot.costs == old @costs
+  }
+
   claim before journal.start(_, snapshot) {
     every move: Move {
       snapshot.promotions.has(move)
