@@ -3,11 +3,12 @@ const two_slots = Layout { pages: 40, fast_limit: 4, group_pages: 2 }
 // A use saves 20, and a move costs 2 * (10 + 30) + 30 = 110.
 const prices = Costs { fast: 10, slow: 30 }
 
-// The groups are used this many times each, from group 0 on. It's all within one round.
-fn demand_of(uses: [Int]) -> Demand {
+// The groups have this many counted uses each, from group 0 on.
+fn demand_of(uses: [Int], tier: homes.Tier = :fast) -> Demand {
+  uncounted = if tier is :slow { 64 } else { 0 }
   var counted = Demand(two_slots)
   for group, times in uses {
-    for _ in 0..times { _ = counted.record(2 * group, :fast) }
+    for _ in 0..uncounted + times { _ = counted.record(2 * group, tier) }
   }
 
   counted
@@ -53,7 +54,8 @@ type Uses = Int where 0 <= it <= 200
 type FiveGroups = [Uses; 5]
 
 test "a plan can be carried out, and leaves nothing more that's worth doing" (uses: FiveGroups) {
-  counted = demand_of(uses.map(times => times))
+  tier = each(homes.Tier.all)
+  counted = demand_of(uses.map(times => times), tier)
   var map = homes_with([3, 1][..each(0..=2)])
   for proposal in plan(counted, map, prices) {
     for move in proposal.moves() {
@@ -62,5 +64,17 @@ test "a plan can be carried out, and leaves nothing more that's worth doing" (us
     }
   }
 
-  expect plan(counted, map, prices).is_empty()
+  // A fast page's first visit may still make a swap look worthwhile, but only enough for a trial.
+  expect confirmed_moves(counted, map, prices).is_empty()
+  if [0, 1, 2, 3, 4].all(group => counted.lasting_count(group) == counted.count(group))
+      or tier is :slow {
+    expect plan(counted, map, prices).is_empty()
+  }
+}
+
+test "a group that had one burst is evicted before one in lasting use, and doesn't come back" {
+  counted = demand_of([0, 65, 166, 64, 0])
+  expect plan(counted, homes_with([3, 1]), prices).map(move => move.evicts) == [some(3)]
+  expect plan(counted, homes_with([2, 1]), prices).map(move => move.group) == [3]
+  expect confirmed_moves(counted, homes_with([2, 1]), prices).is_empty()
 }
