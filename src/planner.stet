@@ -71,6 +71,7 @@ pub fn Planner.review(edit self, homes: Homes) {
       }
     }
   } by {
+    // A swap needs a trial count, and a trial that began during the pass has none.
     one_pass.a_pass_confirms_nothing(before, @pages[start..], old @demand, move.group)
   }
 
@@ -113,6 +114,7 @@ pub fn Planner.review(edit self, homes: Homes) {
   @is_review_due = false
 
   prove every start, before in @counts_before { can_become(before, @pages[start..], @demand) } by {
+    // A review changes no count, and the trials that it begins are empty.
     one_pass.after_a_review(before, @pages[start..], last, @demand)
   }
 }
