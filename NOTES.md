@@ -1,36 +1,20 @@
 # Notes
 
 ## Open questions
-- **May steadily used pages ever give way to busier ones?** Here they may, and so rule 4 doesn't hold
-  in full, because a pass over pages that are in use anyway looks like more demand. The alternative
-  is to evict only groups that have gone unused, which would let a trickle of use hold a slot against
-  any demand. At the default sizes, these still displace a steadily used group:
-  - A pass that finishes a trial which would have lapsed. With a slow group 1.5 times as busy as the
-    fast ones, a pass of 8 reads a page does so about half the time, and one of 1 or 2 didn't. With
-    32 reads a page, it can do so for a group whose own demand has just ended.
-  - A shuffled pass of 64 reads a page, beside steady use of slow groups as busy as the fast ones.
 - **Should a page file be tied to its store?** Here it isn't. If one store's `fast.pages` is moved
   over another's, pages with the same number and slot are read from the wrong store, and `check`
   passes. An id in each seal would catch that, but older builds couldn't read such a store.
-- **Is a bad last entry in the journal torn or damaged?** Here it's taken to be torn, so that a store
-  opens after a power cut. If a confirmed last entry is damaged after such a cut, its page may go
-  back to its old contents unreported. Telling them apart would take a second sync for each write.
 - **Should `run` obey a last line that has no newline?** Here it does. So if its caller dies partway
   through a `write` line, the page gets the part that arrived. The alternative is to refuse it.
-- **What counts as a single pass?** SPEC.md doesn't say. Here it's one visit to each page, in any
-  order, with or without other traffic beside it. A visit may be several uses, if they're less than
-  a round apart. Uses that are further apart are demand.
-- **Is rule 4 worth slower swaps?** Here it is. Trials add a fifth to the simulated cost of the
-  `shift` workload.
-- **Does the journal count toward the fast file's limit?** Here it doesn't. It's a third file, which
-  holds the map and about 4 MiB of recent changes (or as much as the map, if that's larger).
 
 ## Rules that must always hold
 1. A write that was confirmed is never lost, even if it was made during a move, and even after a
    kill or a power cut.
 2. Every page has exactly one official home, and no two pages share one.
-3. The fast file never exceeds its page limit, including the space used for swaps.
-4. A single pass through the archive never displaces steadily used pages.
+3. The fast file never exceeds its page limit, including the space used for swaps. The journal
+   doesn't count toward that limit.
+4. A single pass through the archive never displaces steadily used pages by itself. It may finish a
+   trial that real demand began, and may delay a swap. README.md says what a pass is.
 5. Pages are moved only when the expected savings exceed the cost of moving them.
 6. Damaged data is reported, and never handed out as a page's contents.
 
@@ -41,7 +25,7 @@
 - A trial ends at the first review that doesn't find its group worth a swap. `status` calls a swap
   that hasn't passed its trial "worth moving if it lasts".
 - A group leaves the fast file only to make room for another.
-- A pass or a burst over an idle fast group can hold up swaps, until what it added has faded.
+- Like a pass, a burst over an idle fast group can hold up swaps, until what it added has faded.
 - A store's sizes and costs are fixed when it's created, and both files are written out in full then.
   The fast file is rounded down to whole groups, and the slow file up.
 - A store has at most a billion pages, and a page costs at most a second, so that sums fit in 64 bits.
