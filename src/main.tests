@@ -92,6 +92,28 @@ test "run takes a full page, and refuses any more" with scenarios {
   })
 }
 
+fn cut_short_at(line_number: Int) -> CommandResult {
+  failure(1, "line {line_number} is a write with no newline, so it may have been cut short")
+}
+
+test "run refuses a write that was cut short" with scenarios {
+  with_machine(() => {
+    expect run_command("create s --pages 64 --fast-pages 8") == CommandResult {}
+    expect run_command("run s", input: "write 12 knee x-ray\nwrite 1 chest x-ray\nwrite 1")
+      == CommandResult { ..cut_short_at(3), stdout: "wrote 12\nwrote 1\n" }
+    expect run_command("read s 1") == CommandResult { stdout: "chest x-ray" }
+    expect run_command("run s", input: "write 12 knee M") == cut_short_at(1)
+
+    // Nothing else needs a newline.
+    expect run_command("run s", input: "read 1\nread 12")
+      == CommandResult { stdout: "read 1 chest x-ray\nread 12 knee x-ray\n" }
+    expect run_command("write s 12", input: "hip CT") == CommandResult {}
+    expect run_command("run s", input: "write 1\nread 1\nread 12\n  ")
+      == CommandResult { stdout: "wrote 1\nread 1 \nread 12 hip CT\n" }
+    expect run_command("check s") == CommandResult { stdout: "every page is intact\n" }
+  })
+}
+
 // The last of these reads ends the first round, and so begins a move of pages 2 and 3.
 const warm_up = "read 2\n".repeat(128)
 
