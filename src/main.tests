@@ -114,6 +114,26 @@ test "run refuses a write that was cut short" with scenarios {
   })
 }
 
+test "wherever its input is cut, run writes and counts just the whole lines" with scenarios {
+  with_machine(() => {
+    input = each("write 1 a\n\nwrite 2\n", "\u{feff}write 2 b\r\nwrite 3 \r \r\n").bytes
+    sent = input[..each(3..=input.size)]
+    whole_lines = sent[..(sent.find_last('\n') else -1) + 1]
+    for folder in ["whole", "cut"] { _ = run_command(create_small.replace("store", folder)) }
+
+    whole = run_command("run whole", input: whole_lines)
+    cut = run_command("run cut", input: sent)
+    expect whole.exit_code == 0 and cut.stdout == whole.stdout
+    if sent[whole_lines.size..].contains("write") {
+      expect CommandResult { ..cut, stdout: "" } == cut_short_at(sent.split('\n').count())
+    }
+
+    expect read_file_bytes("cut/counts") == read_file_bytes("whole/counts")
+    reads = "read 1\nread 2\nread 3\n"
+    expect run_command("run cut", input: reads) == run_command("run whole", input: reads)
+  })
+}
+
 // The last of these reads ends the first round, and so begins a move of pages 2 and 3.
 const warm_up = "read 2\n".repeat(128)
 
