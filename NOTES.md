@@ -4,8 +4,6 @@
 - **Should a page file be tied to its store?** Here it isn't. If one store's `fast.pages` is moved
   over another's, pages with the same number and slot are read from the wrong store, and `check`
   passes. An id in each seal would catch that, but older builds couldn't read such a store.
-- **Should `run` obey a last line that has no newline?** Here it does. So if its caller dies partway
-  through a `write` line, the page gets the part that arrived. The alternative is to refuse it.
 
 ## Rules that must always hold
 1. A write that was confirmed is never lost, even if it was made during a move, and even after a
@@ -17,6 +15,7 @@
    trial that real demand began, and may delay a swap. README.md says what a pass is.
 5. Pages are moved only when the expected savings exceed the cost of moving them.
 6. Damaged data is reported, and never handed out as a page's contents.
+7. A line that was cut short changes no page.
 
 ## Other rules
 - A round is twice as many counted uses as the fast file has pages, and at least 64. Time on the
@@ -47,4 +46,4 @@
   damaged before its last entry stops the store from opening.
 - `run` skips blank lines, and stops at the first request that it can't do. It prints control
   characters and invalid UTF-8 as U+FFFD, whereas `read` prints the exact bytes.
-- `run` refuses any line of over 8,000 bytes, as too long for a page.
+- `run` refuses any line of over 8,000 bytes, as too long for a page, whether or not it has a newline.

@@ -128,8 +128,7 @@ fn main() -> u8 {
   perform(command) catch e {
     return match e {
       Refusal(refusal) => report_error(:refused, refusal.message())
-      BadRequest(bad) =>
-        report_error(:refused, "line {bad.line_number} isn't \"read PAGE\" or \"write PAGE TEXT\"")
+      BadRequest(bad) => report_error(:refused, "line {bad.line_number} {bad.flaw.message}")
       io.Error(error) => report_error(:io_error, "{error}")
       Damaged(damage) => report_error(:damaged, "the store is damaged: {damage.what}")
     }

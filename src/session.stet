@@ -6,7 +6,12 @@ import ./page_files { max_page_bytes }
 import ./report
 import ./store { Refusal }
 
-pub data BadRequest { line_number: Int }
+pub table Flaw  | message: Str {
+  not_a_request | "isn't \"read PAGE\" or \"write PAGE TEXT\""
+  cut_short     | "is a write with no newline, so it may have been cut short"
+}
+
+pub data BadRequest { line_number: Int, flaw: Flaw }
 
 type Request = read(page: Int) | write(page: Int, contents: [u8])
 
@@ -23,10 +28,25 @@ fn parse_request(line: [u8]) -> Request? {
 // This is ample for a full page and the words before it.
 const max_line_bytes = 2 * max_page_bytes
 
-fn next_line(edit input: io.Reader) -> List<u8>? {
-  input.read_line(max_line_bytes) catch io.Error { reason: :too_large, .. } {
+data Line { text: List<u8>, has_newline: Bool }
+
+fn next_line(edit input: io.Reader) -> Line? {
+  has_newline = is_newline_ahead(edit input)
+  text = input.read_line(max_line_bytes) catch io.Error { reason: :too_large, .. } {
     fail Refusal.too_long
   }
+
+  Line { text: try text, has_newline }
+}
+
+// `read_line` doesn't say how its line ended, so this looks first. It waits for no later line.
+fn is_newline_ahead(edit input: io.Reader) -> Bool {
+  while not input.buffered().has('\n') {
+    seen = input.buffered().size
+    if seen > max_line_bytes or input.fill(seen + 1) == seen { return false }
+  }
+
+  true
 }
 
 pub fn run(folder: Path) {
@@ -42,11 +62,15 @@ pub fn run(folder: Path) {
 
 fn answer_all(edit opened: Engine) {
   var input = io.stdin(), line_number = 0
-  while next_line(edit input) is some(line) {
+  while next_line(edit input) is some(Line { text, has_newline }) {
     line_number += 1
-    if line.trim().is_empty() { continue }
+    if text.trim().is_empty() { continue }
+    if not has_newline and text.cut(' ').0 == "write" {
+      fail BadRequest { line_number, flaw: :cut_short }
+    }
 
-    answer(edit opened, parse_request(line) else fail BadRequest { line_number })
+    request = parse_request(text) else fail BadRequest { line_number, flaw: :not_a_request }
+    answer(edit opened, request)
     if opened.work() is some(outcome) { explain(opened, outcome) }
   }
 }
