@@ -1,4 +1,5 @@
 import system { FakeDisk }
+import ./old_store
 
 with Fs, Disk, FileInfo, FileControl = FakeDisk.new()
 
@@ -234,4 +235,16 @@ test "a journal that's long with moves alone is emptied too" {
   }
 
   expect io.read("store/journal").size == 7 * 4096
+}
+
+test "a store from an older build opens with all its pages, and keeps them when it's written to" {
+  was_killed = each(false, true)
+  old_store.save("store", was_killed)
+  expected = ["page 0", "page 1", "page 2", if was_killed { "late" } else { "page 3" }, "page 4"]
+  for _ in 0..2 {
+    var store = open("store")
+    for page, text in expected { expect store.read(page) == text.bytes }
+    store.write(4, "page 4")
+    store.checkpoint()
+  }
 }
