@@ -275,6 +275,52 @@ test "check names each damaged page" with scenarios {
   })
 }
 
+fn create_with_page_7(folder: Str, text: Str) {
+  expect run_command("create {folder} --pages 64 --fast-pages 8") == CommandResult {}
+  expect run_command("write {folder} 7", input: text) == CommandResult {}
+}
+
+fn make_page_7_fast(folder: Str) {
+  expect run_command("run {folder}", input: "read 7\n".repeat(200)).stdout.contains("moved")
+}
+
+fn contents_of(path: Str) -> List<u8> {
+  read_file_bytes(path) else panic("the store has that file")
+}
+
+fn files_of_a() -> List<List<u8>> {
+  ["fast.pages", "slow.pages", "journal", "counts"].map(name => contents_of("a/{name}"))
+}
+
+// Tries each command on store a with these contents in one of its files, and puts that file back.
+fn expect_refusal(name: Str, contents: [u8], complaint: Str) {
+  right = contents_of("a/{name}")
+  write_file("a/{name}", contents)
+  before = files_of_a()
+  for command in ["read a 7", "write a 7", "run a", "status a", "check a"] {
+    expect run_command(command, input: "write 7 refused\n")
+      == failure(4, "the store is damaged: {complaint}")
+    expect files_of_a() == before
+  }
+
+  write_file("a/{name}", right)
+  expect run_command("check a") == CommandResult { stdout: "every page is intact\n" }
+}
+
+test "every command refuses another store's page file" with scenarios {
+  with_machine(() => {
+    for folder in ["a", "b"] {
+      create_with_page_7(folder, "patient {folder}")
+      make_page_7_fast(folder)
+    }
+
+    for name in ["fast.pages", "slow.pages"] {
+      expect_refusal(name, contents_of("b/{name}"), "{name} doesn't match the journal")
+      expect run_command("read a 7") == CommandResult { stdout: "patient a" }
+    }
+  })
+}
+
 const small_replay = "--pages 256 --fast-pages 16 --group-pages 4"
 
 // The moves that a replay explains under this heading.
