@@ -1,0 +1,120 @@
+// Tests that a store takes its own files, and no others.
+import io
+import system { FakeDisk }
+import ./homes { Move, Tier }
+import ./layout { Layout }
+import ./old_store
+import ./page_files { Damaged }
+import ./store { Store }
+
+with Fs, Disk, FileInfo, FileControl = FakeDisk.new()
+
+// The files have one block each, two each, or several. The last is the old store's shape.
+const shapes: List<Layout> = [
+  Layout { pages: 1, fast_limit: 1, group_pages: 1 },
+  Layout { pages: 2, fast_limit: 2, group_pages: 1 },
+  Layout { pages: 5, fast_limit: 5, group_pages: 2 },
+]
+
+type History = unused | closed | killed
+
+fn move_group_0(edit opened: Store, to: Tier) {
+  opened.begin_move(Move { group: 0, slot: opened.homes.layout.slots() - 1, to })
+  while opened.transfer is not none { opened.continue_move() }
+}
+
+// Unless it's unused, page N holds "page N", and the first group is fast.
+fn make(folder: Path, shape: Layout, history: History) {
+  var made = store.create(folder, shape)
+  if history is :unused { return }
+
+  for page in 0..shape.pages { made.write(page, "page {page}") }
+  move_group_0(edit made, :fast)
+  if history is :closed { made.checkpoint() }
+}
+
+fn files_of_a() -> List<(Text, List<u8>)> {
+  io.list_names("a").map(name => (name, io.read("a/{name}")))
+}
+
+// Store a is refused and left alone while its file has these contents, and opens once it's back.
+fn expect_refusal(name: Str, contents: [u8]) {
+  right = io.read("a/{name}")
+  io.save("a/{name}", contents)
+  before = files_of_a()
+  blamed = if name == "journal" { "fast.pages and slow.pages don't" } else { "{name} doesn't" }
+  expect store.open("a") fails Damaged { what: "{blamed} match the journal" }
+  expect files_of_a() == before
+
+  io.save("a/{name}", right)
+  expect store.open("a") succeeds
+}
+
+const names = ["fast.pages", "slow.pages", "journal"]
+
+test "any file of another store is refused, whatever either store has been through" {
+  shape = each(shapes)
+  make("a", shape, each(History.all))
+  make("b", shape, each(History.all))
+  name = each(names)
+  expect_refusal(name, io.read("b/{name}"))
+}
+
+test "stores of an older build and of this one refuse each other's files" {
+  (older, newer) = each(("a", "b"), ("b", "a"))
+  old_store.save("./{older}", was_killed: each(false, true))
+  make("./{newer}", shapes[2], each(History.all))
+  name = each(names)
+  expect_refusal(name, io.read("b/{name}"))
+}
+
+test "a fast file that an older build never used is refused" {
+  shape = each(shapes[1..])
+  make("a", shape, each(History.all))
+  expect_refusal("fast.pages", List.filled(shape.fast_size() * 4096, u8(0)))
+}
+
+test "a file of another size is named too" {
+  make("a", shapes[1], :killed)
+  make("b", shapes[2], :closed)
+  name = each(names[..2])
+  expect_refusal(name, io.read("b/{name}"))
+}
+
+table Damage   | from: Int | to: Int | byte: u8 {
+  zeros        | 0         | 4096    | 0
+  junk         | 0         | 4096    | 0xa5
+  first_sector | 0         | 512     | 0
+  last_sector  | 3584      | 4096    | 0
+  length       | 11        | 12      | 1
+}
+
+fn damage_block(path: Path, index: Int, damage: Damage) {
+  patch = List.filled(damage.to - damage.from, damage.byte)
+  io.open_to_write(path).write_at(index * 4096 + damage.from, patch)
+}
+
+test "another store's file is refused even if one of its blocks is damaged" {
+  shape = each(shapes[1..])
+  make("a", shape, each(History.closed, History.killed))
+  make("b", shape, :closed)
+  name = each(names[..2])
+  damage_block("b/{name}", each(0..io.read("b/{name}").size / 4096), each(Damage.all))
+  expect_refusal(name, io.read("b/{name}"))
+}
+
+test "damage to any one block costs at most its page, until that's written again" {
+  shape = each(shapes)
+  make("a", shape, each(History.closed, History.killed))
+  tier = each(Tier.all)
+  path = page_files.path_of("a", tier)
+  index = each(0..io.read(path).size / 4096)
+  damage_block(path, index, each(Damage.all))
+
+  var opened = store.open("a")
+  for page in 0..shape.pages {
+    home = opened.homes.home_of(page)
+    if home.tier == tier and home.index == index { opened.write(page, "page {page}") }
+    expect opened.read(page) == "page {page}".bytes
+  }
+}
