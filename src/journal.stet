@@ -17,7 +17,7 @@ pub type Entry = wrote(page: Int, contents: List<u8>) | moved(Move)
 
 // Entries are sealed with a label that's new for each snapshot, because a power cut can leave a
 // block of an older journal at the end of this one.
-data Header { entry_label: u64, snapshot: Snapshot }
+data Header { entry_label: u64, snapshot: Snapshot, carried: List<Entry> = [] }
 
 Header is Bytes { is_saved = true }
 Entry is Bytes { is_saved = true }
@@ -27,9 +27,13 @@ const min_bytes_between_snapshots = 4 << 20
 
 pub unique type Journal { file: io.File, entry_label: u64, header_size: Int, end: Int }
 
-// Atomically puts a journal with no entries at the path, in place of any that's there.
-pub fn start(path: Path, snapshot: Snapshot) -> Journal {
-  header = Header { entry_label: Random.bytes(8).load_be64(0), snapshot }
+// Atomically puts a new journal at the path, in place of any that's there. The entries that it
+// carries are saved with the snapshot, and are read back ahead of any that are appended.
+//
+// An existing journal is never appended to. Its end may be torn, or after a failed sync may read
+// back without being on the disk.
+pub fn start(path: Path, snapshot: Snapshot, carried: [Entry] = []) -> Journal {
+  header = Header { entry_label: Random.bytes(8).load_be64(0), snapshot, carried }
   sealed = blocks.seal(header_label, bytes.encode(header))
   io.save(path, sealed)
   Journal {
@@ -46,8 +50,8 @@ pub fn is_draft(path: Path) -> Bool {
   blocks.unseal(header_label, block) is not none
 }
 
-// Returns the journal and what it holds, all of which is durable by then.
-pub fn open(path: Path) -> (Journal, Snapshot, List<Entry>) {
+// Changes no file. The snapshot is durable by then, but the last entry may not be.
+pub fn read(path: Path) -> (Snapshot, List<Entry>) {
   claim if succeeds { io.sync_parent(path) returned _ }
 
   saved = io.read(path)
@@ -55,19 +59,12 @@ pub fn open(path: Path) -> (Journal, Snapshot, List<Entry>) {
     else fail Damaged { what: "the journal's map fails its checksum" }
   header = bytes.try_decode<Header>(payload)
     else fail Damaged { what: "the journal's map is in an unknown format" }
-  header_size = blocks.sealed_size(payload.size)
-  entries = read_entries(header.entry_label, saved[header_size..])
-  end = header_size + entries.size * blocks.size
+  appended = read_entries(header.entry_label, saved[blocks.sealed_size(payload.size)..])
 
-  // The last run didn't finish. Its last entry may read back without being on the disk, and after a
-  // failed sync only a new copy puts it there. The copy also leaves out a torn end.
-  if saved.size > header_size { io.save(path, saved[..end]) }
-
-  // Likewise, that run may have renamed this file into place without making the name durable.
+  // The last run may have renamed this file into place without making the name durable.
   io.sync_parent(path)
 
-  file = io.open_to_write(path, create: false)
-  (Journal { file, entry_label: header.entry_label, header_size, end }, header.snapshot, entries)
+  (header.snapshot, header.carried + appended)
 }
 
 fn read_entries(label: u64, saved: [u8]) -> List<Entry> {
@@ -87,7 +84,7 @@ fn read_entries(label: u64, saved: [u8]) -> List<Entry> {
 }
 
 // The entry is durable once this returns. If it fails, the entry may or may not be there when the
-// journal is next opened, and nothing more may be appended until then.
+// journal is next read, and nothing more may be appended.
 pub fn Journal.append(edit self, entry: Entry) {
   claim if succeeds { io.File.write_at returned _ }
   claim if succeeds {
@@ -113,8 +110,6 @@ pub fn Journal.append(edit self, entry: Entry) {
   @file.sync()
   @end += blocks.size
 }
-
-pub fn Journal.has_entries(self) -> Bool { @end > @header_size }
 
 // A large map waits for more entries, so that rewriting it is never most of the work.
 pub fn Journal.is_long(self) -> Bool {

@@ -20,12 +20,12 @@ fn write_samples() {
   for entry in samples { journal.append(entry) }
 }
 
-fn saved_entries() -> List<Entry> { open("journal").2 }
+fn saved_entries() -> List<Entry> { read("journal").1 }
 
 test "the snapshot and the entries survive a power cut" {
   write_samples()
   Disk.restart(each(0..4))
-  (_, found, entries) = open("journal")
+  (found, entries) = read("journal")
   expect found == snapshot and entries == samples
 }
 
@@ -34,7 +34,7 @@ test "a torn last entry is dropped, and the next one takes its place" {
   file = io.open_to_write("journal")
   if each(true, false) { file.resize(3 * 4096 + 100) } else { file.write_at(3 * 4096, "junk") }
 
-  var journal = open("journal").0
+  var journal = start("journal", snapshot, saved_entries())
   journal.append(:wrote(1, []))
   expect saved_entries() == samples[..2] + [:wrote(1, [])]
 }
@@ -53,16 +53,6 @@ test "a block of an older journal isn't taken for an entry" {
   _ = start("journal", snapshot)
   io.open_to_write("journal").add(stale)
   expect saved_entries().is_empty()
-}
-
-test "an entry whose sync failed is durable if the next open finds it" {
-  var journal = start("journal", snapshot)
-  Disk.failing_syncs = 1
-  expect journal.append(samples[0]) fails io.Error { .. }
-
-  expect saved_entries() == samples[..1]
-  Disk.restart(each(0..4))
-  expect saved_entries() == samples[..1]
 }
 
 test "a last entry that's intact but can't be understood isn't dropped as a torn one" {

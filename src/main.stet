@@ -20,7 +20,14 @@ claim never uses io.File.resize
 claim never uses page_files.create except [store.create]
 claim never uses PageFiles.write_block except [PageFiles.write, PageFiles.copy_page]
 claim never uses Journal.append except [Store.write, Store.commit_move]
-claim never uses journal.start except [store.create, Store.checkpoint]
+claim never uses journal.start except [store.create, store.start_journal]
+
+claim never uses store.start_journal except [
+  store.open_locked,
+  Store.begin_change,
+  Store.checkpoint,
+]
+
 claim never uses Homes.apply except [store.rebuild_map, Store.commit_move]
 
 // Only reads and writes are counted, and only the plan moves pages.

@@ -29,7 +29,7 @@ pub unique type Store {
   pub readonly homes: Homes,
   pub readonly transfer: Transfer? = none,
   files: PageFiles,
-  journal: Journal,
+  journal: Journal?,  // This is none from a checkpoint until the next change.
   // Set while the files are being changed, so it stays set if that fails. Memory and the disk may
   // then disagree, and only opening the store again can tell which changes were made.
   pub readonly is_unsettled: Bool = false,
@@ -46,6 +46,12 @@ pub unique type Store {
   claim every method except [end_change] {
     if old @is_unsettled {
       @is_unsettled and io.File.write_at never called and journal.start never called
+    }
+  }
+  // Each new journal is given the store's own map and costs.
+  claim every method {
+    before start_journal(homes: given_homes, costs: given_costs) {
+      given_homes == old @homes and given_costs == old @costs
     }
   }
   // The move that's under way is the one that was begun.
@@ -106,9 +112,9 @@ pub fn create(folder: Path, layout: Layout, costs: Costs = Costs {}) -> Store {
 pub fn open(folder: Path) -> Store {
   // Each page holds the last write to it that the journal has.
   claim if succeeds {
-    any journal.open(_) returned found {
+    any journal.read(_) returned found {
       every page in 0..result.homes.layout.pages {
-        if last_write(found.2, page) is some(held) { result.held(page) == held }
+        if last_write(found.1, page) is some(held) { result.held(page) == held }
       }
     }
   }
@@ -119,14 +125,43 @@ pub fn open(folder: Path) -> Store {
 }
 
 fn open_locked(folder: Path, take lock: io.Lock) -> Store {
-  (opened, snapshot, entries) = journal.open(journal_path(folder))
+  (snapshot, entries) = journal.read(journal_path(folder))
+  costs = snapshot.costs
   homes = rebuild_map(snapshot, entries)
   var files = page_files.open(folder, snapshot.layout)
+  if entries.is_empty() {
+    return Store { folder, costs, homes, files, journal: none, lock }
+  }
+
+  // What was read has to be durable before any page is changed by it.
+  started = start_journal(folder, homes, costs, entries.filter(entry => entry is :wrote(_, _)))
   redo_writes(edit files, homes, entries)
 
-  var store = Store { folder, costs: snapshot.costs, homes, files, journal: opened, lock }
+  var store = Store { folder, costs, homes, files, journal: started, lock }
   store.checkpoint()
   store
+}
+
+fn start_journal(folder: Path, homes: Homes, costs: Costs, writes: [Entry]) -> Journal {
+  // The new journal begins with the same sizes and costs, and the whole map.
+  claim before journal.start(_, snapshot, carried) {
+    snapshot.layout == homes.layout and snapshot.costs == costs and carried == writes
+  }
+
+  claim before journal.start(_, snapshot, _) {
+    every move: Move {
+      snapshot.promotions.has(move)
+        == (move.to is :fast and homes.slot_of.get(move.group) == move.slot)
+    }
+  }
+
+  promotions = homes.slot_of.map((group, slot) => Move { group, slot, to: :fast })
+  journal.start(journal_path(folder), Snapshot { layout: homes.layout, costs, promotions }, writes)
+}
+
+fn append(edit started: Journal?, entry: Entry) {
+  edit current = started else panic("a change begins by starting the journal")
+  current.append(entry)
 }
 
 spec fn last_write(entries: [Entry], page: Int) -> Held? {
@@ -214,10 +249,10 @@ pub fn Store.write(edit self, page: Int, contents: [u8]) {
   }
 
   if refusal_of_write(@homes.layout, page, contents) is some(refusal) { fail refusal }
-  if @journal.is_long() { @checkpoint() }
+  if @journal?.is_long() == true { @checkpoint() }
 
   @begin_change()
-  @journal.append(:wrote(page, copy contents))
+  append(edit @journal, :wrote(page, copy contents))
   @files.write(page, @homes.home_of(page), contents)
   if @unofficial_copy_of(page) is some(place) { @files.write(page, place, contents) }
 
@@ -265,7 +300,7 @@ pub fn Store.begin_move(edit self, move: Move) {
 pub fn Store.continue_move(edit self) {
   Transfer { move, pages_copied } = @transfer else return
   layout = @homes.layout
-  if @journal.is_long() { @checkpoint() }
+  if @journal?.is_long() == true { @checkpoint() }
 
   if pages_copied == layout.group_pages { return @commit_move(move) }
 
@@ -289,7 +324,7 @@ fn Store.commit_move(edit self, move: Move) {
 
   @begin_change()
   @files.sync(move.to)
-  @journal.append(:moved(move))
+  append(edit @journal, :moved(move))
   @homes.apply(move)
   @transfer = none
   @end_change()
@@ -302,26 +337,13 @@ pub fn Store.checkpoint(edit self) {
     PageFiles.sync(tier: :fast) returned _ and PageFiles.sync(tier: :slow) returned _
   }
 
-  // The new journal begins with the same sizes and costs, and the whole map.
-  claim before journal.start(_, snapshot) {
-    snapshot.layout == old @homes.layout and snapshot.costs == old @costs
-  }
-
-  claim before journal.start(_, snapshot) {
-    every move: Move {
-      snapshot.promotions.has(move)
-        == (move.to is :fast and (old @homes).slot_of.get(move.group) == move.slot)
-    }
-  }
-
-  if not @journal.has_entries() { return }
+  if @journal is none { return }
 
   @begin_change()
   @files.sync(:fast)
   @files.sync(:slow)
-  promotions = @homes.slot_of.map((group, slot) => Move { group, slot, to: :fast })
-  snapshot = Snapshot { layout: @homes.layout, costs: @costs, promotions }
-  @journal = journal.start(journal_path(@folder), snapshot)
+  _ = start_journal(@folder, @homes, @costs, [])
+  @journal = none
   @end_change()
 }
 
@@ -332,6 +354,7 @@ fn Store.check_settled(self) {
 fn Store.begin_change(edit self) {
   @check_settled()
   @is_unsettled = true
+  if @journal is none { @journal = start_journal(@folder, @homes, @costs, []) }
 }
 
 fn Store.end_change(edit self) {

@@ -49,9 +49,26 @@ test "after the disk fails, the store refuses all work until it's reopened" {
   expect open("store").read(0) == "kept".bytes
 }
 
+test "an entry whose sync failed is durable before the next open changes a page by it" {
+  var store = new_store()
+  store.write(3, "old")
+  in_doubt = "new".repeat(1300)
+  Disk.failing_syncs = 1
+  expect store.write(3, in_doubt) fails io.Error { .. }
+  _ = take store
+
+  changes = each(0..=30)
+  Disk.power_loss_after = changes
+  _ = open("store") catch io.Error { .. } { expect changes < 30 }
+  was_redone = Fs.files["store/slow.pages"].contains(in_doubt)
+  Disk.restart(each(0..4))
+  found = open("store").read(3)
+  expect found == in_doubt.bytes or (found == "old".bytes and not was_redone)
+}
+
 test "a journal that asks for the impossible is damaged" {
   _ = create("store", small)
-  var opened = journal.open("store/journal").0
+  var opened = journal.start("store/journal", journal.read("store/journal").0)
   opened.append(each(Entry.wrote(5, []), Entry.moved(Move { group: 0, slot: 2, to: :fast })))
   expect open("store") fails Damaged { .. }
 }
