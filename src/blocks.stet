@@ -7,7 +7,7 @@ import crc
 pub const size = 4096
 
 const checksum_size = 4
-const header_size = checksum_size + 8
+pub const header_size = checksum_size + 8
 
 // The bytes that a payload of this size takes once it's sealed.
 pub fn sealed_size(payload_size: Size) -> Int { (header_size + payload_size).round_up(size) }
@@ -29,6 +29,13 @@ pub fn unseal(label: u64, sealed: [u8]) -> [u8]? {
   end = header_size + payload_size
   if sealed.be32(0) != checksum(label, sealed[checksum_size..end]) { return none }
   sealed[header_size..end]
+}
+
+// Whether the block has the shape of a seal that leaves it partly empty, under any label.
+pub fn is_padded(block: [u8]) -> Bool {
+  payload_size = Size.of(block.load_be64(checksum_size)) else return false
+  end = header_size + payload_size
+  end < block.size and block[end..].all(byte => byte == 0)
 }
 
 fn checksum(label: u64, data: [u8]) -> u32 { crc.crc32c(crc.crc32c(0, label.be_bytes()), data) }

@@ -9,9 +9,15 @@ import ./costs { Costs }
 import ./homes { Move }
 import ./layout { Layout }
 import ./page_files { Damaged }
+import ./stamps { Stamps }
 
 // The promotions are those that rebuild the map from an empty one.
-pub data Snapshot { layout: Layout, costs: Costs, promotions: List<Move> }
+pub data Snapshot {
+  layout: Layout,
+  costs: Costs,
+  promotions: List<Move>,
+  stamps: Stamps = Stamps {},
+}
 
 pub type Entry = wrote(page: Int, contents: List<u8>) | moved(Move)
 

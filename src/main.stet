@@ -18,7 +18,8 @@ import ./workload { Workload }
 claim never uses io.File.write_at except [PageFiles.write_block, Journal.append]
 claim never uses io.File.resize
 claim never uses page_files.create except [store.create]
-claim never uses PageFiles.write_block except [PageFiles.write, PageFiles.copy_page]
+claim never uses PageFiles.write_block except [PageFiles.put]
+claim never uses PageFiles.put except [PageFiles.write, PageFiles.copy_page]
 claim never uses Journal.append except [Store.write, Store.commit_move]
 claim never uses journal.start except [store.create, store.start_journal]
 

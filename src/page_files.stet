@@ -3,8 +3,9 @@ import io
 import ./blocks
 import ./homes { Place, Tier }
 import ./layout { Layout }
+import ./stamps { Stamp, Stamps, no_stamp }
 
-// This leaves room in a block for the seal, and for the page's number when it's in the journal.
+// This leaves room in a block for the seal, and for a stamp or, in the journal, the page's number.
 pub const max_page_bytes = 4000
 
 pub data Damaged { what: Text }
@@ -16,6 +17,7 @@ pub unique type PageFiles {
   layout: Layout,
   fast: io.File,
   slow: io.File,
+  pub readonly stamp: Stamp,
   changes: ProofOnly<SpecMap<Place, Held>> = proof_only(SpecMap<Place, Held>()),
 }
 
@@ -34,40 +36,65 @@ pub fn path_of(folder: Path, tier: Tier) -> Path {
 
 // Writes both files out at their full size, with every page empty and at home in the slow file.
 // Leaving holes would be quicker, but a confirmed write could then find the disk full.
-pub fn create(folder: Path, layout: Layout) {
+pub fn create(folder: Path, layout: Layout, stamp: Stamp) {
   unused = List.filled(blocks.size, u8(0))
-  io.save_with(path_of(folder, :fast), add => for _ in 0..layout.fast_size() { add(unused) })
+  save_blocks(path_of(folder, :fast), layout.fast_size(), stamp, _ => unused)
+  save_blocks(path_of(folder, :slow), layout.slow_size(), stamp, page => blocks.seal(u64(page), []))
+}
+
+fn save_blocks(path: Path, count: Int, stamp: Stamp, block_at: fn(Int) -> List<u8>) {
   io.save_with(
-    path_of(folder, :slow),
-    add => for page in 0..layout.slow_size() { add(blocks.seal(u64(page), [])) },
+    path,
+    add => for index in 0..count {
+      block = block_at(index)
+      if stamps.is_stamped(index, count) { add(stamps.add(stamp, block)) } else { add(block) }
+    },
   )
 }
 
-pub fn open(folder: Path, layout: Layout) -> PageFiles {
+// Changes neither file.
+pub fn open(folder: Path, layout: Layout, expected: Stamps) -> PageFiles {
   files = PageFiles {
     layout,
     fast: io.open_to_write(path_of(folder, :fast), create: false),
     slow: io.open_to_write(path_of(folder, :slow), create: false),
+    stamp: expected.current,
   }
 
-  for tier in Tier.all {
-    if files.file(tier).size() != files.size(tier) * blocks.size {
-      fail Damaged { what: "the {tier.name} file isn't the size that it was created with" }
-    }
-  }
-
+  files.verify(expected)
   files
+}
+
+// Fails unless both files belong with a journal that expects these stamps.
+pub fn PageFiles.verify(self, expected: Stamps) {
+  strays = match (@belongs(:fast, expected), @belongs(:slow, expected)) {
+    (true, true) => return
+    (false, true) => "fast.pages doesn't"
+    (true, false) => "slow.pages doesn't"
+    (false, false) => "fast.pages and slow.pages don't"
+  }
+
+  fail Damaged { what: "{strays} match the journal" }
+}
+
+fn PageFiles.belongs(self, tier: Tier, expected: Stamps) -> Bool {
+  @file(tier).size() == @size(tier) * blocks.size
+    and expected.accepts(@stamped_places(tier).map(place => @read_block(place)))
+}
+
+pub fn PageFiles.stamped_places(self, tier: Tier) -> List<Place> {
+  stamps.stamped_indexes(@size(tier)).map(index => Place { tier, index })
 }
 
 pub fn PageFiles.read(self, page: Int, place: Place) -> List<u8> {
   // All that's handed out is what this place holds under an intact seal with this page's number.
   claim if succeeds {
-    any PageFiles.read_block(_, from) returned block {
+    any PageFiles.load(_, from) returned block {
       from == place and blocks.unseal(u64(page), block) is some(intact) and intact == result
     }
   }
 
-  block = @read_block(place)
+  block = @load(place)
   contents = blocks.unseal(u64(page), block)
     else fail Damaged { what: "page {page} in the {place.tier.name} file fails its checksum" }
   copy contents
@@ -75,8 +102,8 @@ pub fn PageFiles.read(self, page: Int, place: Place) -> List<u8> {
 
 pub fn PageFiles.write(edit self, page: Int, place: Place, contents: [u8]) {
   require contents.size <= max_page_bytes
-  claim if succeeds { PageFiles.write_block returned _ }
-  claim before PageFiles.write_block(_, to, block) {
+  claim if succeeds { PageFiles.put returned _ }
+  claim before PageFiles.put(_, to, block) {
     to == place and blocks.seal(u64(page), contents) returned block
   }
 
@@ -85,18 +112,18 @@ pub fn PageFiles.write(edit self, page: Int, place: Place, contents: [u8]) {
     if fails or other != place { @held_at(other) == (old self).held_at(other) }
   }
 
-  @write_block(place, blocks.seal(u64(page), contents))
+  @put(place, blocks.seal(u64(page), contents))
   @changes = proof_only(@changes.with_entry(place, :written(page, contents)))
 }
 
 // The seal is copied unchecked, so a damaged page stays damaged and doesn't hold up its group.
 pub fn PageFiles.copy_page(edit self, from: Place, to: Place) {
-  claim if succeeds { PageFiles.write_block returned _ }
-  claim before PageFiles.write_block(_, place, block) {
-    place == to and PageFiles.read_block(_, from) returned block
+  claim if succeeds { PageFiles.put returned _ }
+  claim before PageFiles.put(_, place, block) {
+    place == to and PageFiles.load(_, from) returned block
   }
 
-  @write_block(to, @read_block(from))
+  @put(to, @load(from))
   @changes = proof_only(@changes.with_entry(to, @held_at(from)))
 }
 
@@ -106,6 +133,46 @@ pub fn PageFiles.sync(self, tier: Tier) {
   }
 
   @file(tier).sync()
+}
+
+fn PageFiles.has_stamp_at(self, place: Place) -> Bool {
+  @stamp != no_stamp and stamps.is_stamped(place.index, @size(place.tier))
+}
+
+// The sealed page that's at this place, without any stamp.
+fn PageFiles.load(self, place: Place) -> List<u8> {
+  claim if succeeds {
+    any PageFiles.read_block(_, from) returned block {
+      from == place
+        and if @has_stamp_at(place) {
+          stamps.remove(@stamp, block) returned result
+        } else {
+          result == block
+        }
+    }
+  }
+
+  block = @read_block(place)
+  if @has_stamp_at(place) { stamps.remove(@stamp, block) } else { block }
+}
+
+// Writes a sealed page, with the stamp if this place has one.
+fn PageFiles.put(self, place: Place, sealed: [u8]) {
+  claim if succeeds { PageFiles.write_block returned _ }
+  claim before PageFiles.write_block(_, to, block) {
+    to == place
+      and if @has_stamp_at(place) {
+        stamps.add(@stamp, sealed) returned block
+      } else {
+        block == sealed
+      }
+  }
+
+  if @has_stamp_at(place) {
+    @write_block(place, stamps.add(@stamp, sealed))
+  } else {
+    @write_block(place, sealed)
+  }
 }
 
 fn PageFiles.read_block(self, place: Place) -> List<u8> {

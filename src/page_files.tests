@@ -3,13 +3,14 @@ import system { FakeDisk }
 with Fs, Disk, FileInfo, FileControl = FakeDisk.new()
 
 const small = Layout { pages: 6, fast_limit: 3, group_pages: 2 }
+const expected = Stamps { current: 77 }
 const slow_5 = Place { tier: :slow, index: 5 }
 const fast_1 = Place { tier: :fast, index: 1 }
 
 fn new_files() -> PageFiles {
   io.make_folders("store")
-  create("store", small)
-  open("store", small)
+  create("store", small, expected.current)
+  open("store", small, expected)
 }
 
 test "a page starts empty, and can be written and copied" {
@@ -32,7 +33,7 @@ test "a place that holds another page, or none, is damaged" {
 test "a file of the wrong size is refused" {
   _ = new_files()
   io.open_to_write(path_of("store", each(Tier.all))).resize(4096)
-  expect open("store", small) fails Damaged { .. }
+  expect open("store", small, expected) fails Damaged { .. }
 }
 
 test "a file that's cut short while it's open is damaged" {

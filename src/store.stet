@@ -6,6 +6,7 @@ import ./homes { Homes, Move, Place, Tier, no_two_pages_share_a_home }
 import ./journal { Entry, Journal, Snapshot }
 import ./layout { Layout }
 import ./page_files { Damaged, Held, PageFiles }
+import ./stamps { Stamps }
 
 pub type Refusal = no_store | already_exists | no_such_page(Int) | too_long | needs_reopening
 
@@ -102,8 +103,9 @@ pub fn create(folder: Path, layout: Layout, costs: Costs = Costs {}) -> Store {
     fail Refusal.already_exists
   }
 
-  _ = journal.start(draft_path(folder), Snapshot { layout, costs, promotions: [] })
-  page_files.create(folder, layout)
+  first = Stamps { current: stamps.fresh() }
+  _ = journal.start(draft_path(folder), Snapshot { layout, costs, promotions: [], stamps: first })
+  page_files.create(folder, layout, first.current)
   io.rename(draft_path(folder), journal_path(folder))
   open_locked(folder, lock)
 }
@@ -128,13 +130,19 @@ fn open_locked(folder: Path, take lock: io.Lock) -> Store {
   (snapshot, entries) = journal.read(journal_path(folder))
   costs = snapshot.costs
   homes = rebuild_map(snapshot, entries)
-  var files = page_files.open(folder, snapshot.layout)
+  var files = page_files.open(folder, snapshot.layout, snapshot.stamps)
   if entries.is_empty() {
     return Store { folder, costs, homes, files, journal: none, lock }
   }
 
   // What was read has to be durable before any page is changed by it.
-  started = start_journal(folder, homes, costs, entries.filter(entry => entry is :wrote(_, _)))
+  started = start_journal(
+    folder,
+    homes,
+    costs,
+    snapshot.stamps,
+    entries.filter(entry => entry is :wrote(_, _)),
+  )
   redo_writes(edit files, homes, entries)
 
   var store = Store { folder, costs, homes, files, journal: started, lock }
@@ -142,7 +150,13 @@ fn open_locked(folder: Path, take lock: io.Lock) -> Store {
   store
 }
 
-fn start_journal(folder: Path, homes: Homes, costs: Costs, writes: [Entry]) -> Journal {
+fn start_journal(
+  folder: Path,
+  homes: Homes,
+  costs: Costs,
+  expected: Stamps,
+  writes: [Entry],
+) -> Journal {
   // The new journal begins with the same sizes and costs, and the whole map.
   claim before journal.start(_, snapshot, carried) {
     snapshot.layout == homes.layout and snapshot.costs == costs and carried == writes
@@ -156,7 +170,8 @@ fn start_journal(folder: Path, homes: Homes, costs: Costs, writes: [Entry]) -> J
   }
 
   promotions = homes.slot_of.map((group, slot) => Move { group, slot, to: :fast })
-  journal.start(journal_path(folder), Snapshot { layout: homes.layout, costs, promotions }, writes)
+  snapshot = Snapshot { layout: homes.layout, costs, promotions, stamps: expected }
+  journal.start(journal_path(folder), snapshot, writes)
 }
 
 fn append(edit started: Journal?, entry: Entry) {
@@ -342,7 +357,7 @@ pub fn Store.checkpoint(edit self) {
   @begin_change()
   @files.sync(:fast)
   @files.sync(:slow)
-  _ = start_journal(@folder, @homes, @costs, [])
+  _ = start_journal(@folder, @homes, @costs, Stamps { current: @files.stamp }, [])
   @journal = none
   @end_change()
 }
@@ -354,7 +369,9 @@ fn Store.check_settled(self) {
 fn Store.begin_change(edit self) {
   @check_settled()
   @is_unsettled = true
-  if @journal is none { @journal = start_journal(@folder, @homes, @costs, []) }
+  if @journal is none {
+    @journal = start_journal(@folder, @homes, @costs, Stamps { current: @files.stamp }, [])
+  }
 }
 
 fn Store.end_change(edit self) {

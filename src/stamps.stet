@@ -1,0 +1,78 @@
+// A stamp is a random number that ties the page files to their journal, which has it too.
+//
+// The fast file has no block to spare, so a stamp shares its block with a page. The page's sealed
+// block is sealed again, with the stamp in place of the end of its padding.
+import ./blocks
+
+pub type Stamp = u64
+
+// What the files of a build from before stamps have.
+pub const no_stamp: Stamp = 0
+
+const label = u64.max_value() - 2
+const stamp_size = 8
+
+// How much of a page's sealed block is kept.
+const room = blocks.size - blocks.header_size - stamp_size
+
+pub fn fresh() -> Stamp { Random.bytes(8).load_be64(0) | 1 }
+
+// A file's first two blocks and its last are stamped. So one stray block is outvoted, a file that's
+// partly overwritten by another is refused, and damage at one end leaves a stamp at the other.
+pub fn is_stamped(index: Int, file_blocks: Int) -> Bool { index <= 1 or index == file_blocks - 1 }
+
+pub fn stamped_indexes(file_blocks: Int) -> List<Int> {
+  claim if file_blocks >= 1 {
+    every index: Int {
+      result.has(index) == (0 <= index < file_blocks and is_stamped(index, file_blocks))
+    }
+  }
+
+  match file_blocks {
+    1 => [0]
+    2 => [0, 1]
+    else => [0, 1, file_blocks - 1]
+  }
+}
+
+pub fn add(stamp: Stamp, block: [u8]) -> List<u8> {
+  blocks.seal(label, concat([block[..room], stamp.be_bytes()]))
+}
+
+// Undoes `add`. A block that's damaged or has another stamp gives a blank one, which holds no page.
+pub fn remove(stamp: Stamp, stamped: [u8]) -> List<u8> {
+  var block = List<u8>()
+  if unseal(stamped) is some((kept, found)) and found == stamp { block.extend(kept) }
+  block.grow_to(blocks.size, 0)
+  block
+}
+
+fn unseal(stamped: [u8]) -> ([u8], Stamp)? {
+  payload = try blocks.unseal(label, stamped)
+  stamp = try payload.be64(room)
+  (payload[..room], stamp)
+}
+
+fn is_blank(block: [u8]) -> Bool { block.all(byte => byte == 0) }
+
+// This is none if the block is blank or damaged.
+fn stamp_in(block: [u8]) -> Stamp? {
+  if unseal(block) is some((_, stamp)) { return stamp }
+
+  // An unstamped page's seal can't be checked without its number, but its shape gives it away.
+  if blocks.is_padded(block) and not is_blank(block) { no_stamp } else { none }
+}
+
+// What a journal expects of its page files.
+pub data Stamps { current: Stamp = no_stamp }
+
+// Whether a file belongs with the journal, given its blocks at the stamped indexes.
+pub fn Stamps.accepts(self, stamped: [List<u8>]) -> Bool {
+  legible = stamped.filter_map(block => stamp_in(block))
+  if not legible.is_empty() {
+    return 2 * legible.count(stamp => stamp == @current) >= legible.size
+  }
+
+  // Damage to a file's only block mustn't cost more than that block.
+  @current == no_stamp or stamped.size == 1
+}
