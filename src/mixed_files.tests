@@ -118,3 +118,19 @@ test "damage to any one block costs at most its page, until that's written again
     expect opened.read(page) == "page {page}".bytes
   }
 }
+
+test "one block of another store is never handed out, and costs only its page" {
+  shape = each(shapes[1..])
+  make("a", shape, :closed)
+  make("b", shape, :closed)
+  stray = each(0..shape.pages)
+  home = store.open("a").homes.home_of(stray)
+  block = copy io.read(page_files.path_of("b", home.tier))[home.index * 4096..][..4096]
+  io.open_to_write(page_files.path_of("a", home.tier)).write_at(home.index * 4096, block)
+
+  opened = store.open("a")
+  expect opened.read(stray) fails Damaged { .. }
+  for page in 0..shape.pages {
+    if page != stray { expect opened.read(page) == "page {page}".bytes }
+  }
+}

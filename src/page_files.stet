@@ -17,7 +17,7 @@ pub unique type PageFiles {
   layout: Layout,
   fast: io.File,
   slow: io.File,
-  pub readonly stamp: Stamp,
+  pub readonly stamps: Stamps,
   changes: ProofOnly<SpecMap<Place, Held>> = proof_only(SpecMap<Place, Held>()),
 }
 
@@ -36,10 +36,15 @@ pub fn path_of(folder: Path, tier: Tier) -> Path {
 
 // Writes both files out at their full size, with every page empty and at home in the slow file.
 // Leaving holes would be quicker, but a confirmed write could then find the disk full.
-pub fn create(folder: Path, layout: Layout, stamp: Stamp) {
+pub fn create(folder: Path, layout: Layout, first: Stamps) {
   unused = List.filled(blocks.size, u8(0))
-  save_blocks(path_of(folder, :fast), layout.fast_size(), stamp, _ => unused)
-  save_blocks(path_of(folder, :slow), layout.slow_size(), stamp, page => blocks.seal(u64(page), []))
+  save_blocks(path_of(folder, :fast), layout.fast_size(), first.current, _ => unused)
+  save_blocks(
+    path_of(folder, :slow),
+    layout.slow_size(),
+    first.current,
+    page => blocks.seal(first.label_of(page), []),
+  )
 }
 
 fn save_blocks(path: Path, count: Int, stamp: Stamp, block_at: fn(Int) -> List<u8>) {
@@ -58,7 +63,7 @@ pub fn open(folder: Path, layout: Layout, expected: Stamps) -> PageFiles {
     layout,
     fast: io.open_to_write(path_of(folder, :fast), create: false),
     slow: io.open_to_write(path_of(folder, :slow), create: false),
-    stamp: expected.current,
+    stamps: expected,
   }
 
   files.verify(expected)
@@ -90,12 +95,14 @@ pub fn PageFiles.read(self, page: Int, place: Place) -> List<u8> {
   // All that's handed out is what this place holds under an intact seal with this page's number.
   claim if succeeds {
     any PageFiles.load(_, from) returned block {
-      from == place and blocks.unseal(u64(page), block) is some(intact) and intact == result
+      from == place
+        and blocks.unseal(@stamps.label_of(page), block) is some(intact)
+        and intact == result
     }
   }
 
   block = @load(place)
-  contents = blocks.unseal(u64(page), block)
+  contents = blocks.unseal(@stamps.label_of(page), block)
     else fail Damaged { what: "page {page} in the {place.tier.name} file fails its checksum" }
   copy contents
 }
@@ -104,7 +111,7 @@ pub fn PageFiles.write(edit self, page: Int, place: Place, contents: [u8]) {
   require contents.size <= max_page_bytes
   claim if succeeds { PageFiles.put returned _ }
   claim before PageFiles.put(_, to, block) {
-    to == place and blocks.seal(u64(page), contents) returned block
+    to == place and blocks.seal((old @stamps).label_of(page), contents) returned block
   }
 
   claim if succeeds { @held_at(place) == :written(page, contents) }
@@ -112,7 +119,7 @@ pub fn PageFiles.write(edit self, page: Int, place: Place, contents: [u8]) {
     if fails or other != place { @held_at(other) == (old self).held_at(other) }
   }
 
-  @put(place, blocks.seal(u64(page), contents))
+  @put(place, blocks.seal(@stamps.label_of(page), contents))
   @changes = proof_only(@changes.with_entry(place, :written(page, contents)))
 }
 
@@ -136,7 +143,7 @@ pub fn PageFiles.sync(self, tier: Tier) {
 }
 
 fn PageFiles.has_stamp_at(self, place: Place) -> Bool {
-  @stamp != no_stamp and stamps.is_stamped(place.index, @size(place.tier))
+  @stamps.current != no_stamp and stamps.is_stamped(place.index, @size(place.tier))
 }
 
 // The sealed page that's at this place, without any stamp.
@@ -145,7 +152,7 @@ fn PageFiles.load(self, place: Place) -> List<u8> {
     any PageFiles.read_block(_, from) returned block {
       from == place
         and if @has_stamp_at(place) {
-          stamps.remove(@stamp, block) returned result
+          stamps.remove(@stamps.current, block) returned result
         } else {
           result == block
         }
@@ -153,7 +160,7 @@ fn PageFiles.load(self, place: Place) -> List<u8> {
   }
 
   block = @read_block(place)
-  if @has_stamp_at(place) { stamps.remove(@stamp, block) } else { block }
+  if @has_stamp_at(place) { stamps.remove(@stamps.current, block) } else { block }
 }
 
 // Writes a sealed page, with the stamp if this place has one.
@@ -162,14 +169,14 @@ fn PageFiles.put(self, place: Place, sealed: [u8]) {
   claim before PageFiles.write_block(_, to, block) {
     to == place
       and if @has_stamp_at(place) {
-        stamps.add(@stamp, sealed) returned block
+        stamps.add(@stamps.current, sealed) returned block
       } else {
         block == sealed
       }
   }
 
   if @has_stamp_at(place) {
-    @write_block(place, stamps.add(@stamp, sealed))
+    @write_block(place, stamps.add(@stamps.current, sealed))
   } else {
     @write_block(place, sealed)
   }

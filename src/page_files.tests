@@ -3,13 +3,13 @@ import system { FakeDisk }
 with Fs, Disk, FileInfo, FileControl = FakeDisk.new()
 
 const small = Layout { pages: 6, fast_limit: 3, group_pages: 2 }
-const expected = Stamps { current: 77 }
+const expected = Stamps { original: 55, current: 77 }
 const slow_5 = Place { tier: :slow, index: 5 }
 const fast_1 = Place { tier: :fast, index: 1 }
 
 fn new_files() -> PageFiles {
   io.make_folders("store")
-  create("store", small, expected.current)
+  create("store", small, expected)
   open("store", small, expected)
 }
 

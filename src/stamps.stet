@@ -64,7 +64,18 @@ fn stamp_in(block: [u8]) -> Stamp? {
 }
 
 // What a journal expects of its page files.
-pub data Stamps { current: Stamp = no_stamp }
+pub data Stamps {
+  original: Stamp = no_stamp,  // the one that the store was created with
+  current: Stamp = no_stamp,
+}
+
+pub fn of_new_store() -> Stamps {
+  stamp = fresh()
+  Stamps { original: stamp, current: stamp }
+}
+
+// What a page is sealed with, so that even a single block of another store fails its checksum.
+pub fn Stamps.label_of(self, page: Int) -> u64 { @original ^ u64(page) }
 
 // Whether a file belongs with the journal, given its blocks at the stamped indexes.
 pub fn Stamps.accepts(self, stamped: [List<u8>]) -> Bool {

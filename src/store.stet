@@ -103,9 +103,9 @@ pub fn create(folder: Path, layout: Layout, costs: Costs = Costs {}) -> Store {
     fail Refusal.already_exists
   }
 
-  first = Stamps { current: stamps.fresh() }
+  first = stamps.of_new_store()
   _ = journal.start(draft_path(folder), Snapshot { layout, costs, promotions: [], stamps: first })
-  page_files.create(folder, layout, first.current)
+  page_files.create(folder, layout, first)
   io.rename(draft_path(folder), journal_path(folder))
   open_locked(folder, lock)
 }
@@ -357,7 +357,7 @@ pub fn Store.checkpoint(edit self) {
   @begin_change()
   @files.sync(:fast)
   @files.sync(:slow)
-  _ = start_journal(@folder, @homes, @costs, Stamps { current: @files.stamp }, [])
+  _ = start_journal(@folder, @homes, @costs, @files.stamps, [])
   @journal = none
   @end_change()
 }
@@ -370,7 +370,7 @@ fn Store.begin_change(edit self) {
   @check_settled()
   @is_unsettled = true
   if @journal is none {
-    @journal = start_journal(@folder, @homes, @costs, Stamps { current: @files.stamp }, [])
+    @journal = start_journal(@folder, @homes, @costs, @files.stamps, [])
   }
 }
 
