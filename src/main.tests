@@ -321,6 +321,22 @@ test "every command refuses another store's page file" with scenarios {
   })
 }
 
+test "every command refuses an older copy of a page file or of the journal" with scenarios {
+  with_machine(() => {
+    create_with_page_7("a", "old")
+    slow = contents_of("a/slow.pages")
+    map = contents_of("a/journal")
+    make_page_7_fast("a")
+    fast = contents_of("a/fast.pages")
+    expect run_command("write a 7", input: "new") == CommandResult {}
+
+    expect_refusal("fast.pages", fast, "fast.pages doesn't match the journal")
+    expect_refusal("slow.pages", slow, "slow.pages doesn't match the journal")
+    expect_refusal("journal", map, "fast.pages and slow.pages don't match the journal")
+    expect run_command("read a 7") == CommandResult { stdout: "new" }
+  })
+}
+
 const small_replay = "--pages 256 --fast-pages 16 --group-pages 4"
 
 // The moves that a replay explains under this heading.
