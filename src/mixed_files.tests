@@ -1,5 +1,6 @@
 // Tests that a store takes its own files, and no others.
 import io
+import sim
 import system { FakeDisk }
 import ./homes { Move, Tier }
 import ./layout { Layout }
@@ -133,4 +134,82 @@ test "one block of another store is never handed out, and costs only its page" {
   for page in 0..shape.pages {
     if page != stray { expect opened.read(page) == "page {page}".bytes }
   }
+}
+
+type Change = write_first | write_last | move
+
+fn change(folder: Path, what: Change, is_killed: Bool) {
+  var opened = store.open(folder)
+  match what {
+    :write_first => opened.write(0, "changed")
+    :write_last => opened.write(opened.homes.layout.pages - 1, "changed")
+    :move => move_group_0(edit opened, if opened.homes.tier_of(0) is :fast { :slow } else { :fast })
+  }
+
+  if not is_killed { opened.checkpoint() }
+}
+
+fn copy_store(from: Path, to: Path) {
+  io.make_folders(to)
+  for name in names { io.copy_file("{from}/{name}", "{to}/{name}") }
+}
+
+data Command { change: Change, is_killed: Bool }
+type Commands = List<Command> where it.size <= 3
+
+test "after any history, a file from before a finished command is refused, but not a whole backup" (
+  before: Commands,
+  finished: Change,
+  after: Commands,
+) {
+  make("a", sim.one_of(shapes), :unused)
+  for command in before { change("a", command.change, command.is_killed) }
+  copy_store("a", "backup")
+  change("a", finished, is_killed: false)
+  for command in after { change("a", command.change, command.is_killed) }
+
+  name = sim.one_of(names)
+  expect_refusal(name, io.read("backup/{name}"))
+  copy_store("backup", "a")
+  expect store.open("a").read(0) succeeds
+}
+
+test "a file from before a recovery is refused after it" {
+  make("a", each(shapes), :closed)
+  change("a", :write_first, is_killed: true)
+  Disk.restart(0)
+  copy_store("a", "backup")
+  _ = store.open("a")
+  name = each(names)
+  expect_refusal(name, io.read("backup/{name}"))
+}
+
+test "a copy of a store is another store from its first change" {
+  make("a", each(shapes), each(History.all))
+  copy_store("a", "b")
+  if each(false, true) { change("a", :write_first, is_killed: each(false, true)) }
+  change("b", :write_first, is_killed: each(false, true))
+  name = each(names[..2])
+  expect_refusal(name, io.read("b/{name}"))
+}
+
+test "a file from just before a killed command gets its write, but is refused for its move" {
+  make("a", each(shapes), :closed)
+  copy_store("a", "backup")
+  if each(true, false) {
+    change("a", :write_first, is_killed: true)
+    io.copy_file("backup/fast.pages", "a/fast.pages")
+    expect store.open("a").read(0) == "changed".bytes
+  } else {
+    change("a", :move, is_killed: true)
+    expect_refusal("slow.pages", io.read("backup/slow.pages"))
+  }
+}
+
+test "a store from an older build is protected from its first write" {
+  old_store.save("a")
+  old_store.save("b")
+  change("a", :write_first, is_killed: each(false, true))
+  name = each(names)
+  expect_refusal(name, io.read("b/{name}"))
 }
