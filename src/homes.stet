@@ -36,6 +36,19 @@ pub fn Homes.home_of(self, page: Int) -> Place {
   Place { tier: :fast, index: slot * @layout.group_pages + page % @layout.group_pages }
 }
 
+// The page whose home this is.
+pub fn Homes.page_at(self, place: Place) -> Int? {
+  claim every page in 0..@layout.pages { (result == page) == (@home_of(page) == place) }
+
+  group = match place.tier {
+    :fast => try @occupant_of.get(place.index / @layout.group_pages)
+    :slow => place.index / @layout.group_pages
+  }
+
+  page = @layout.first_page(group) + place.index % @layout.group_pages
+  if @layout.has_page(page) and @home_of(page) == place { page } else { none }
+}
+
 pub spec fn Homes.is_free(self, slot: Int) -> Bool {
   0 <= slot < @layout.slots() and not @occupant_of.has(slot)
 }

@@ -9,7 +9,7 @@ import ./costs { Costs }
 import ./homes { Move }
 import ./layout { Layout }
 import ./page_files { Damaged }
-import ./stamps { Stamps }
+import ./stamps { Stamps, no_stamp }
 
 // The promotions are those that rebuild the map from an empty one.
 pub data Snapshot {
@@ -56,7 +56,8 @@ pub fn is_draft(path: Path) -> Bool {
   blocks.unseal(header_label, block) is not none
 }
 
-// Changes no file. The snapshot is durable by then, but the last entry may not be.
+// Changes no file. The snapshot is durable by then, but the last entry may not be. The snapshot's
+// stamps are those that the page files may have after the entries.
 pub fn read(path: Path) -> (Snapshot, List<Entry>) {
   claim if succeeds { io.sync_parent(path) returned _ }
 
@@ -70,7 +71,18 @@ pub fn read(path: Path) -> (Snapshot, List<Entry>) {
   // The last run may have renamed this file into place without making the name durable.
   io.sync_parent(path)
 
-  (header.snapshot, header.carried + appended)
+  snapshot = Snapshot { ..header.snapshot, stamps: stamps_after(header.snapshot.stamps, appended) }
+  (snapshot, header.carried + appended)
+}
+
+// Nothing is appended until the new stamp is durable. So an entry rules out a file with no stamp,
+// which could be any store's. A move can't be redone, so it rules out every earlier stamp.
+fn stamps_after(saved: Stamps, appended: [Entry]) -> Stamps {
+  if appended.is_empty() { return saved }
+
+  has_move = appended.any(entry => entry is :moved(_))
+  earlier = saved.earlier.filter(stamp => stamp != no_stamp and not has_move)
+  Stamps { ..saved, earlier }
 }
 
 fn read_entries(label: u64, saved: [u8]) -> List<Entry> {

@@ -6,6 +6,7 @@ import ./homes { Move, Tier }
 import ./layout { Layout }
 import ./old_store
 import ./page_files { Damaged }
+import ./stamps
 import ./store { Store }
 
 with Fs, Disk, FileInfo, FileControl = FakeDisk.new()
@@ -212,4 +213,61 @@ test "a store from an older build is protected from its first write" {
   change("a", :write_first, is_killed: each(false, true))
   name = each(names)
   expect_refusal(name, io.read("b/{name}"))
+}
+
+test "a file that's overwritten while the store is open isn't given its stamp" {
+  make("a", shapes[2], :closed)
+  older = io.read("a/fast.pages")
+  change("a", :write_first, is_killed: false)
+  var opened = store.open("a")
+  io.open_to_write("a/fast.pages").write_at(0, older)
+  expect opened.write(4, "refused") fails Damaged { what: "fast.pages doesn't match the journal" }
+  expect io.read("a/fast.pages") == older
+}
+
+const max_changes = 40
+
+// Runs the work with the power cut, or one change failing, after this many changes.
+fn interrupt<E>(changes: Int, is_power_cut: Bool, work: fn() fails io.Error | E) {
+  if is_power_cut { Disk.power_loss_after = changes } else { Disk.failing_changes = [changes] }
+  work() catch io.Error { .. } { expect changes < max_changes }  // So no point was left out.
+  Disk.failing_changes = []
+  if is_power_cut { Disk.restart(Random.below(1000)) }
+}
+
+test "whatever stops a new stamp, and then its recovery, a store keeps its files and pages" {
+  Disk.garbles_torn_writes = true
+  if shapes.get(each(0..=3)) is some(shape) {
+    make("a", shape, :closed)
+  } else {
+    old_store.save("a")
+  }
+
+  interrupt(
+    each(0..=max_changes),
+    each(true, false),
+    () => change("a", :write_last, is_killed: false),
+  )
+  interrupt(each(3, 8, 11, 14), each(true, false), () => { _ = store.open("a") })
+
+  opened = store.open("a")
+  last = opened.homes.layout.pages - 1
+  for page in 0..last { expect opened.read(page) == "page {page}".bytes }
+  expect opened.read(last) == "page {last}".bytes or opened.read(last) == "changed".bytes
+}
+
+test "no page is lost if a power cut tears every stamped block" {
+  shape = each(shapes)
+  make("a", shape, :closed)
+  var killed = store.open("a")
+  killed.write(0, "page 0")
+  _ = take killed
+  for name in names[..2] {
+    for index in stamps.stamped_indexes(io.read("a/{name}").size / 4096) {
+      damage_block("a/{name}", index, :junk)
+    }
+  }
+
+  opened = store.open("a")
+  for page in 0..shape.pages { expect opened.read(page) == "page {page}".bytes }
 }

@@ -84,10 +84,14 @@ pub fn PageFiles.verify(self, expected: Stamps) {
 
 fn PageFiles.belongs(self, tier: Tier, expected: Stamps) -> Bool {
   @file(tier).size() == @size(tier) * blocks.size
-    and expected.accepts(@stamped_places(tier).map(place => @read_block(place)))
+    and expected.accepts(@stamped_places_in(tier).map(place => @read_block(place)))
 }
 
-pub fn PageFiles.stamped_places(self, tier: Tier) -> List<Place> {
+pub fn PageFiles.stamped_places(self) -> List<Place> {
+  @stamped_places_in(:fast) + @stamped_places_in(:slow)
+}
+
+fn PageFiles.stamped_places_in(self, tier: Tier) -> List<Place> {
   stamps.stamped_indexes(@size(tier)).map(index => Place { tier, index })
 }
 
@@ -132,6 +136,22 @@ pub fn PageFiles.copy_page(edit self, from: Place, to: Place) {
 
   @put(to, @load(from))
   @changes = proof_only(@changes.with_entry(to, @held_at(from)))
+}
+
+// A power cut can tear the pages that share the stamped blocks, so the journal has to have them.
+pub fn PageFiles.restamp(edit self, renewed: Stamps) {
+  claim before PageFiles.put(_, to, block) { PageFiles.load(_, to) returned block }
+  claim if succeeds {
+    after PageFiles.put returned _ {
+      PageFiles.sync(tier: :fast) returned _ and PageFiles.sync(tier: :slow) returned _
+    }
+  }
+
+  loaded = @stamped_places().map(place => (place, @load(place)))
+  @stamps = renewed
+  for (place, block) in loaded { @put(place, block) }
+  @sync(:fast)
+  @sync(:slow)
 }
 
 pub fn PageFiles.sync(self, tier: Tier) {

@@ -1,4 +1,6 @@
-// A stamp is a random number that ties the page files to their journal, which has it too.
+// A stamp is a random number that ties the page files to their journal, which has it too. It's
+// replaced before the files are changed, so an older copy has another, as does a copy that has
+// changed since.
 //
 // The fast file has no block to spare, so a stamp shares its block with a page. The page's sealed
 // block is sealed again, with the stamp in place of the end of its padding.
@@ -67,6 +69,8 @@ fn stamp_in(block: [u8]) -> Stamp? {
 pub data Stamps {
   original: Stamp = no_stamp,  // the one that the store was created with
   current: Stamp = no_stamp,
+  earlier: List<Stamp> = [],  // those of files that the journal's writes would bring up to date
+  is_changing: Bool = false,  // true from a new stamp until the next checkpoint
 }
 
 pub fn of_new_store() -> Stamps {
@@ -77,13 +81,24 @@ pub fn of_new_store() -> Stamps {
 // What a page is sealed with, so that even a single block of another store fails its checksum.
 pub fn Stamps.label_of(self, page: Int) -> u64 { @original ^ u64(page) }
 
+pub fn Stamps.renewed(self) -> Stamps {
+  Stamps { ..self, current: fresh(), earlier: @earlier + [@current], is_changing: true }
+}
+
+pub fn Stamps.at_rest(self) -> Stamps { Stamps { original: @original, current: @current } }
+
+fn Stamps.has(self, stamp: Stamp) -> Bool { stamp == @current or @earlier.has(stamp) }
+
 // Whether a file belongs with the journal, given its blocks at the stamped indexes.
 pub fn Stamps.accepts(self, stamped: [List<u8>]) -> Bool {
   legible = stamped.filter_map(block => stamp_in(block))
   if not legible.is_empty() {
-    return 2 * legible.count(stamp => stamp == @current) >= legible.size
+    return 2 * legible.count(stamp => @has(stamp)) >= legible.size
   }
 
   // Damage to a file's only block mustn't cost more than that block.
-  @current == no_stamp or stamped.size == 1
+  if @has(no_stamp) or stamped.size == 1 { return true }
+
+  // A power cut can tear them all. But blank ones are those of a fast file from before stamps.
+  @is_changing and not stamped.any(block => is_blank(block))
 }

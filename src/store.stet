@@ -131,15 +131,16 @@ fn open_locked(folder: Path, take lock: io.Lock) -> Store {
   costs = snapshot.costs
   homes = rebuild_map(snapshot, entries)
   var files = page_files.open(folder, snapshot.layout, snapshot.stamps)
-  if entries.is_empty() {
+  if entries.is_empty() and not snapshot.stamps.is_changing {
     return Store { folder, costs, homes, files, journal: none, lock }
   }
 
   // What was read has to be durable before any page is changed by it.
-  started = start_journal(
+  started = renew_stamp(
     folder,
     homes,
     costs,
+    edit files,
     snapshot.stamps,
     entries.filter(entry => entry is :wrote(_, _)),
   )
@@ -148,6 +149,33 @@ fn open_locked(folder: Path, take lock: io.Lock) -> Store {
   var store = Store { folder, costs, homes, files, journal: started, lock }
   store.checkpoint()
   store
+}
+
+// Starts a journal that carries these writes, and then gives the page files its new stamp.
+fn renew_stamp(
+  folder: Path,
+  homes: Homes,
+  costs: Costs,
+  edit files: PageFiles,
+  expected: Stamps,
+  writes: [Entry],
+) -> Journal {
+  renewed = expected.renewed()
+  started = start_journal(folder, homes, costs, renewed, stamped_pages(homes, files) + writes)
+  files.restamp(renewed)
+  started
+}
+
+// Writes that would restore each page that shares its block with a stamp, unless it's damaged.
+fn stamped_pages(homes: Homes, files: PageFiles) -> List<Entry> {
+  var writes = List<Entry>()
+  for place in files.stamped_places() {
+    page = homes.page_at(place) else continue
+    contents = files.read(page, place) catch Damaged(_) { continue }
+    writes.push(:wrote(page, contents))
+  }
+
+  writes
 }
 
 fn start_journal(
@@ -339,6 +367,9 @@ fn Store.commit_move(edit self, move: Move) {
 
   @begin_change()
   @files.sync(move.to)
+
+  // Recovery won't redo a write at the old home, so none is left there for a failed sync to lose.
+  @files.sync(move.from())
   append(edit @journal, :moved(move))
   @homes.apply(move)
   @transfer = none
@@ -357,7 +388,7 @@ pub fn Store.checkpoint(edit self) {
   @begin_change()
   @files.sync(:fast)
   @files.sync(:slow)
-  _ = start_journal(@folder, @homes, @costs, @files.stamps, [])
+  _ = start_journal(@folder, @homes, @costs, @files.stamps.at_rest(), [])
   @journal = none
   @end_change()
 }
@@ -369,9 +400,12 @@ fn Store.check_settled(self) {
 fn Store.begin_change(edit self) {
   @check_settled()
   @is_unsettled = true
-  if @journal is none {
-    @journal = start_journal(@folder, @homes, @costs, @files.stamps, [])
-  }
+  if @journal is not none { return }
+
+  // A file that has been overwritten since it was opened mustn't be given this store's stamp.
+  expected = @files.stamps.at_rest()
+  @files.verify(expected)
+  @journal = renew_stamp(@folder, @homes, @costs, edit @files, expected, [])
 }
 
 fn Store.end_change(edit self) {

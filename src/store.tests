@@ -197,7 +197,7 @@ const swap_with_writes: List<Step> = [
   :write(2),
 ]
 
-const max_changes = 80
+const max_changes = 110
 
 test "no write is lost if the power fails at any point of a swap, and again in the recovery" {
   _ = create("store", small)
@@ -215,7 +215,7 @@ test "no write is lost if the power fails at any point of a swap, and again in t
   if changes == max_changes { expect not is_cut_short }  // So no point was left out.
 
   Disk.restart(each(0..4))
-  Disk.power_loss_after = each(2, 6, 9, -1)
+  Disk.power_loss_after = each(2, 6, 9, 18, -1)
   model.run([]) catch io.Error { .. } {}
   Disk.restart(changes)
   model.run([])
