@@ -83,8 +83,16 @@ pub fn PageFiles.verify(self, expected: Stamps) {
 }
 
 fn PageFiles.belongs(self, tier: Tier, expected: Stamps) -> Bool {
-  @file(tier).size() == @size(tier) * blocks.size
-    and expected.accepts(@stamped_places_in(tier).map(place => @read_block(place)))
+  if @file(tier).size() != @size(tier) * blocks.size { return false }
+
+  // A bad sector doesn't keep the store from opening, if another block has a stamp to go by.
+  var stamped = List<List<u8>>(), failure: io.Error? = none
+  for place in @stamped_places_in(tier) {
+    stamped.push(@read_block(place)) catch io.Error(e) { failure = e }
+  }
+
+  if failure is some(e) and stamped.all(block => stamps.stamp_in(block) is none) { fail e }
+  expected.accepts(stamped)
 }
 
 pub fn PageFiles.stamped_places(self) -> List<Place> {

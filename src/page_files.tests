@@ -41,3 +41,17 @@ test "a file that's cut short while it's open is damaged" {
   io.open_to_write(path_of("store", :slow)).resize(4096)
   expect files.read(5, slow_5) fails Damaged { what: "the slow file has been cut short" }
 }
+
+test "a stamped block that can't be read is passed over, unless no other is left" {
+  _ = new_files()
+  Disk.read_at.answer_next(:failed(:other))
+  expect open("store", small, expected) succeeds
+
+  Disk.read_at.answer_next(:failed(:other))
+  expect open("store", small, Stamps { current: 99 }) fails Damaged {
+    what: "fast.pages and slow.pages don't match the journal",
+  }
+
+  for _ in 0..2 { Disk.read_at.answer_next(:failed(:other)) }
+  expect open("store", small, expected) fails io.Error { .. }
+}

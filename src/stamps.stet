@@ -58,7 +58,7 @@ fn unseal(stamped: [u8]) -> ([u8], Stamp)? {
 fn is_blank(block: [u8]) -> Bool { block.all(byte => byte == 0) }
 
 // This is none if the block is blank or damaged.
-fn stamp_in(block: [u8]) -> Stamp? {
+pub fn stamp_in(block: [u8]) -> Stamp? {
   if unseal(block) is some((_, stamp)) { return stamp }
 
   // An unstamped page's seal can't be checked without its number, but its shape gives it away.
