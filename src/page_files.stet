@@ -72,6 +72,11 @@ pub fn open(folder: Path, layout: Layout, expected: Stamps) -> PageFiles {
 
 // Fails unless both files belong with a journal that expects these stamps.
 pub fn PageFiles.verify(self, expected: Stamps) {
+  claim if succeeds {
+    PageFiles.belongs(_, :fast, expected) returned true
+      and PageFiles.belongs(_, :slow, expected) returned true
+  }
+
   strays = match (@belongs(:fast, expected), @belongs(:slow, expected)) {
     (true, true) => return
     (false, true) => "fast.pages doesn't"
@@ -149,6 +154,7 @@ pub fn PageFiles.copy_page(edit self, from: Place, to: Place) {
 // A power cut can tear the pages that share the stamped blocks, so the journal has to have them.
 pub fn PageFiles.restamp(edit self, renewed: Stamps) {
   claim before PageFiles.put(_, to, block) { PageFiles.load(_, to) returned block }
+  claim if succeeds { @stamps == renewed }
   claim if succeeds {
     after PageFiles.put returned _ {
       PageFiles.sync(tier: :fast) returned _ and PageFiles.sync(tier: :slow) returned _

@@ -87,7 +87,7 @@ pub fn Stamps.renewed(self) -> Stamps {
 
 pub fn Stamps.at_rest(self) -> Stamps { Stamps { original: @original, current: @current } }
 
-fn Stamps.has(self, stamp: Stamp) -> Bool { stamp == @current or @earlier.has(stamp) }
+pub fn Stamps.has(self, stamp: Stamp) -> Bool { stamp == @current or @earlier.has(stamp) }
 
 // Whether a file belongs with the journal, given its blocks at the stamped indexes.
 pub fn Stamps.accepts(self, stamped: [List<u8>]) -> Bool {

@@ -6,7 +6,7 @@ import ./homes { Homes, Move, Place, Tier, no_two_pages_share_a_home }
 import ./journal { Entry, Journal, Snapshot }
 import ./layout { Layout }
 import ./page_files { Damaged, Held, PageFiles }
-import ./stamps { Stamps }
+import ./stamps { Stamp, Stamps }
 
 pub type Refusal = no_store | already_exists | no_such_page(Int) | too_long | needs_reopening
 
@@ -47,6 +47,12 @@ pub unique type Store {
   claim every method except [end_change] {
     if old @is_unsettled {
       @is_unsettled and io.File.write_at never called and journal.start never called
+    }
+  }
+  // A journal's entries are given up only after both page files are synced.
+  claim every method {
+    if @journal is none and old @journal is not none {
+      PageFiles.sync(tier: :fast) returned _ and PageFiles.sync(tier: :slow) returned _
     }
   }
   // Each new journal is given the store's own map and costs.
@@ -127,6 +133,20 @@ pub fn open(folder: Path) -> Store {
 }
 
 fn open_locked(folder: Path, take lock: io.Lock) -> Store {
+  // Nothing is changed, and no store is returned, until the page files are found to be its own.
+  claim before io.save { are_files_verified() }
+  claim before io.File.write_at { are_files_verified() }
+  claim if succeeds { are_files_verified() }
+
+  // The journal that takes the old one's place has all of its writes, and the map that it led to.
+  claim before renew_stamp(_, new_homes, new_costs, _, _, writes) {
+    any journal.read(_) returned found {
+      writes == found.1.filter(entry => entry is :wrote(_, _))
+        and new_costs == found.0.costs
+        and rebuild_map(found.0, found.1) returned new_homes
+    }
+  }
+
   (snapshot, entries) = journal.read(journal_path(folder))
   costs = snapshot.costs
   homes = rebuild_map(snapshot, entries)
@@ -151,6 +171,10 @@ fn open_locked(folder: Path, take lock: io.Lock) -> Store {
   store
 }
 
+spec fn are_files_verified() -> Bool {
+  any journal.read(_) returned found { PageFiles.verify(_, found.0.stamps) returned _ }
+}
+
 // Starts a journal that carries these writes, and then gives the page files its new stamp.
 fn renew_stamp(
   folder: Path,
@@ -160,6 +184,25 @@ fn renew_stamp(
   expected: Stamps,
   writes: [Entry],
 ) -> Journal {
+  // The journal has the new stamp before the files do, and still takes those that they may have.
+  claim before PageFiles.restamp(_, given) {
+    any journal.start(_, snapshot, _) returned _ { snapshot.stamps == given }
+  }
+
+  claim before journal.start(_, snapshot, _) {
+    every stamp: Stamp {
+      if expected.has(stamp) { snapshot.stamps.has(stamp) }
+    }
+  }
+
+  claim before start_journal(_, new_homes, new_costs, _, carried) {
+    new_homes == homes
+      and new_costs == costs
+      and any stamped_pages(_, _) returned pages { carried == pages + writes }
+  }
+
+  claim if succeeds { PageFiles.restamp returned _ }
+
   renewed = expected.renewed()
   started = start_journal(folder, homes, costs, renewed, stamped_pages(homes, files) + writes)
   files.restamp(renewed)
@@ -398,6 +441,10 @@ fn Store.check_settled(self) {
 }
 
 fn Store.begin_change(edit self) {
+  // The first change after a checkpoint gets a new stamp, and no other replaces the journal.
+  claim if succeeds and old @journal is none { renew_stamp returned _ }
+  claim before renew_stamp { old @journal is none and PageFiles.verify returned _ }
+
   @check_settled()
   @is_unsettled = true
   if @journal is not none { return }
