@@ -3,6 +3,7 @@
 import os
 import random
 import subprocess
+from pathlib import Path
 
 PROGRAM = os.environ["PROGRAM"]
 GROUP = 64
@@ -96,5 +97,36 @@ def kill_at_random_points():
     assert moves >= 5, f"only {moves} moves were made"
 
 
+def kill_and_link_to_another_fast_file():
+    for store in ["mine", "theirs"]:
+        create(store)
+        session = Session(store)
+        while session.moves == 0:
+            session.ask("read 7")
+        assert session.ask(f"write 7 {store}") == "wrote 7"
+        session.kill()
+
+    def files():
+        paths = [*Path("mine").iterdir(), *Path("theirs").iterdir()]
+        return {path: (path.read_bytes(), path.stat().st_mtime_ns) for path in paths}
+
+    os.rename("mine/fast.pages", "aside")
+    os.symlink(os.path.abspath("theirs/fast.pages"), "mine/fast.pages")
+    before = files()
+    refused = subprocess.run(
+        [PROGRAM, "read", "mine", "7"],
+        env={**os.environ, "FAST_FOLDER": os.path.abspath("theirs")},
+        capture_output=True,
+        text=True,
+    )
+    assert (refused.returncode, refused.stdout) == (4, "") and "fast.pages" in refused.stderr
+    assert files() == before
+
+    os.replace("aside", "mine/fast.pages")
+    for store in ["mine", "theirs"]:
+        assert tiers("read", store, "7") == store
+
+
 kill_halfway_through_a_move()
+kill_and_link_to_another_fast_file()
 kill_at_random_points()

@@ -40,6 +40,13 @@ ln -s "$PWD/other-disk/fast.pages" store/fast.pages
 expect_exit 3 "$PROGRAM" read store 99
 expect_exit 0 env FAST_FOLDER="$PWD/other-disk" "$PROGRAM" read store 99
 cmp page out
+expect_exit 0 env FAST_FOLDER="$PWD/other-disk" "$PROGRAM" write store 0 < page
+
+# A whole copy is a store of its own.
+cp -RL store backup
+expect_exit 0 env FAST_FOLDER="$PWD/other-disk" "$PROGRAM" write store 0 < /dev/null
+expect_exit 0 "$PROGRAM" read backup 0
+cmp page out
 
 expect_exit 0 "$PROGRAM" --help
 expect_text out usage
