@@ -1,9 +1,9 @@
 # Notes
 
 ## Open questions
-- **Should a page file be tied to its store?** Here it isn't. If one store's `fast.pages` is moved
-  over another's, pages with the same number and slot are read from the wrong store, and `check`
-  passes. An id in each seal would catch that, but older builds couldn't read such a store.
+- **Should there be a way to open a store whose files don't match?** Here there isn't. So if the
+  only fast file left is an older copy, or all of a file's stamps are damaged, even the intact pages
+  are out of reach until a whole backup is restored. The alternative is a command to salvage them.
 
 ## Rules that must always hold
 1. A write that was confirmed is never lost, even if it was made during a move, and even after a
@@ -16,6 +16,11 @@
 5. Pages are moved only when the expected savings exceed the cost of moving them.
 6. Damaged data is reported, and never handed out as a page's contents.
 7. A line that was cut short changes no page.
+8. A store never serves or changes another store's pages, and refuses an older copy of one of its
+   files without changing any. README.md gives the limits.
+9. No kill, power cut or failed write makes a store refuse its own files.
+10. Damage to any one block of a page file costs at most that block's page.
+11. A page holds 4,000 bytes.
 
 ## Other rules
 - A round is twice as many counted uses as the fast file has pages, and at least 64. Time on the
@@ -44,6 +49,9 @@
 - A write that wasn't confirmed is either made whole or not made at all.
 - A damaged page can't be read until it's written again, but its neighbors can. A journal that's
   damaged before its last entry stops the store from opening.
+- A page file of the wrong size is refused as one that doesn't match the journal. If the journal is
+  the odd one out, the message names both page files.
+- An older copy of a page file is refused even if the later writes all went to the other file.
 - `run` skips blank lines, and stops at the first request that it can't do. It prints control
   characters and invalid UTF-8 as U+FFFD, whereas `read` prints the exact bytes.
 - `run` refuses any line of over 8,000 bytes, as too long for a page, whether or not it has a newline.
