@@ -23,7 +23,6 @@ claim never uses PageFiles.put except [PageFiles.write, PageFiles.copy_page, Pag
 claim never uses PageFiles.restamp except [store.renew_stamp]
 claim never uses Journal.append except [Store.write, Store.commit_move]
 claim never uses journal.start except [store.create, store.start_journal]
-
 claim never uses store.start_journal except [store.renew_stamp, Store.checkpoint]
 claim never uses store.renew_stamp except [store.open_locked, Store.begin_change]
 claim never uses Homes.apply except [store.rebuild_map, Store.commit_move]

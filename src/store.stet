@@ -155,7 +155,8 @@ fn open_locked(folder: Path, take lock: io.Lock) -> Store {
     return Store { folder, costs, homes, files, journal: none, lock }
   }
 
-  // What was read has to be durable before any page is changed by it.
+  // The new journal makes these writes durable before any page is changed by them, and the new
+  // stamp rules out a copy that was taken since the crash.
   started = renew_stamp(
     folder,
     homes,
