@@ -38,6 +38,8 @@ pub fn stamped_indexes(file_blocks: Int) -> List<Int> {
 }
 
 pub fn add(stamp: Stamp, block: [u8]) -> List<u8> {
+  require block.size == blocks.size
+
   blocks.seal(label, concat([block[..room], stamp.be_bytes()]))
 }
 
