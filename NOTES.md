@@ -1,19 +1,19 @@
 # Notes
 
 ## Open questions
-- **Should there be a way to open a store whose files don't match?** Here there isn't. So if the
-  only fast file left is an older copy, or all of a file's stamps are damaged, even the intact pages
-  are out of reach until a whole backup is restored. The alternative is a command to salvage them.
+None.
 
 ## Rules that must always hold
 1. A write that was confirmed is never lost, even if it was made during a move, and even after a
    kill or a power cut.
 2. Every page has exactly one official home, and no two pages share one.
 3. The fast file never exceeds its page limit, including the space used for swaps. The journal
-   doesn't count toward that limit.
+   doesn't count toward that limit. During a resize it's the larger of the two limits, and once the
+   resize ends, or the store is reopened, it's the one that `status` shows.
 4. A single pass through the archive never displaces steadily used pages by itself. It may finish a
    trial that real demand began, and may delay a swap. README.md says what a pass is.
-5. Pages are moved only when the expected savings exceed the cost of moving them.
+5. Pages are moved only when the expected savings exceed the cost of moving them, or when a resize
+   takes away their room.
 6. Damaged data is reported, and never handed out as a page's contents.
 7. A line that was cut short changes no page.
 8. A store never serves or changes another store's pages, and refuses an older copy of one of its
@@ -21,6 +21,8 @@
 9. No kill, power cut or failed write makes a store refuse its own files.
 10. Damage to any one block of a page file costs at most that block's page.
 11. A page holds 4,000 bytes.
+12. A resize happens wholly or not at all, and never changes a kept page or drops one that holds
+    anything, even after a kill.
 
 ## Other rules
 - A round is twice as many counted uses as the fast file has pages, and at least 64. Time on the
@@ -28,10 +30,17 @@
 - A slow page that goes unused for four rounds' worth of uses is new again.
 - A trial ends at the first review that doesn't find its group worth a swap. `status` calls a swap
   that hasn't passed its trial "worth moving if it lasts".
-- A group leaves the fast file only to make room for another.
+- A group leaves the fast file only to make room for another, or in a resize.
 - Like a pass, a burst over an idle fast group can hold up swaps, until what it added has faded.
-- A store's sizes and costs are fixed when it's created, and both files are written out in full then.
-  The fast file is rounded down to whole groups, and the slow file up.
+- A store's group size and costs are fixed when it's created. Both files are written out in full
+  then, and so is what a resize adds. The fast file is rounded down to whole groups, and the slow
+  file up. The fast file has no more slots than there are groups, so `--pages` alone can resize it.
+- `resize` names a group that it sends back by the pages that it has afterwards, as `status` would.
+- A group that's partly dropped keeps its whole counts. A page that's dropped and added again is new.
+- The round that's under way goes on after a resize. If it's already as long as a new round, the
+  next counted use ends it.
+- Like any command, `resize` first recovers the store from a crash, even if it then refuses, or has
+  nothing to do. So running a resize again may print only the sizes, if the recovery finished it.
 - A store has at most a billion pages, and a page costs at most a second, so that sums fit in 64 bits.
 - A move is charged a read and a write for each page, one slow write for its journal entry, and one
   more write for each write that has to be repeated in the copy. The journal's other work is free.
@@ -51,6 +60,7 @@
   damaged before its last entry stops the store from opening.
 - A page file of the wrong size is refused as one that doesn't match the journal. If the journal is
   the odd one out, the message names both page files.
+- No command salvages a store whose files don't match. It needs the right file, or a whole backup.
 - An older copy of a page file is refused even if the later writes all went to the other file.
 - `run` skips blank lines, and stops at the first request that it can't do. It prints control
   characters and invalid UTF-8 as U+FFFD, whereas `read` prints the exact bytes.
