@@ -9,6 +9,9 @@ pub data Place { tier: Tier, index: Int }
 // A promotion takes a group from the slow file to a slot, and a demotion takes it back.
 pub data Move { group: Int, slot: Int, to: Tier }
 
+// In a resize, a group whose slot is past the fast file's new end may take another.
+pub data Shift { from_slot: Int, to_slot: Int }
+
 // Only the groups in the fast file are listed. All others are at home in the slow file.
 pub type Homes {
   pub readonly layout: Layout,
@@ -48,6 +51,8 @@ pub fn Homes.page_at(self, place: Place) -> Int? {
   page = @layout.first_page(group) + place.index % @layout.group_pages
   if @layout.has_page(page) and @home_of(page) == place { page } else { none }
 }
+
+pub fn Homes.is_occupied(self, slot: Int) -> Bool { @occupant_of.has(slot) }
 
 pub spec fn Homes.is_free(self, slot: Int) -> Bool {
   0 <= slot < @layout.slots() and not @occupant_of.has(slot)

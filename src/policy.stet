@@ -160,10 +160,14 @@ fn openings(demand: Demand, homes: Homes) -> List<Opening> {
     every earlier in 0..=later { is_as_idle(demand, result[earlier].evicts, opening.evicts) }
   }
 
-  residents = homes.slot_of.keys()
-    .sorted_by(group => (demand.lasting_count(group), demand.count(group), group))
+  residents = idlest_first(demand, homes)
   homes.free_slots().map(slot => Opening { slot, evicts: none })
     + residents.map(group => Opening { slot: homes.slot_of[group], evicts: group })
+}
+
+// The fast groups, in the order that they give up their slots.
+pub fn idlest_first(demand: Demand, homes: Homes) -> List<Int> {
+  homes.slot_of.keys().sorted_by(group => (demand.lasting_count(group), demand.count(group), group))
 }
 
 // A free slot comes first. The others go by their groups' lasting counts, and then by their counts.
