@@ -1,7 +1,7 @@
 // The fast file and the slow file, each a row of blocks with one page in each.
 import io
 import ./blocks
-import ./homes { Place, Tier }
+import ./homes { Place, Shift, Tier }
 import ./layout { Layout }
 import ./stamps { Stamp, Stamps, no_stamp }
 
@@ -13,8 +13,16 @@ pub data Damaged { what: Text }
 // What a place holds: the block that some place had when the files were opened, or a later write.
 pub type Held = original(Place) | written(page: Int, contents: List<u8>)
 
+// How far a resize has got. Until it's over, each file may be as long as either layout makes it.
+pub type Resize =
+  // Nothing past the files' proper ends is needed. That's so before the commit, and at the last.
+  | spare(other: Layout)
+  // The new sizes are official, but pages may still have to be put in their new homes.
+  | committed(other: Layout, shifts: List<Shift>)
+
 pub unique type PageFiles {
   layout: Layout,
+  pub readonly resize: Resize?,
   fast: io.File,
   slow: io.File,
   pub readonly stamps: Stamps,
@@ -37,30 +45,30 @@ pub fn path_of(folder: Path, tier: Tier) -> Path {
 // Writes both files out at their full size, with every page empty and at home in the slow file.
 // Leaving holes would be quicker, but a confirmed write could then find the disk full.
 pub fn create(folder: Path, layout: Layout, first: Stamps) {
-  unused = List.filled(blocks.size, u8(0))
-  save_blocks(path_of(folder, :fast), layout.fast_size(), first.current, _ => unused)
-  save_blocks(
-    path_of(folder, :slow),
-    layout.slow_size(),
-    first.current,
-    page => blocks.seal(first.label_of(page), []),
-  )
+  for tier in Tier.all {
+    count = size_in(layout, tier)
+    io.save_with(
+      path_of(folder, tier),
+      add => for index in 0..count { add(new_block(Place { tier, index }, count, first)) },
+    )
+  }
 }
 
-fn save_blocks(path: Path, count: Int, stamp: Stamp, block_at: fn(Int) -> List<u8>) {
-  io.save_with(
-    path,
-    add => for index in 0..count {
-      block = block_at(index)
-      if stamps.is_stamped(index, count) { add(stamps.add(stamp, block)) } else { add(block) }
-    },
-  )
+// What a new file of this many blocks has at this place.
+fn new_block(place: Place, count: Int, own: Stamps) -> List<u8> {
+  block = match place.tier {
+    :fast => List.filled(blocks.size, u8(0))
+    :slow => blocks.seal(own.label_of(place.index), [])
+  }
+
+  if stamps.is_stamped(place.index, count) { stamps.add(own.current, block) } else { block }
 }
 
 // Changes neither file.
-pub fn open(folder: Path, layout: Layout, expected: Stamps) -> PageFiles {
+pub fn open(folder: Path, layout: Layout, expected: Stamps, resize: Resize? = none) -> PageFiles {
   files = PageFiles {
     layout,
+    resize,
     fast: io.open_to_write(path_of(folder, :fast), create: false),
     slow: io.open_to_write(path_of(folder, :slow), create: false),
     stamps: expected,
@@ -88,11 +96,14 @@ pub fn PageFiles.verify(self, expected: Stamps) {
 }
 
 fn PageFiles.belongs(self, tier: Tier, expected: Stamps) -> Bool {
-  if @file(tier).size() != @size(tier) * blocks.size { return false }
+  // Spare blocks may be half written, so they don't vouch for a file. By the commit, they're whole.
+  whole = if @resize is some(:committed(_, _)) { @capacity(tier) } else { @size(tier) }
+  length = @file(tier).size()
+  if not (whole * blocks.size <= length <= @capacity(tier) * blocks.size) { return false }
 
   // A bad sector doesn't keep the store from opening, if another block has a stamp to go by.
   var stamped = List<List<u8>>(), failure: io.Error? = none
-  for place in @stamped_places_in(tier) {
+  for place in stamped_places_in(tier, whole, length / blocks.size) {
     stamped.push(@read_block(place)) catch io.Error(e) { failure = e }
   }
 
@@ -101,11 +112,13 @@ fn PageFiles.belongs(self, tier: Tier, expected: Stamps) -> Bool {
 }
 
 pub fn PageFiles.stamped_places(self) -> List<Place> {
-  @stamped_places_in(:fast) + @stamped_places_in(:slow)
+  Tier.all.flat_map(tier => stamped_places_in(tier, @size(tier), @capacity(tier)))
 }
 
-fn PageFiles.stamped_places_in(self, tier: Tier) -> List<Place> {
-  stamps.stamped_indexes(@size(tier)).map(index => Place { tier, index })
+// A second block counts even if it's spare, or a longer file could pass for a damaged one-block
+// one.
+fn stamped_places_in(tier: Tier, size: Int, size_with_spare: Int) -> List<Place> {
+  stamps.stamped_indexes(max(size, min(size_with_spare, 2))).map(index => Place { tier, index })
 }
 
 pub fn PageFiles.read(self, page: Int, place: Place) -> List<u8> {
@@ -168,6 +181,41 @@ pub fn PageFiles.restamp(edit self, renewed: Stamps) {
   @sync(:slow)
 }
 
+pub fn PageFiles.allow_spare(edit self, other: Layout) { @resize = :spare(other) }
+
+// Adds the blocks that `create` would write past each file's end for this layout.
+pub fn PageFiles.grow(self, layout: Layout) {
+  require @resize == :spare(layout)
+
+  for tier in Tier.all {
+    count = size_in(layout, tier)
+    for index in @size(tier)..count {
+      place = Place { tier, index }
+      @write_block(place, new_block(place, count, @stamps))
+    }
+  }
+}
+
+// This moves each file's last stamp, so the pages at its old and new places have to be rewritten.
+pub fn PageFiles.adopt(edit self, layout: Layout, shifts: [Shift]) {
+  require @resize == :spare(layout)
+
+  @resize = :committed(@layout, copy shifts)
+  @layout = layout
+}
+
+// Gives back the spare blocks, which ends a resize or undoes it.
+pub fn PageFiles.trim(edit self) {
+  require @resize is some(:spare(_))
+
+  for tier in Tier.all {
+    @file(tier).resize(@size(tier) * blocks.size)
+    @sync(tier)
+  }
+
+  @resize = none
+}
+
 pub fn PageFiles.sync(self, tier: Tier) {
   claim if succeeds {
     any io.File.sync(file) returned _ { file.name == @name_of(tier) }
@@ -227,16 +275,17 @@ fn PageFiles.read_block(self, place: Place) -> List<u8> {
     else fail Damaged { what: "the {place.tier.name} file has been cut short" }
 }
 
-// This is the only write to either file once it exists, so neither can grow.
+// This is the only write to either file once it exists, so neither can grow except in a resize.
 fn PageFiles.write_block(self, place: Place, block: [u8]) {
-  require 0 <= place.index < @size(place.tier), block.size == blocks.size
+  require 0 <= place.index < @capacity(place.tier), block.size == blocks.size
   claim if succeeds { io.File.write_at returned _ }
   claim before io.File.write_at(file, at, data) {
     file.name == @name_of(place.tier) and at == place.index * 4096 and data == block
   }
 
   claim before io.File.write_at(_, at, data) {
-    place.tier is :slow or at + data.size <= @layout.fast_limit * 4096
+    place.tier is :slow
+      or at + data.size <= max(@layout.fast_limit, @other_layout().fast_limit) * 4096
   }
 
   @file(place.tier).write_at(place.index * blocks.size, block)
@@ -253,9 +302,18 @@ fn PageFiles.file(self, tier: Tier) -> read io.File {
   }
 }
 
-fn PageFiles.size(self, tier: Tier) -> Int {
+fn PageFiles.size(self, tier: Tier) -> Int { size_in(@layout, tier) }
+
+// The most blocks that the file may have. That's its size, unless it's being resized.
+fn PageFiles.capacity(self, tier: Tier) -> Int { max(@size(tier), size_in(@other_layout(), tier)) }
+
+fn PageFiles.other_layout(self) -> Layout {
+  if @resize is some(:spare(other) | :committed(other, _)) { other } else { @layout }
+}
+
+pub fn size_in(layout: Layout, tier: Tier) -> Int {
   match tier {
-    :fast => @layout.fast_size()
-    :slow => @layout.slow_size()
+    :fast => layout.fast_size()
+    :slow => layout.slow_size()
   }
 }

@@ -55,3 +55,36 @@ test "a stamped block that can't be read is passed over, unless no other is left
   for _ in 0..2 { Disk.read_at.answer_next(:failed(:other)) }
   expect open("store", small, expected) fails io.Error { .. }
 }
+
+const large = Layout { pages: 9, fast_limit: 7, group_pages: 2 }
+
+test "files grow by the blocks that new ones would have, and are trimmed back to what they were" {
+  var files = new_files()
+  tier = each(Tier.all)
+  before = io.read(path_of("store", tier))
+  io.make_folders("new")
+  create("new", large, expected)
+
+  files.allow_spare(large)
+  files.grow(large)
+  expect io.read(path_of("store", tier)) == before + io.read(path_of("new", tier))[before.size..]
+
+  files.trim()
+  expect io.read(path_of("store", tier)) == before
+}
+
+test "in a resize, a file may have any length between its two, but at the commit just the longer" {
+  var files = new_files()
+  files.allow_spare(large)
+  files.grow(large)
+  length = each(2, 3, 6) * 4096 + each(-1, 0, 1)
+  io.open_to_write(path_of("store", :fast)).resize(length)
+
+  expect is_accepted(small, :spare(large)) == (2 * 4096 <= length <= 6 * 4096)
+  expect is_accepted(large, :committed(small, [])) == (length == 6 * 4096)
+}
+
+fn is_accepted(layout: Layout, resize: Resize) -> Bool {
+  _ = open("store", layout, expected, resize) catch Damaged(_) { return false }
+  true
+}
