@@ -98,6 +98,14 @@ pub fn Move.from(self) -> Tier {
   }
 }
 
+pub fn Shift.from(self, layout: Layout, offset: Int) -> Place {
+  Place { tier: :fast, index: @from_slot * layout.group_pages + offset }
+}
+
+pub fn Shift.to(self, layout: Layout, offset: Int) -> Place {
+  Place { tier: :fast, index: @to_slot * layout.group_pages + offset }
+}
+
 pub fn Homes.apply(edit self, move: Move) {
   require @allows(move)
   claim @layout == old @layout

@@ -8,7 +8,7 @@ import ./blocks
 import ./costs { Costs }
 import ./homes { Move }
 import ./layout { Layout }
-import ./page_files { Damaged }
+import ./page_files { Damaged, Resize }
 import ./stamps { Stamps, no_stamp }
 
 // The promotions are those that rebuild the map from an empty one.
@@ -17,6 +17,7 @@ pub data Snapshot {
   costs: Costs,
   promotions: List<Move>,
   stamps: Stamps = Stamps {},
+  resize: Resize? = none,
 }
 
 pub type Entry = wrote(page: Int, contents: List<u8>) | moved(Move)

@@ -1,4 +1,4 @@
-// The shape of a store, which is fixed when the store is created.
+// The shape of a store, which only a resize changes.
 //
 // Neighboring pages form a group, and a group is what moves. The slow file has room for every
 // group. The fast file is divided into slots, each of which holds one group.

@@ -16,15 +16,23 @@ import ./workload { Workload }
 
 // The store's claims are on these functions, so nothing may go around them.
 claim never uses io.File.write_at except [PageFiles.write_block, Journal.append]
-claim never uses io.File.resize
+claim never uses io.File.resize except [PageFiles.trim]
 claim never uses page_files.create except [store.create]
-claim never uses PageFiles.write_block except [PageFiles.put]
+claim never uses PageFiles.write_block except [PageFiles.put, PageFiles.grow]
 claim never uses PageFiles.put except [PageFiles.write, PageFiles.copy_page, PageFiles.restamp]
 claim never uses PageFiles.restamp except [store.renew_stamp]
 claim never uses Journal.append except [Store.write, Store.commit_move]
 claim never uses journal.start except [store.create, store.start_journal]
-claim never uses store.start_journal except [store.renew_stamp, Store.checkpoint]
-claim never uses store.renew_stamp except [store.open_locked, Store.begin_change]
+
+claim never uses store.start_journal except [
+  store.renew_stamp,
+  Store.checkpoint,
+  store.resize_files,
+  store.finish_resize,
+]
+
+claim never uses store.renew_stamp except [store.catch_up, Store.begin_change]
+claim never uses store.catch_up except [store.open_locked, store.resize_files]
 claim never uses Homes.apply except [store.rebuild_map, Store.commit_move]
 
 // Only reads and writes are counted, and only the plan moves pages.

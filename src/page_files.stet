@@ -115,6 +115,11 @@ pub fn PageFiles.stamped_places(self) -> List<Place> {
   Tier.all.flat_map(tier => stamped_places_in(tier, @size(tier), @capacity(tier)))
 }
 
+// Where the stamps are when a store with this layout isn't being resized.
+pub fn stamped_places_of(layout: Layout) -> List<Place> {
+  Tier.all.flat_map(tier => stamped_places_in(tier, size_in(layout, tier), size_in(layout, tier)))
+}
+
 // A second block counts even if it's spare, or a longer file could pass for a damaged one-block
 // one.
 fn stamped_places_in(tier: Tier, size: Int, size_with_spare: Int) -> List<Place> {
@@ -181,7 +186,11 @@ pub fn PageFiles.restamp(edit self, renewed: Stamps) {
   @sync(:slow)
 }
 
-pub fn PageFiles.allow_spare(edit self, other: Layout) { @resize = :spare(other) }
+// The current stamp has to be durable. No earlier one will do for a file that may be cut short.
+pub fn PageFiles.allow_spare(edit self, other: Layout) {
+  @resize = :spare(other)
+  @stamps.earlier = []
+}
 
 // Adds the blocks that `create` would write past each file's end for this layout.
 pub fn PageFiles.grow(self, layout: Layout) {
@@ -311,7 +320,7 @@ fn PageFiles.other_layout(self) -> Layout {
   if @resize is some(:spare(other) | :committed(other, _)) { other } else { @layout }
 }
 
-pub fn size_in(layout: Layout, tier: Tier) -> Int {
+fn size_in(layout: Layout, tier: Tier) -> Int {
   match tier {
     :fast => layout.fast_size()
     :slow => layout.slow_size()

@@ -1,14 +1,23 @@
 // Durable pages. A change goes to the journal first and to the page files second, so whatever a
 // crash interrupts can be done again from the journal.
+part resize
+
 import io
 import ./costs { Costs }
-import ./homes { Homes, Move, Place, Tier, no_two_pages_share_a_home }
+import ./homes { Homes, Move, Place, Shift, Tier, no_two_pages_share_a_home }
 import ./journal { Entry, Journal, Snapshot }
 import ./layout { Layout }
-import ./page_files { Damaged, Held, PageFiles }
+import ./page_files { Damaged, Held, PageFiles, Resize }
+import ./refit { Refit }
 import ./stamps { Stamp, Stamps }
 
-pub type Refusal = no_store | already_exists | no_such_page(Int) | too_long | needs_reopening
+pub type Refusal =
+  | no_store
+  | already_exists
+  | no_such_page(Int)
+  | too_long
+  | needs_reopening
+  | would_drop(page: Int)
 
 pub fn Refusal.message(self) -> Text {
   match self {
@@ -17,6 +26,7 @@ pub fn Refusal.message(self) -> Text {
     :no_such_page(page) => "there's no page {page}"
     :too_long => "a page holds at most {page_files.max_page_bytes} bytes"
     :needs_reopening => "the disk failed earlier, so the store has to be opened again"
+    :would_drop(page) => "page {page} isn't empty, so it can't be dropped"
   }
 }
 
@@ -150,11 +160,28 @@ fn open_locked(folder: Path, take lock: io.Lock) -> Store {
   (snapshot, entries) = journal.read(journal_path(folder))
   costs = snapshot.costs
   homes = rebuild_map(snapshot, entries)
-  var files = page_files.open(folder, snapshot.layout, snapshot.stamps)
-  if entries.is_empty() and not snapshot.stamps.is_changing {
+  var files = page_files.open(folder, snapshot.layout, snapshot.stamps, snapshot.resize)
+  if entries.is_empty() and not snapshot.stamps.is_changing and snapshot.resize is none {
     return Store { folder, costs, homes, files, journal: none, lock }
   }
 
+  // This comes first, since the spare blocks may have left no room for a new journal.
+  if snapshot.resize is some(:spare(_)) { files.trim() }
+
+  started = catch_up(folder, homes, costs, edit files, entries)
+  var store = Store { folder, costs, homes, files, journal: started, lock }
+  store.checkpoint()
+  store
+}
+
+// Brings the page files up to date with this map and these entries, under a new journal.
+fn catch_up(
+  folder: Path,
+  homes: Homes,
+  costs: Costs,
+  edit files: PageFiles,
+  entries: [Entry],
+) -> Journal {
   // The new journal makes these writes durable before any page is changed by them, and the new
   // stamp rules out a copy that was taken since the crash.
   started = renew_stamp(
@@ -162,14 +189,15 @@ fn open_locked(folder: Path, take lock: io.Lock) -> Store {
     homes,
     costs,
     edit files,
-    snapshot.stamps,
+    files.stamps,
     entries.filter(entry => entry is :wrote(_, _)),
   )
-  redo_writes(edit files, homes, entries)
+  if files.resize is some(:committed(before, shifts)) {
+    return finish_resize(folder, homes, costs, edit files, entries, before, shifts)
+  }
 
-  var store = Store { folder, costs, homes, files, journal: started, lock }
-  store.checkpoint()
-  store
+  redo_writes(edit files, homes, entries)
+  started
 }
 
 spec fn are_files_verified() -> Bool {
@@ -205,13 +233,17 @@ fn renew_stamp(
   claim if succeeds { PageFiles.restamp returned _ }
 
   renewed = expected.renewed()
-  started = start_journal(folder, homes, costs, renewed, stamped_pages(homes, files) + writes)
+  started =
+    start_journal(folder, homes, costs, renewed, stamped_pages(homes, files) + writes, files.resize)
   files.restamp(renewed)
   started
 }
 
 // Writes that would restore each page that shares its block with a stamp, unless it's damaged.
 fn stamped_pages(homes: Homes, files: PageFiles) -> List<Entry> {
+  // A resize carries these pages itself, and their new homes may not hold them yet.
+  if files.resize is some(:committed(_, _)) { return [] }
+
   var writes = List<Entry>()
   for place in files.stamped_places() {
     page = homes.page_at(place) else continue
@@ -228,6 +260,7 @@ fn start_journal(
   costs: Costs,
   expected: Stamps,
   writes: [Entry],
+  resize: Resize? = none,
 ) -> Journal {
   // The new journal begins with the same sizes and costs, and the whole map.
   claim before journal.start(_, snapshot, carried) {
@@ -242,7 +275,7 @@ fn start_journal(
   }
 
   promotions = homes.slot_of.map((group, slot) => Move { group, slot, to: :fast })
-  snapshot = Snapshot { layout: homes.layout, costs, promotions, stamps: expected }
+  snapshot = Snapshot { layout: homes.layout, costs, promotions, stamps: expected, resize }
   journal.start(journal_path(folder), snapshot, writes)
 }
 

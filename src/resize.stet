@@ -1,0 +1,106 @@
+// Gives a store other sizes, in place. Each of the three stages begins with a new journal:
+//
+// 1. The files grow, and the evicted groups are copied out. No page's home is written to, so
+//    recovery undoes this just by trimming the files.
+// 2. The new sizes and map are committed. Only then can a shifted group be copied to its new slot,
+//    which may have been another's home. Its old slot is still there, so recovery can do it again.
+// 3. The files are trimmed.
+part of store
+
+// Fails for the lowest page that this layout would drop, and that's damaged or isn't empty.
+pub fn Store.check_dropped_pages(self, layout: Layout) {
+  for page in layout.pages..@homes.layout.pages {
+    if not @read(page).is_empty() { fail Refusal.would_drop(page) }
+  }
+}
+
+// The resize is durable once this returns, and the store is closed. If it fails, the store has both
+// old sizes or both new ones. The caller has to have checked the dropped pages.
+pub fn apply_refit(take opened: Store, refit: Refit) {
+  // Files of other lengths will be taken, so first these get a stamp that no others have.
+  opened.checkpoint()
+  opened.begin_change()
+
+  Store { folder, costs, homes, files, lock, .. } = take opened
+  resize_files(folder, homes, costs, files, refit) catch e {
+    // Recovery gives the space back at once. If it fails too, the next command's will.
+    _recovered = open_locked(folder, lock) catch _ { fail e }
+    fail e
+  }
+}
+
+fn resize_files(folder: Path, homes: Homes, costs: Costs, take files: PageFiles, refit: Refit) {
+  layout = refit.homes.layout
+  carried = pages_near_stamps(homes, files, refit.homes)
+
+  files.allow_spare(layout)
+  _ = start_journal(folder, homes, costs, files.stamps, [], files.resize)
+  files.grow(layout)
+  for move in refit.evictions {
+    for offset in 0..layout.group_pages {
+      files.copy_page(move.place(layout, :fast, offset), move.place(layout, :slow, offset))
+    }
+  }
+
+  files.sync(:fast)
+  files.sync(:slow)
+  files.adopt(layout, refit.shifts)
+  _ = catch_up(folder, refit.homes, costs, edit files, carried)
+  _ = start_journal(folder, refit.homes, costs, files.stamps.at_rest(), [])
+}
+
+// Writes that would restore each page whose old or new home is stamped under either layout, unless
+// it's damaged. A block with a stamp has another form, so these pages can't just stay or be copied.
+fn pages_near_stamps(before: Homes, files: PageFiles, after: Homes) -> List<Entry> {
+  var pages = Set<Int>()
+  for place in page_files.stamped_places_of(before.layout)
+      + page_files.stamped_places_of(after.layout) {
+    if before.page_at(place) is some(page) and after.layout.has_page(page) { pages.add(page) }
+    if after.page_at(place) is some(page) { pages.add(page) }
+  }
+
+  var writes = List<Entry>()
+  for page in pages {
+    var contents = List<u8>()
+    if before.layout.has_page(page) {
+      contents = files.read(page, before.home_of(page)) catch Damaged(_) { continue }
+    }
+
+    writes.push(:wrote(page, contents))
+  }
+
+  writes
+}
+
+// Does all that's left after the commit, once the files have their new stamp.
+fn finish_resize(
+  folder: Path,
+  homes: Homes,
+  costs: Costs,
+  edit files: PageFiles,
+  entries: [Entry],
+  before: Layout,
+  shifts: [Shift],
+) -> Journal {
+  layout = homes.layout
+  for shift in shifts {
+    for offset in 0..layout.group_pages {
+      files.copy_page(shift.from(layout, offset), shift.to(layout, offset))
+    }
+  }
+
+  // The old last group's padding becomes pages, and nothing has kept it intact.
+  for page in before.pages..min(before.slow_size(), layout.pages) {
+    files.write(page, homes.home_of(page), [])
+  }
+
+  redo_writes(edit files, homes, entries)
+  files.sync(:fast)
+  files.sync(:slow)
+
+  // A trim that's interrupted may leave zeros in the old slots, so they're given up first.
+  files.allow_spare(before)
+  started = start_journal(folder, homes, costs, files.stamps, [], files.resize)
+  files.trim()
+  started
+}
