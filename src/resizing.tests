@@ -1,9 +1,11 @@
 // Tests that a resize keeps every page.
 import io
+import sim
 import system { FakeDisk }
 import ./demand { Demand }
-import ./homes { Homes, Move, Tier }
+import ./homes { Homes, Move, Place, Tier }
 import ./layout { Layout }
+import ./old_store
 import ./page_files { Damaged }
 import ./refit
 import ./store { Refusal, Store }
@@ -136,7 +138,7 @@ test "a damaged block costs at most its own page, and stops a resize only if tha
   tier = each(Tier.all)
   index = each(0..io.read(page_files.path_of("a", tier)).size / 4096)
   damage(tier, index)
-  damaged = store.open("a").homes.page_at(homes.Place { tier, index })
+  damaged = store.open("a").homes.page_at(Place { tier, index })
   if damaged is some(page) and page >= case.after.pages {
     expect case.run() fails Damaged {
       what: "page {page} in the {tier.name} file fails its checksum",
@@ -153,4 +155,164 @@ test "a damaged block costs at most its own page, and stops a resize only if tha
   }
 
   expect case.expect_pages().layout == case.after
+}
+
+const max_changes = 100
+
+type Changes = Int where 0 <= it <= max_changes
+
+// After this many changes, the power is cut if there's a seed for that, or else one change fails.
+data Fault { changes: Changes, power_cut: u8? }
+
+fn interrupt<E>(fault: Fault, work: fn() fails io.Error | E) {
+  Fault { changes, power_cut } = fault
+  Disk.garbles_torn_writes = true
+  if power_cut is none { Disk.failing_changes = [changes] } else { Disk.power_loss_after = changes }
+  work() catch io.Error { .. } { expect changes < max_changes }  // So no point was left out.
+  Disk.failing_changes = []
+  if power_cut is some(seed) { Disk.restart(seed) }
+}
+
+fn each_power_cut() -> Fault {
+  changes = each(0..=max_changes)
+  Fault { changes, power_cut: u8(changes) }
+}
+
+fn Case.expect_all_or_nothing(self, fault: Fault, in_recoveries: [Fault]) {
+  @make("a")
+  before = @expect_pages()
+  after = refit.plan(Demand(@before), before, @after).homes
+
+  interrupt(fault, () => @run())
+  for later in in_recoveries {
+    interrupt(later, () => { _opened = store.open("a") })
+  }
+
+  found = @expect_pages()
+  expect found == before or found == after
+  Disk.restart(0)
+  expect @expect_pages() == found
+
+  if found == before { @run() }
+  Disk.restart(0)
+  expect @expect_pages() == after
+}
+
+test "whatever stops a resize, the pages are kept, and the map is the old one or the new one" {
+  set_time_limit(120s)
+  fault = Fault { changes: each(0..=max_changes), power_cut: each(none, 0, 1, 2) }
+  each(cases).expect_all_or_nothing(fault, [])
+}
+
+test "that's so whatever stops its recoveries too" (power_cuts: [u8?; 4]) {
+  faults = power_cuts.map(power_cut => Fault { changes: Sim.below(70), power_cut })
+  sim.one_of(cases).expect_all_or_nothing(faults[0], faults[1..].sorted_by(fault => fault.changes))
+}
+
+test "a store from an older build can be resized, even if the power fails at first" {
+  old_store.save("a", was_killed: true)
+  after = shape(9, 2, 2)
+  interrupt(each_power_cut(), () => resize(store.open("a"), after))
+
+  pages = ["page 0", "page 1", "page 2", "late", "page 4", "", "", "", ""]
+  if expect_pages(page => pages[page]).layout != after { resize(store.open("a"), after) }
+  expect expect_pages(page => pages[page]).layout == after
+}
+
+test "if the disk fills, the store keeps its sizes and gives the space back at once" {
+  case = Case { ..cases[0], after: shape(30, 15, 3) }
+  case.make("a")
+  free_blocks = each(8..=48)
+  Disk.kill_process()  // The fake frees the replaced journals lazily, and this has it catch up.
+  Disk.free_bytes = free_blocks * 4096 + 100
+  case.run() catch io.Error { reason: :full, .. } {
+    Disk.kill_process()
+    expect free_blocks < 48 and Disk.free_bytes == free_blocks * 4096 + 100
+    expect case.expect_pages().layout == case.before
+    return
+  }
+
+  expect free_blocks > 36 and case.expect_pages().layout == case.after
+}
+
+test "a resize that was stopped as it filled the disk is undone with no room to spare" {
+  case = Case { ..cases[0], after: shape(300, 3, 3) }
+  case.make("a")
+  Disk.failing_changes = [90, 0]  // The second failure stops the resize from undoing itself.
+  expect case.run() fails io.Error { .. }
+  expect Fs.files["a/slow.pages"].size > 50 * 4096
+
+  Disk.free_bytes = 0
+  expect case.expect_pages().layout == case.before
+}
+
+fn files_of_a() -> List<(Text, List<u8>)> {
+  io.list_names("a").map(name => (name, io.read("a/{name}")))
+}
+
+// Store a is refused and left alone while its file has these contents.
+fn expect_refusal(name: Str, contents: [u8]) {
+  right = io.read("a/{name}")
+  io.save("a/{name}", contents)
+  before = files_of_a()
+  expect store.open("a") fails Damaged { .. }
+  expect files_of_a() == before
+  io.save("a/{name}", right)
+}
+
+const names = ["fast.pages", "slow.pages", "journal"]
+
+test "wherever a resize stops, another store's file of either size is refused and untouched" {
+  set_time_limit(120s)
+  case = each(cases)
+  case.make("a")
+  interrupt(each_power_cut(), () => case.run())
+
+  for number, layout in [case.before, case.after] {
+    _other = store.create("other-{number}", layout)
+    for name in names { expect_refusal(name, io.read("other-{number}/{name}")) }
+
+    // This is a fast file that an older build never used.
+    blocks = layout.fast_size()
+    if blocks > 1 {
+      expect_refusal("fast.pages", List.filled(blocks * 4096, u8(0)))
+    }
+  }
+
+  _ = case.expect_pages()
+}
+
+test "a file from before a resize is an older copy, even once the sizes are back" {
+  case = each(cases)
+  case.make("a")
+  name = each(names)
+  older = io.read("a/{name}")
+  case.run()
+  expect_refusal(name, older)
+
+  resize(store.open("a"), case.before)
+  expect_refusal(name, older)
+}
+
+test "wherever a resize stops, damage to a file's first block costs at most one page" {
+  set_time_limit(120s)
+  case = each(cases)
+  case.make("a")
+  Disk.failing_changes = [each(0..=max_changes), 0]
+  case.run() catch io.Error { .. } {}
+  Disk.failing_changes = []
+  damage(each(Tier.all), 0)
+
+  opened = store.open("a")
+  var lost = 0
+  for page in 0..opened.homes.layout.pages {
+    contents = opened.read(page) catch Damaged(_) {
+      lost += 1
+      continue
+    }
+
+    expect contents == case.contents(page).bytes
+  }
+
+  expect lost <= 1
 }
