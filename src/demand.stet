@@ -41,11 +41,25 @@ pub type Demand {
   counted_this_round: Size = 0,
   trials: Map<Int, Trial> = Map(),  // by group
   lasting: Lasting = Lasting {},
+  pub readonly next_layout: Layout? = none,  // what a resize was about to give the store
 }
 
 pub Demand is Bytes { is_saved = true }
 
 pub fn Demand.new(layout: Layout) -> Demand { Demand { layout, counts: Map(), stretches: Map() } }
+
+pub fn Demand.before_resize(self, layout: Layout) -> Demand {
+  Demand { ..self, next_layout: layout }
+}
+
+// Trials end, and dropped groups and pages are forgotten. All else carries over.
+pub fn Demand.resized(take self, layout: Layout) -> Demand {
+  @counts.retain((group, _) => group < layout.groups())
+  @lasting.counts.retain((group, _) => group < layout.groups())
+  @lasting.first_visits.retain((page, _) => page < layout.pages)
+  @stretches.retain((page, _) => page < layout.pages)
+  Demand { ..self, layout, trials: Map(), next_layout: none }
+}
 
 // A round is long enough for a working set that fills the fast file to be used twice over.
 pub fn round_length(layout: Layout) -> Int {

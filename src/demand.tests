@@ -84,3 +84,19 @@ test "a fast page's first visit is left out of the lasting count until its next,
   _ = demand.record(0, :fast)
   expect demand.lasting_count(0) == if others == 64 { 1100 } else { 1000 }
 }
+
+test "a resize ends trials, forgets what's dropped, and sets the length of the round" {
+  var demand = Demand(archive)
+  for use in 0..126 { _ = demand.record([4, 5, 8][use % 3], :fast) }
+  demand.set_on_trial(Set.of([1]))
+
+  var cut =
+    demand.resized(Layout { ..archive, pages: 5 }).resized(Layout { ..archive, fast_limit: 40 })
+  expect cut.counts == Map.of_pairs([(1, demand.count(1))]) and not cut.is_on_trial(1)
+  expect cut.lasting.counts == Map.of_pairs([(1, demand.lasting_count(1))])
+
+  // Of these, only page 4 is still in use. That makes 63 of the round's 80 uses.
+  for page in [4, 5, 8] { _ = cut.record(page, :slow) }
+  expect cut.counts == Map.of_pairs([(1, demand.count(1) + 100)])
+  for use in 64..=80 { expect cut.record(0, :fast) == (use == 80) }
+}

@@ -5,10 +5,11 @@ import io
 import ./blocks
 import ./demand { Demand }
 import ./homes { Tier }
-import ./layout { Layout }
+import ./layout { Layout, PageCount }
 import ./planner { Planner }
 import ./policy { Proposal }
-import ./store { Store, counts_path }
+import ./refit
+import ./store { Refusal, Store, counts_path }
 
 // What has been done since the engine was opened. The costs are simulated microseconds.
 pub data Tally {
@@ -63,17 +64,17 @@ fn load_counts(opened: Store) -> Demand {
   }
 
   if blocks.unseal(counts_label, sealed) is some(payload)
-      and bytes.try_decode<Demand>(payload) is some(saved)
-      and saved.layout == layout {
-    return saved
+      and bytes.try_decode<Demand>(payload) is some(saved) {
+    if saved.layout == layout { return saved }
+    if saved.next_layout == layout { return saved.resized(layout) }
   }
 
   Log.line("tiers: the counts of page use are damaged, so they start again from zero")
   Demand(layout)
 }
 
-fn Engine.save_counts(self) {
-  io.save(counts_path(@store.folder), blocks.seal(counts_label, bytes.encode(@planner.demand)))
+fn Engine.save_counts(self, counts: Demand) {
+  io.save(counts_path(@store.folder), blocks.seal(counts_label, bytes.encode(counts)))
 }
 
 // The planner has been told of one use, which was of this page in this file.
@@ -160,7 +161,7 @@ fn Engine.review(edit self) {
   @planner.review(@store.homes)
 
   // With counts that were older than the map, the first review after a kill would undo these moves.
-  if not @planner.plan.is_empty() { @save_counts() }
+  if not @planner.plan.is_empty() { @save_counts(@planner.demand) }
 }
 
 // Finishes the moves that are due, and saves the counts. The engine may still be used afterward.
@@ -174,6 +175,37 @@ pub fn Engine.settle(edit self) -> List<Outcome> {
   }
 
   @store.checkpoint()
-  if @tally.uses > 0 { @save_counts() }
+  if @tally.uses > 0 { @save_counts(@planner.demand) }
   outcomes
+}
+
+pub data SentBack { group: Int, count: Size }
+
+pub data Resized { before: Layout, after: Layout, sent_back: List<SentBack> = [] }
+
+// A size that's none stays as it is. The resize is durable once this returns.
+pub fn resize(take opened: Engine, pages: PageCount?, fast_limit: PageCount?) -> Resized {
+  before = opened.layout()
+  if fast_limit is some(limit) and limit < before.group_pages {
+    fail Refusal.below_one_group(before.group_pages)
+  }
+
+  after = Layout {
+    ..before,
+    pages: pages else before.pages,
+    fast_limit: fast_limit else before.fast_limit,
+  }
+
+  if after == before { return Resized { before, after } }
+
+  opened.store.check_dropped_pages(after)
+  counts = opened.planner.demand
+  plan = refit.plan(counts, opened.store.homes, after)
+  sent_back =
+    plan.evictions.map(move => SentBack { group: move.group, count: counts.count(move.group) })
+
+  // These counts load under either layout, so they follow the journal whichever way a crash goes.
+  opened.save_counts(counts.before_resize(after))
+  store.apply_refit(take opened.store, plan)
+  Resized { before, after, sent_back }
 }

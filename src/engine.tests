@@ -134,3 +134,36 @@ test "no file that a store makes replaces one that was there" {
     expect io.read("{folder}/{name}") == "mine".bytes
   }
 }
+
+test "later reviews fill the slots that a resize adds" {
+  var engine = new_engine()
+  engine.use_steadily([3, 50, 70], 900)
+  _ = engine.settle()
+  fast = engine.fast_groups()
+  expect resize(engine, none, 12).sent_back.is_empty()
+
+  var reopened = open("store")
+  expect reopened.fast_groups() == fast and fast.size == 2
+  reopened.use_steadily([3, 50, 70], 70)
+  expect reopened.fast_groups() == [3, 50, 70]
+}
+
+test "wherever the power fails in a resize, the counts go with the sizes" with Log = FakeLog {} {
+  var engine = Engine(store.create("store", Layout { ..small, pages: 12 }))
+  engine.use_steadily([0, 2], 200)
+  _ = engine.settle()
+  counted = copy engine.planner.demand
+
+  changes = each(0..=100)
+  Disk.power_loss_after = changes
+  _ = resize(engine, 8, 4) catch io.Error { .. } { expect changes < 100 }
+  Disk.restart(changes)
+
+  // If the last group was dropped, adding it again doesn't bring its count back.
+  was_dropped = resize(open("store"), 12, 8).before.pages == 8
+  reopened = open("store")
+  found = reopened.planner.demand
+  expect found.count(0) == counted.count(0) and found.lasting_count(0) == counted.lasting_count(0)
+  expect found.count(2) == if was_dropped { 0 } else { counted.count(2) }
+  expect counted.count(2) > 0 and Log.lines.is_empty()
+}

@@ -18,6 +18,7 @@ pub type Refusal =
   | too_long
   | needs_reopening
   | would_drop(page: Int)
+  | below_one_group(group_pages: Int)
 
 pub fn Refusal.message(self) -> Text {
   match self {
@@ -27,6 +28,7 @@ pub fn Refusal.message(self) -> Text {
     :too_long => "a page holds at most {page_files.max_page_bytes} bytes"
     :needs_reopening => "the disk failed earlier, so the store has to be opened again"
     :would_drop(page) => "page {page} isn't empty, so it can't be dropped"
+    :below_one_group(pages) => "the fast file needs room for one group of {pages} pages"
   }
 }
 
