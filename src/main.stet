@@ -8,6 +8,7 @@ import ./journal { Journal }
 import ./layout { Layout, PageCount }
 import ./page_files { Damaged, PageFiles }
 import ./planner { Planner }
+import ./refit
 import ./replay
 import ./report
 import ./session { BadRequest }
@@ -33,7 +34,7 @@ claim never uses store.start_journal except [
 
 claim never uses store.renew_stamp except [store.catch_up, Store.begin_change]
 claim never uses store.catch_up except [store.open_locked, store.resize_files]
-claim never uses Homes.apply except [store.rebuild_map, Store.commit_move]
+claim never uses Homes.apply except [store.rebuild_map, Store.commit_move, refit.plan]
 
 // Only reads and writes are counted, and only the plan moves pages.
 claim never uses Planner.note_use except [Engine.read, Engine.write]
@@ -47,6 +48,7 @@ type Command =
   | run(folder: cli.File)                    // answer lines of "read PAGE" and "write PAGE TEXT"
   | status(folder: cli.File)                 // show what's in the fast file, and what may move next
   | check(folder: cli.File)                  // verify every page's checksum
+  | resize(folder: cli.File, ResizeOptions)  // change a store's sizes, and keep its pages
   // explain the moves that a new store makes under steady, scan, shift, burst, crowd or noise
   | replay(folder: cli.File, workload: Workload, CreateOptions, replay.Options)
 
@@ -60,8 +62,14 @@ data CreateOptions {
   where group_pages <= fast_pages, "--fast-pages is less than --group-pages",
     fast_cost <= slow_cost, "--fast-cost is more than --slow-cost"
 
+data ResizeOptions {
+  pages: PageCount?,       // how many pages the store is to have
+  fast_pages: PageCount?,  // the most pages that the fast file may then hold
+} where pages is not none or fast_pages is not none, "give --pages, --fast-pages or both"
+
 Command is cli.Cli
 CreateOptions is cli.Cli
+ResizeOptions is cli.Cli
 
 table Exit | code: u8 {
   refused  | 1
@@ -115,6 +123,11 @@ fn check_pages(folder: Path) {
   io.write_stdout("every page is intact\n")
 }
 
+fn resize_store(folder: Path, options: ResizeOptions) {
+  done = engine.resize(engine.open(folder), options.pages, options.fast_pages)
+  io.write_stdout(report.resized(done))
+}
+
 fn perform(command: Command) {
   // A command has one turn at the store, so no other can come between two parts of it.
   claim io.lock.calls.size <= 1
@@ -126,6 +139,7 @@ fn perform(command: Command) {
     :run(folder) => session.run(folder.path())
     :status(folder) => io.write_stdout(report.status(engine.open(folder.path())))
     :check(folder) => check_pages(folder.path())
+    :resize(folder, options) => resize_store(folder.path(), options)
     :replay(folder, workload, shape, options) =>
       replay.run(create_store(folder.path(), shape), workload, options)
   }

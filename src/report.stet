@@ -1,7 +1,7 @@
 // The wording of what the commands print.
 import ./costs { Costs }
 import ./demand { Demand, one_use }
-import ./engine { Engine, Outcome, Tally }
+import ./engine { Engine, Outcome, Resized, Tally }
 import ./layout { Layout }
 import ./policy { Proposal }
 
@@ -34,6 +34,17 @@ pub fn outcome(layout: Layout, done: Outcome) -> Text {
   moved = "moved {proposal(layout, done.proposal)}"
   if done.writes_meanwhile == 0 { return moved }
   "{moved}; {done.writes_meanwhile.with_noun("write", "writes")} arrived meanwhile"
+}
+
+pub fn resized(done: Resized) -> Text {
+  Resized { before, after, sent_back } = done
+  var text = ""
+  for sent in sent_back {
+    text.add("moved {group(after, sent.group, sent.count)} out to the slow file\n")
+  }
+
+  text.add("pages: {before.pages} -> {after.pages}\n")
+  text + "fast pages: {before.fast_limit} -> {after.fast_limit}\n"
 }
 
 // Compares what was spent with what the slow file alone would have cost.
