@@ -142,6 +142,9 @@ pub fn PageFiles.read(self, page: Int, place: Place) -> List<u8> {
   copy contents
 }
 
+// This passes a damaged block, and fails only if the disk can't read it.
+pub fn PageFiles.check_readable(self, place: Place) { _ = @read_block(place) }
+
 pub fn PageFiles.write(edit self, page: Int, place: Place, contents: [u8]) {
   require contents.size <= max_page_bytes
   claim if succeeds { PageFiles.put returned _ }

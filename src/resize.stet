@@ -44,9 +44,19 @@ fn resize_files(folder: Path, homes: Homes, costs: Costs, take files: PageFiles,
 
   files.sync(:fast)
   files.sync(:slow)
+  check_finishable(files, refit)
   files.adopt(layout, refit.shifts)
   _ = catch_up(folder, refit.homes, costs, edit files, carried)
   _ = start_journal(folder, refit.homes, costs, files.stamps.at_rest(), [])
+}
+
+// Reads the blocks that are needed after the commit, when a bad sector would keep the store shut.
+fn check_finishable(files: PageFiles, refit: Refit) {
+  layout = refit.homes.layout
+  for place in page_files.stamped_places_of(layout) { files.check_readable(place) }
+  for shift in refit.shifts {
+    for offset in 0..layout.group_pages { files.check_readable(shift.from(layout, offset)) }
+  }
 }
 
 // Writes that would restore each page whose old or new home is stamped under either layout, unless

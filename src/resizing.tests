@@ -316,3 +316,14 @@ test "wherever a resize stops, damage to a file's first block costs at most one 
 
   expect lost <= 1
 }
+
+// Otherwise a bad sector would stop every recovery, and so keep the whole store shut.
+test "a resize commits only after it has read the blocks that finishing it will need" {
+  // Slot 6 is shifted, and the unused block 9 becomes the slow file's last.
+  case = Case { before: shape(12, 8, 1), fast: [0, 1, 2, 3, 4, 5, 6, 9], after: shape(10, 4, 1) }
+  case.make("a")
+  earlier_reads = Disk.read_at.calls.size
+  interrupt(each_power_cut(), () => case.run())
+  blocks_read = Disk.read_at.calls[earlier_reads..].map(call => call.args.at / 4096)
+  if case.expect_pages().layout == case.after { expect blocks_read.has(6) and blocks_read.has(9) }
+}
