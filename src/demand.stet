@@ -54,6 +54,14 @@ pub fn Demand.before_resize(self, layout: Layout) -> Demand {
 
 // Trials end, and dropped groups and pages are forgotten. All else carries over.
 pub fn Demand.resized(take self, layout: Layout) -> Demand {
+  claim result.layout == layout
+  claim every group: Int {
+    spec is_kept = group < layout.groups()
+    result.count(group) == (if is_kept { (old self).count(group) } else { 0 })
+      and result.lasting_count(group) == (if is_kept { (old self).lasting_count(group) } else { 0 })
+      and not result.is_on_trial(group)
+  }
+
   @counts.retain((group, _) => group < layout.groups())
   @lasting.counts.retain((group, _) => group < layout.groups())
   @lasting.first_visits.retain((page, _) => page < layout.pages)
