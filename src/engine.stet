@@ -185,6 +185,12 @@ pub data Resized { before: Layout, after: Layout, sent_back: List<SentBack> = []
 
 // A size that's none stays as it is. The resize is durable once this returns.
 pub fn resize(take opened: Engine, pages: PageCount?, fast_limit: PageCount?) -> Resized {
+  // Nothing is changed until the pages that would be dropped are found to be empty.
+  claim before io.save { Store.check_dropped_pages returned _ }
+  claim before store.apply_refit(_, plan) {
+    Store.check_dropped_pages(_, plan.homes.layout) returned _
+  }
+
   before = opened.layout()
   if fast_limit is some(limit) and limit < before.group_pages {
     fail Refusal.below_one_group(before.group_pages)

@@ -34,6 +34,9 @@ claim never uses store.start_journal except [
 
 claim never uses store.renew_stamp except [store.catch_up, Store.begin_change]
 claim never uses store.catch_up except [store.open_locked, store.resize_files]
+claim never uses store.apply_refit except [engine.resize]
+claim never uses PageFiles.grow except [store.resize_files]
+claim never uses PageFiles.trim except [store.open_locked, store.finish_resize]
 claim never uses Homes.apply except [store.rebuild_map, Store.commit_move, refit.plan]
 
 // Only reads and writes are counted, and only the plan moves pages.
@@ -124,6 +127,8 @@ fn check_pages(folder: Path) {
 }
 
 fn resize_store(folder: Path, options: ResizeOptions) {
+  claim before io.write_stdout { engine.resize returned _ }
+
   done = engine.resize(engine.open(folder), options.pages, options.fast_pages)
   io.write_stdout(report.resized(done))
 }

@@ -168,6 +168,11 @@ pub fn PageFiles.copy_page(edit self, from: Place, to: Place) {
     place == to and PageFiles.load(_, from) returned block
   }
 
+  claim if succeeds { @held_at(to) == (old self).held_at(from) }
+  claim every other: Place {
+    if fails or other != to { @held_at(other) == (old self).held_at(other) }
+  }
+
   @put(to, @load(from))
   @changes = proof_only(@changes.with_entry(to, @held_at(from)))
 }
@@ -219,6 +224,11 @@ pub fn PageFiles.adopt(edit self, layout: Layout, shifts: [Shift]) {
 // Gives back the spare blocks, which ends a resize or undoes it.
 pub fn PageFiles.trim(edit self) {
   require @resize is some(:spare(_))
+  claim before io.File.resize(file, length) {
+    any tier in Tier.all {
+      file.name == (old self).name_of(tier) and length == (old self).size(tier) * 4096
+    }
+  }
 
   for tier in Tier.all {
     @file(tier).resize(@size(tier) * blocks.size)

@@ -9,6 +9,12 @@ part of store
 
 // Fails for the lowest page that this layout would drop, and that's damaged or isn't empty.
 pub fn Store.check_dropped_pages(self, layout: Layout) {
+  claim if succeeds {
+    every page in layout.pages..@homes.layout.pages {
+      any Store.read(_, checked) returned contents { checked == page and contents.is_empty() }
+    }
+  }
+
   for page in layout.pages..@homes.layout.pages {
     if not @read(page).is_empty() { fail Refusal.would_drop(page) }
   }
@@ -30,6 +36,15 @@ pub fn apply_refit(take opened: Store, refit: Refit) {
 }
 
 fn resize_files(folder: Path, homes: Homes, costs: Costs, take files: PageFiles, refit: Refit) {
+  // The journal allows for longer files before they grow, and they're durable before the commit.
+  claim before PageFiles.grow(_, layout) {
+    any journal.start(_, snapshot, _) returned _ {
+      snapshot.layout == homes.layout and snapshot.resize == :spare(layout)
+    }
+  }
+
+  claim before catch_up { are_writes_synced() }
+
   layout = refit.homes.layout
   carried = pages_near_stamps(homes, files, refit.homes)
 
@@ -48,6 +63,12 @@ fn resize_files(folder: Path, homes: Homes, costs: Costs, take files: PageFiles,
   files.adopt(layout, refit.shifts)
   _ = catch_up(folder, refit.homes, costs, edit files, carried)
   _ = start_journal(folder, refit.homes, costs, files.stamps.at_rest(), [])
+}
+
+spec fn are_writes_synced() -> Bool {
+  after PageFiles.write_block returned _ {
+    PageFiles.sync(tier: :fast) returned _ and PageFiles.sync(tier: :slow) returned _
+  }
 }
 
 // Reads the blocks that are needed after the commit, when a bad sector would keep the store shut.
@@ -92,6 +113,13 @@ fn finish_resize(
   before: Layout,
   shifts: [Shift],
 ) -> Journal {
+  // The new homes are durable before the journal gives up the old ones, and only then are those
+  // cut.
+  claim before journal.start { are_writes_synced() }
+  claim before PageFiles.trim {
+    any journal.start(_, snapshot, _) returned _ { snapshot.resize == :spare(before) }
+  }
+
   layout = homes.layout
   for shift in shifts {
     for offset in 0..layout.group_pages {

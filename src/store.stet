@@ -148,6 +148,7 @@ fn open_locked(folder: Path, take lock: io.Lock) -> Store {
   // Nothing is changed, and no store is returned, until the page files are found to be its own.
   claim before io.save { are_files_verified() }
   claim before io.File.write_at { are_files_verified() }
+  claim before io.File.resize { are_files_verified() }
   claim if succeeds { are_files_verified() }
 
   // The journal that takes the old one's place has all of its writes, and the map that it led to.
@@ -266,7 +267,10 @@ fn start_journal(
 ) -> Journal {
   // The new journal begins with the same sizes and costs, and the whole map.
   claim before journal.start(_, snapshot, carried) {
-    snapshot.layout == homes.layout and snapshot.costs == costs and carried == writes
+    snapshot.layout == homes.layout
+      and snapshot.costs == costs
+      and snapshot.resize == resize
+      and carried == writes
   }
 
   claim before journal.start(_, snapshot, _) {
