@@ -23,6 +23,8 @@ pub fn Store.check_dropped_pages(self, layout: Layout) {
 // The resize is durable once this returns, and the store is closed. If it fails, the store has both
 // old sizes or both new ones. The caller has to have checked the dropped pages.
 pub fn apply_refit(take opened: Store, refit: Refit) {
+  proved require refit.leads_from(opened.homes)
+
   // Files of other lengths will be taken, so first these get a stamp that no others have.
   opened.checkpoint()
   opened.begin_change()
@@ -36,6 +38,8 @@ pub fn apply_refit(take opened: Store, refit: Refit) {
 }
 
 fn resize_files(folder: Path, homes: Homes, costs: Costs, take files: PageFiles, refit: Refit) {
+  proved require refit.leads_from(homes)
+
   // The journal allows for longer files before they grow, and they're durable before the commit.
   claim before PageFiles.grow(_, layout) {
     any journal.start(_, snapshot, _) returned _ {
@@ -51,12 +55,7 @@ fn resize_files(folder: Path, homes: Homes, costs: Costs, take files: PageFiles,
   files.allow_spare(layout)
   _ = start_journal(folder, homes, costs, files.stamps, [], files.resize)
   files.grow(layout)
-  for move in refit.evictions {
-    for offset in 0..layout.group_pages {
-      files.copy_page(move.place(layout, :fast, offset), move.place(layout, :slow, offset))
-    }
-  }
-
+  copies.evict(edit files, homes, refit.evictions)
   files.sync(:fast)
   files.sync(:slow)
   check_finishable(files, refit)
@@ -121,11 +120,7 @@ fn finish_resize(
   }
 
   layout = homes.layout
-  for shift in shifts {
-    for offset in 0..layout.group_pages {
-      files.copy_page(shift.from(layout, offset), shift.to(layout, offset))
-    }
-  }
+  copies.shift(edit files, layout, shifts)
 
   // The old last group's padding becomes pages, and nothing has kept it intact.
   for page in before.pages..min(before.slow_size(), layout.pages) {

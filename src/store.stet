@@ -3,6 +3,7 @@
 part resize
 
 import io
+import ./copies
 import ./costs { Costs }
 import ./homes { Homes, Move, Place, Shift, Tier, no_two_pages_share_a_home }
 import ./journal { Entry, Journal, Snapshot }
