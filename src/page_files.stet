@@ -21,7 +21,7 @@ pub type Resize =
   | committed(other: Layout, shifts: List<Shift>)
 
 pub unique type PageFiles {
-  layout: Layout,
+  pub readonly layout: Layout,
   pub readonly resize: Resize?,
   fast: io.File,
   slow: io.File,
@@ -203,6 +203,7 @@ pub fn PageFiles.allow_spare(edit self, other: Layout) {
 // Adds the blocks that `create` would write past each file's end for this layout.
 pub fn PageFiles.grow(self, layout: Layout) {
   require @resize == :spare(layout)
+  claim before PageFiles.write_block(_, place, _) { place.index >= @size(place.tier) }
 
   for tier in Tier.all {
     count = size_in(layout, tier)

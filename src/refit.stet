@@ -37,7 +37,8 @@ spec fn keeps_slots(before: Homes, after: Homes) -> Bool {
 // The evictions and the shifts take every group that's kept from its old home to its new one. So
 // no group is brought in.
 pub spec fn Refit.leads_from(self, before: Homes) -> Bool {
-  all_shift_inward(@shifts, @homes.layout)
+  @homes.layout.group_pages == before.layout.group_pages
+    and all_shift_inward(@shifts, @homes.layout)
     and (every move in @evictions { move.to is :slow and before.allows(move) })
     and is_shifted(before, @shifts, @homes)
     and every group, slot in before.slot_of {
@@ -53,6 +54,7 @@ spec fn leaves_first(demand: Demand, group: Int, other: Int) -> Bool {
 }
 
 pub fn plan(demand: Demand, before: Homes, layout: Layout) -> Refit {
+  require layout.group_pages == before.layout.group_pages
   claim result.homes.layout == layout and result.leads_from(before)
   claim keeps_slots(before, result.homes)
 

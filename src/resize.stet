@@ -29,16 +29,27 @@ pub fn apply_refit(take opened: Store, refit: Refit) {
   opened.checkpoint()
   opened.begin_change()
 
-  Store { folder, costs, homes, files, lock, .. } = take opened
-  resize_files(folder, homes, costs, files, refit) catch e {
+  Store { folder, costs, homes, files: stamped, lock, .. } = take opened
+  var files = stamped
+  resize_files(folder, homes, costs, edit files, refit) catch e {
     // Recovery gives the space back at once. If it fails too, the next command's will.
     _recovered = open_locked(folder, lock) catch _ { fail e }
     fail e
   }
 }
 
-fn resize_files(folder: Path, homes: Homes, costs: Costs, take files: PageFiles, refit: Refit) {
+fn resize_files(folder: Path, homes: Homes, costs: Costs, edit files: PageFiles, refit: Refit) {
+  require files.layout == homes.layout
   proved require refit.leads_from(homes)
+
+  // A kept page's new home has the block from its old one, or the contents that were read there.
+  claim if succeeds {
+    every page in 0..min(homes.layout.pages, refit.homes.layout.pages) {
+      spec held = files.held_at(refit.homes.home_of(page))
+      held == (old files).held_at(homes.home_of(page))
+        or (held is :written(to, contents) and to == page and was_read(homes, page, contents))
+    }
+  }
 
   // The journal allows for longer files before they grow, and they're durable before the commit.
   claim before PageFiles.grow(_, layout) {
@@ -60,8 +71,29 @@ fn resize_files(folder: Path, homes: Homes, costs: Costs, take files: PageFiles,
   files.sync(:slow)
   check_finishable(files, refit)
   files.adopt(layout, refit.shifts)
+  spec prepared = files
   _ = catch_up(folder, refit.homes, costs, edit files, carried)
+  prove is_finished(files, prepared, refit.homes, carried, homes.layout, refit.shifts)
+  prove every page in 0..min(homes.layout.pages, layout.pages) {
+    files.held_at(refit.homes.home_of(page))
+      == (last_write(carried, page) else (old files).held_at(homes.home_of(page)))
+  } by {
+    spec target = refit.homes.home_of(page)
+    spec source = if target.tier is :slow { target } else { homes.home_of(page) }
+    prove copies.feeds(source, target, layout, refit.shifts)
+    prove prepared.held_at(source) == (old files).held_at(homes.home_of(page))
+  }
+
   _ = start_journal(folder, refit.homes, costs, files.stamps.at_rest(), [])
+}
+
+spec fn was_read(homes: Homes, page: Int, contents: [u8]) -> Bool {
+  any PageFiles.read(_, asked, place) returned found {
+    asked == page
+      and homes.layout.has_page(asked)
+      and place == homes.home_of(asked)
+      and found == contents
+  }
 }
 
 spec fn are_writes_synced() -> Bool {
@@ -82,6 +114,13 @@ fn check_finishable(files: PageFiles, refit: Refit) {
 // Writes that would restore each page whose old or new home is stamped under either layout, unless
 // it's damaged. A block with a stamp has another form, so these pages can't just stay or be copied.
 fn pages_near_stamps(before: Homes, files: PageFiles, after: Homes) -> List<Entry> {
+  claim if succeeds {
+    every entry in result {
+      entry is :wrote(page, contents)
+        and (not before.layout.has_page(page) or was_read(before, page, contents))
+    }
+  }
+
   var pages = Set<Int>()
   for place in page_files.stamped_places_of(before.layout)
       + page_files.stamped_places_of(after.layout) {
@@ -112,28 +151,62 @@ fn finish_resize(
   before: Layout,
   shifts: [Shift],
 ) -> Journal {
-  // The new homes are durable before the journal gives up the old ones, and only then are those
-  // cut.
+  // The new homes are synced, then the journal gives up the old ones, and then those are cut off.
   claim before journal.start { are_writes_synced() }
   claim before PageFiles.trim {
     any journal.start(_, snapshot, _) returned _ { snapshot.resize == :spare(before) }
   }
 
-  layout = homes.layout
-  copies.shift(edit files, layout, shifts)
-
-  // The old last group's padding becomes pages, and nothing has kept it intact.
-  for page in before.pages..min(before.slow_size(), layout.pages) {
-    files.write(page, homes.home_of(page), [])
+  claim if succeeds {
+    is_finished(files, old files, homes, entries, before, shifts)
   }
 
+  copies.shift(edit files, homes.layout, shifts)
+  empty_padding(edit files, homes, before)
   redo_writes(edit files, homes, entries)
   files.sync(:fast)
   files.sync(:slow)
 
   // A trim that's interrupted may leave zeros in the old slots, so they're given up first.
+  spec finished = files
   files.allow_spare(before)
   started = start_journal(folder, homes, costs, files.stamps, [], files.resize)
   files.trim()
+  prove every place: Place { files.held_at(place) == finished.held_at(place) }
   started
+}
+
+// Each kept page has the journal's last write to it, or else the block that's meant for its home.
+spec fn is_finished(
+  files: PageFiles,
+  earlier: PageFiles,
+  homes: Homes,
+  entries: [Entry],
+  before: Layout,
+  shifts: [Shift],
+) -> Bool {
+  not all_shift_inward(shifts, homes.layout)
+    or every page in 0..min(before.pages, homes.layout.pages) {
+      every source: Place {
+        home = homes.home_of(page)
+        if copies.feeds(source, home, homes.layout, shifts) {
+          files.held_at(home) == (last_write(entries, page) else earlier.held_at(source))
+        }
+      }
+    }
+}
+
+// The old last group's padding becomes pages, and nothing has kept it intact.
+fn empty_padding(edit files: PageFiles, homes: Homes, before: Layout) {
+  claim every kept in 0..min(before.pages, homes.layout.pages) {
+    files.held_at(homes.home_of(kept)) == (old files).held_at(homes.home_of(kept))
+  }
+
+  for page in before.pages..min(before.slow_size(), homes.layout.pages) {
+    prove every kept in 0..before.pages { homes.home_of(kept) != homes.home_of(page) } by {
+      no_two_pages_share_a_home(homes, page, kept)
+    }
+
+    files.write(page, homes.home_of(page), [])
+  }
 }

@@ -9,7 +9,7 @@ import ./homes { Homes, Move, Place, Shift, Tier, no_two_pages_share_a_home }
 import ./journal { Entry, Journal, Snapshot }
 import ./layout { Layout }
 import ./page_files { Damaged, Held, PageFiles, Resize }
-import ./refit { Refit }
+import ./refit { Refit, all_shift_inward }
 import ./stamps { Stamp, Stamps }
 
 pub type Refusal =
@@ -186,6 +186,10 @@ fn catch_up(
   edit files: PageFiles,
   entries: [Entry],
 ) -> Journal {
+  claim if succeeds and (old files).resize is some(:committed(before, shifts)) {
+    is_finished(files, old files, homes, entries, before, shifts)
+  }
+
   // The new journal makes these writes durable before any page is changed by them, and the new
   // stamp rules out a copy that was taken since the crash.
   started = renew_stamp(
@@ -292,6 +296,10 @@ fn append(edit started: Journal?, entry: Entry) {
 }
 
 spec fn last_write(entries: [Entry], page: Int) -> Held? {
+  claim if result is some(held) {
+    held is :written(to, contents) and to == page and entries.has(:wrote(to, contents))
+  }
+
   latest = entries.last() else return none
   if latest is :wrote(to, contents) and to == page { return :written(to, contents) }
   last_write(entries[..entries.size - 1], page)
@@ -301,7 +309,8 @@ spec fn last_write(entries: [Entry], page: Int) -> Held? {
 fn redo_writes(edit files: PageFiles, homes: Homes, entries: [Entry]) {
   claim if succeeds {
     every page in 0..homes.layout.pages {
-      if last_write(entries, page) is some(held) { files.held_at(homes.home_of(page)) == held }
+      spec home = homes.home_of(page)
+      files.held_at(home) == (last_write(entries, page) else (old files).held_at(home))
     }
   }
 
