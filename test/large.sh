@@ -12,3 +12,9 @@ grep -q '^every page read back' out
 
 [ "$(wc -c < store/fast.pages)" -eq $((4096 * 4096)) ]
 "$PROGRAM" check store
+
+# Half of those groups go back, as the archive doubles.
+"$PROGRAM" resize store --pages 131072 --fast-pages 2048 > out
+[ "$(grep -c 'out to the slow file$' out)" -eq 256 ]
+[ "$(wc -c < store/fast.pages)" -eq $((2048 * 4096)) ]
+"$PROGRAM" check store
