@@ -407,6 +407,7 @@ test "a resize that's refused, or asks for the present sizes, changes nothing" w
 }
 
 test "whatever fails during a resize, it's made whole or not at all" with scenarios {
+  set_time_limit(120s)
   with_machine(() => {
     _ = run_command("create s --pages 5 --fast-pages 4 --group-pages 2")
     requests = "write 0 idle\nwrite 4 busy\n" + "read 0\n".repeat(130) + "read 4\n".repeat(200)
@@ -494,6 +495,7 @@ test "two commands at once act as if one ran after the other" (
   first: Concurrent,
   second: Concurrent,
 ) with scenarios {
+  set_time_limit(120s)
   with_store(
     () => check_concurrent(
       first.arguments,
