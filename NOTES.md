@@ -1,7 +1,10 @@
 # Notes
 
 ## Open questions
-None.
+- Should `fill` bring in a group whose count is too low to repay its move? Its ticket goes on "until
+  the slots or the groups run out", and excepts only groups with no count. That clashes with rule 5
+  and with SPEC.md, which the ticket doesn't mention. So the rule is kept: such a group stays slow,
+  even if a slot stays free. At the default sizes and costs, a move takes a count of about 17.4.
 
 ## Rules that must always hold
 1. A write that was confirmed is never lost, even if it was made during a move, and even after a
@@ -23,6 +26,8 @@ None.
 11. A page holds 4,000 bytes.
 12. A resize happens wholly or not at all, and never changes a kept page or drops one that holds
     anything, even after a kill.
+13. `fill` never takes a group out of the fast file, or moves one to another slot.
+14. `fill` changes no page's contents, even if it's killed. Running it again finishes the job.
 
 ## Other rules
 - A round is twice as many counted uses as the fast file has pages, and at least 64. Time on the
@@ -41,6 +46,10 @@ None.
   next counted use ends it.
 - Like any command, `resize` first recovers the store from a crash, even if it then refuses, or has
   nothing to do. So running a resize again may print only the sizes, if the recovery finished it.
+- `fill` weighs a move as a review weighs one into a free slot, on the counts that were last saved.
+- A group that's on trial stays on trial when `fill` brings it in, until the next review.
+- A `fill` that moves nothing changes no file, unless it first has to recover the store from a crash.
+- If `fill` is stopped just after a move, that move's line is never printed, even by the next `fill`.
 - A store has at most a billion pages, and a page costs at most a second, so that sums fit in 64 bits.
 - A move is charged a read and a write for each page, one slow write for its journal entry, and one
   more write for each write that has to be repeated in the copy. The journal's other work is free.
@@ -48,11 +57,11 @@ None.
   `fast.pages` or `slow.pages`, unless an interrupted creation left it there.
 - A command waits for as long as another has the store open.
 - A command finishes the moves that are due before it exits, unless its input, output or disk
-  fails. Only `run` and `replay` explain them. Such a failure, or a kill, may leave a swap's slot
-  empty until the next review.
-- `read`, `write` and `run` add to the counts, and `status` and `check` don't. The counts and trials
-  are saved when a command ends, and before any move, so a kill or a failure of input, output or the
-  disk forgets the uses since then.
+  fails. Only `run`, `replay` and `fill` explain them. Such a failure, or a kill, may leave a swap's
+  slot empty until the next review or `fill`.
+- `read`, `write` and `run` add to the counts, and `status`, `check` and `fill` don't. The counts and
+  trials are saved when a command that adds to them ends, and before a review's moves, so a kill or a
+  failure of input, output or the disk forgets the uses since then.
 - If the counts can't be saved, the command exits with 3, even though its read or write was done.
 - Damaged counts start again from zero, with a warning.
 - A write that wasn't confirmed is either made whole or not made at all.
