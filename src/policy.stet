@@ -104,6 +104,11 @@ pub fn plan(demand: Demand, homes: Homes, costs: Costs) -> List<Proposal> {
   proposals(demand, homes, costs).filter(proposal => proposal.pays())
 }
 
+// The moves that fill the free slots, in order. As in a review, each has to pay.
+pub fn fills(demand: Demand, homes: Homes, costs: Costs) -> List<Proposal> {
+  plan(demand, homes, costs).filter(move => move.evicts is none)
+}
+
 // Pairs the busiest slow groups with the free slots, and then with the idlest fast groups.
 pub fn proposals(demand: Demand, homes: Homes, costs: Costs) -> List<Proposal> {
   claim every move in result {

@@ -78,3 +78,48 @@ test "a group that had one burst is evicted before one in lasting use, and doesn
   expect plan(counted, homes_with([2, 1]), prices).map(move => move.group) == [3]
   expect confirmed_moves(counted, homes_with([2, 1]), prices).is_empty()
 }
+
+// The group that each of a fill's moves brings in, and its slot.
+fn filled(uses: [Int], fast_groups: [Int]) -> List<(Int, Int)> {
+  fills(demand_of(uses), homes_with(fast_groups), prices).map(move => (move.group, move.slot))
+}
+
+test filled {
+  [], []               => []
+  [9, 8, 10], []       => [(2, 0), (0, 1)]
+  [8, 8, 8], []        => [(0, 0), (1, 1)]
+  [7, 8], []           => [(1, 0)]  // Group 0 would save 100, and its move costs 110.
+  [16, 17, 0, 31], [3] => [(1, 1)]  // The round has ended, so their counts are 14 and 14.87.
+  [0, 20, 15], [0]     => [(1, 1)]  // A review would also put group 2 on trial for a swap.
+  [0, 0, 60], [0, 1]   => []
+}
+
+test "a fill agrees with picking the busiest slow group for each free slot" (
+  uses: FiveGroups,
+  occupants: [Bool; 4],
+) {
+  counted = demand_of(uses.map(times => times), each(homes.Tier.all))
+  var map = Homes(Layout { ..two_slots, fast_limit: 8 })
+  for slot, is_taken in occupants {
+    if is_taken { map.apply(Move { group: 4 - slot, slot, to: :fast }) }
+  }
+
+  // A move is repaid by 5.55 uses, once one use of each page is left out.
+  var waiting = [0, 1, 2, 3, 4].filter(group => not map.slot_of.has(group))
+  var expected = List<Move>()
+  for slot, is_taken in occupants {
+    if is_taken { continue }
+    most = waiting.map(group => counted.count(group)).max() else 0
+    if most < 755 { break }
+    at = waiting.find_where(group => counted.count(group) == most) else panic("one has the most")
+    expected.push(Move { group: waiting.remove(at), slot, to: :fast })
+  }
+
+  // If it's stopped after any move, the next fill makes the rest.
+  for done, move in expected {
+    expect fills(counted, map, prices).flat_map(proposal => proposal.moves()) == expected[done..]
+    map.apply(move)
+  }
+
+  expect fills(counted, map, prices).is_empty()
+}
