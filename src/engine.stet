@@ -179,6 +179,18 @@ pub fn Engine.settle(edit self) -> List<Outcome> {
   outcomes
 }
 
+// Brings the busiest slow groups into the free slots, and explains each move once it's durable.
+pub fn Engine.fill<E>(edit self, explain: fn(Outcome) fails E) {
+  require not @planner.has_work()
+
+  @planner.plan_fill(@store.homes)
+  while not @planner.plan.is_empty() {
+    if @follow_plan() is some(outcome) { explain(outcome) }
+  }
+
+  @store.checkpoint()
+}
+
 pub data SentBack { group: Int, count: Size }
 
 pub data Resized { before: Layout, after: Layout, sent_back: List<SentBack> = [] }

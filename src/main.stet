@@ -52,6 +52,7 @@ type Command =
   | status(folder: cli.File)                 // show what's in the fast file, and what may move next
   | check(folder: cli.File)                  // verify every page's checksum
   | resize(folder: cli.File, ResizeOptions)  // change a store's sizes, and keep its pages
+  | fill(folder: cli.File)                   // move the busiest slow pages into the free slots now
   // explain the moves that a new store makes under steady, scan, shift, burst, crowd or noise
   | replay(folder: cli.File, workload: Workload, CreateOptions, replay.Options)
 
@@ -133,6 +134,13 @@ fn resize_store(folder: Path, options: ResizeOptions) {
   io.write_stdout(report.resized(done))
 }
 
+fn fill_store(folder: Path) {
+  var opened = engine.open(folder)
+  layout = opened.layout()
+  opened.fill(outcome => io.write_stdout("{report.outcome(layout, outcome)}\n"))
+  io.write_stdout("{report.fast_file(opened.store.homes)}\n")
+}
+
 fn perform(command: Command) {
   // A command has one turn at the store, so no other can come between two parts of it.
   claim io.lock.calls.size <= 1
@@ -145,6 +153,7 @@ fn perform(command: Command) {
     :status(folder) => io.write_stdout(report.status(engine.open(folder.path())))
     :check(folder) => check_pages(folder.path())
     :resize(folder, options) => resize_store(folder.path(), options)
+    :fill(folder) => fill_store(folder.path())
     :replay(folder, workload, shape, options) =>
       replay.run(create_store(folder.path(), shape), workload, options)
   }

@@ -31,6 +31,8 @@ test "a page reads back as it was written" with scenarios {
 test "each mistake has its message and its exit code" with scenarios {
   with_store(() => {
     expect run_command("read elsewhere 1") == failure(1, "there's no store in that folder")
+    expect run_command("fill elsewhere") == failure(1, "there's no store in that folder")
+    expect run_command("fill").exit_code == 2
     expect run_command("read store 6") == failure(1, "there's no page 6")
     expect run_command("write store -1") == failure(1, "there's no page -1")
     expect run_command("write store 1", input: "x".repeat(4001))
@@ -297,7 +299,15 @@ fn expect_refusal(name: Str, contents: [u8], complaint: Str) {
   right = contents_of("a/{name}")
   write_file("a/{name}", contents)
   before = files_of_a()
-  for command in ["read a 7", "write a 7", "run a", "status a", "check a", "resize a --pages 99"] {
+  for command in [
+    "read a 7",
+    "write a 7",
+    "run a",
+    "status a",
+    "check a",
+    "resize a --pages 99",
+    "fill a",
+  ] {
     expect run_command(command, input: "write 7 refused\n")
       == failure(4, "the store is damaged: {complaint}")
     expect files_of_a() == before
@@ -419,6 +429,116 @@ test "whatever fails during a resize, it's made whole or not at all" with scenar
       // Each recovery gives the files another stamp.
       ignored_files: ["s/journal", "s/counts", "s/fast.pages", "s/slow.pages"],
     )
+  })
+}
+
+// Pages 2-3 take the only slot. Pages 12-13, 18 and 6-7 are wanted too, in that order.
+fn create_crowded_store() {
+  expect run_command("create a --pages 19 --fast-pages 2 --group-pages 2") == CommandResult {}
+  cycle = [2, 3, 2, 3, 12, 13, 12, 6, 7, 18, 18].map(page => "read {page}\n").join("")
+  requests = "write 2 chest x-ray\nwrite 7 knee MRI\nwrite 12 hip CT\nwrite 18 skull CT\n"
+    + cycle.repeat(17)
+    + "read 0\nread 1\nread 14\nread 15\n"
+  expect run_command("run a", input: requests).stdout.lines().filter(line => line.contains("moved"))
+    == ["moved pages 2-3 (count 21) into a free slot, to save 93.1 ms at a cost of 15.2 ms"]
+}
+
+const fill_moves = [
+  "moved pages 12-13 (count 30) into a free slot, to save 141.4 ms at a cost of 15.2 ms\n",
+  "moved page 18 (count 22) into a free slot, to save 100.4 ms at a cost of 15.2 ms\n",
+  "moved pages 6-7 (count 21) into a free slot, to save 96.1 ms at a cost of 15.2 ms\n",
+]
+
+fn expect_crowded_pages() {
+  expect run_command("run a", input: "read 2\nread 7\nread 12\nread 18\nread 13\n")
+    == CommandResult {
+      stdout: "read 2 chest x-ray\nread 7 knee MRI\nread 12 hip CT\nread 18 skull CT\nread 13 \n",
+    }
+}
+
+test "fill brings in the busiest groups, until the slots or the groups run out" with scenarios {
+  with_machine(() => {
+    create_crowded_store()
+    expect run_command("resize a --fast-pages 7")
+      == CommandResult { stdout: "pages: 19 -> 19\nfast pages: 2 -> 7\n" }
+    expect run_command("fill a") == CommandResult {
+      stdout: "{fill_moves[0]}{fill_moves[1]}the fast file holds 6 of at most 7 pages\n",
+    }
+
+    expect run_command("resize a --fast-pages 12")
+      == CommandResult { stdout: "pages: 19 -> 19\nfast pages: 7 -> 12\n" }
+    expect run_command("fill a")
+      == CommandResult { stdout: "{fill_moves[2]}the fast file holds 8 of at most 12 pages\n" }
+    expect run_command("status a").stdout.lines() == [
+      "19 pages in groups of 2",
+      "a fast page costs 100 us to use, and a slow one 5000 us",
+      "the fast file holds 8 of at most 12 pages",
+      "  slot 0: pages 2-3 (count 41)",
+      "  slot 1: pages 12-13 (count 30)",
+      "  slot 2: page 18 (count 22)",
+      "  slot 3: pages 6-7 (count 21)",
+      "no slow page is in lasting demand",
+    ]
+
+    expect_crowded_pages()
+  })
+}
+
+// Page 2 is counted from its 65th read, and its move takes a count of 6.
+table IdleFill  | reads: Int | fast_pages: Int {
+  no_count      | 64         | 0
+  would_not_pay | 69         | 0
+  no_free_slot  | 128        | 2
+}
+
+test "a fill that moves nothing says what the fast file holds, and changes no file" with scenarios {
+  with_machine(() => {
+    idle = each(IdleFill.all)
+    _ = run_command(create_small.replace("store", "a"))
+    _ = run_command("run a", input: "read 2\n".repeat(idle.reads))
+    if idle is :no_free_slot { _ = run_command("run a", input: "read 5\n".repeat(192)) }
+
+    before = files_of_a()
+    expect run_command("fill a")
+      == CommandResult { stdout: "the fast file holds {idle.fast_pages} of at most 2 pages\n" }
+    expect files_of_a() == before
+  })
+}
+
+test "fill moves a group as soon as that pays, and leaves the counts as they were" with scenarios {
+  with_machine(() => {
+    _ = run_command(create_small.replace("store", "a"))
+    _ = run_command("run a", input: "read 2\n".repeat(70))
+    counts = contents_of("a/counts")
+    expect run_command("fill a").stdout.lines() == [
+      "moved pages 2-3 (count 6) into a free slot, to save 19.6 ms at a cost of 15.2 ms",
+      "the fast file holds 2 of at most 2 pages",
+    ]
+
+    // It also leaves nothing for the next command to recover.
+    after = files_of_a()
+    expect run_command("check a").exit_code == 0 and files_of_a() == after
+    expect contents_of("a/counts") == counts
+  })
+}
+
+test "a damaged page moves with its group in a fill, and stays damaged" with scenarios {
+  with_machine(() => {
+    create_crowded_store()
+    _ = run_command("resize a --fast-pages 12")
+    page = each(6, 12, 13, 18)
+    var slow = contents_of("a/slow.pages")
+    slow[page * 4096] ^= 1
+    write_file("a/slow.pages", slow)
+
+    expect run_command("fill a") == CommandResult {
+      stdout: "{fill_moves.join("")}the fast file holds 8 of at most 12 pages\n",
+    }
+
+    expect run_command("check a") == CommandResult {
+      ..failure(4, "the store is damaged: 1 of 19 pages can't be read"),
+      stdout: "page {page} in the fast file fails its checksum\n",
+    }
   })
 }
 

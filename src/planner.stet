@@ -16,9 +16,12 @@ pub type Planner {
 }
   claim @pages.size == @counts_before.size
   claim every start, before in @counts_before { can_become(before, @pages[start..], @demand) }
-  // Only a review adds to the plan, or puts a group on trial.
+  // Only a review or a fill adds to the plan, and only a review puts a group on trial.
+  claim every method except [review, plan_fill] {
+    every move in @plan { (old @plan).items().has(move) }
+  }
   claim every method except [review] {
-    (every move in @plan { (old @plan).items().has(move) }) and every group: Int {
+    every group: Int {
       @demand.is_on_trial(group) == (old @demand).is_on_trial(group)
     }
   }
@@ -117,6 +120,12 @@ pub fn Planner.review(edit self, homes: Homes) {
     // A review changes no count, and the trials that it begins are empty.
     one_pass.after_a_review(before, @pages[start..], last, @demand)
   }
+}
+
+pub fn Planner.plan_fill(edit self, homes: Homes) {
+  require @plan.is_empty()
+
+  for move in policy.fills(@demand, homes, @costs) { @plan.push_back(move) }
 }
 
 pub fn Planner.finish_first(edit self) {

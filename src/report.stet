@@ -2,6 +2,7 @@
 import ./costs { Costs }
 import ./demand { Demand, one_use }
 import ./engine { Engine, Outcome, Resized, Tally }
+import ./homes { Homes }
 import ./layout { Layout }
 import ./policy { Proposal }
 
@@ -57,16 +58,20 @@ pub fn tally(spent: Tally, costs: Costs) -> Text {
     + "against {cost(spent.uses * costs.slow)} with no fast file"
 }
 
+pub fn fast_file(homes: Homes) -> Text {
+  held = homes.slot_of.size * homes.layout.group_pages
+  "the fast file holds {held} of at most {homes.layout.fast_limit} pages"
+}
+
 // The store's shape, what's in each used slot, and the move that's closest to being made.
 pub fn status(opened: Engine) -> Text {
   homes = opened.store.homes
   layout = homes.layout
   costs = opened.store.costs
   counted = opened.planner.demand
-  fast_pages = homes.slot_of.size * layout.group_pages
   var text = "{layout.pages.with_noun("page", "pages")} in groups of {layout.group_pages}\n"
   text.add("a fast page costs {costs.fast} us to use, and a slow one {costs.slow} us\n")
-  text.add("the fast file holds {fast_pages} of at most {layout.fast_limit} pages\n")
+  text.add("{fast_file(homes)}\n")
   for entry in homes.slot_of.entry_list().sorted_by(entry => entry.value) {
     text.add("  slot {entry.value}: {group(layout, entry.key, counted.count(entry.key))}\n")
   }
