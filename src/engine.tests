@@ -148,6 +148,25 @@ test "later reviews fill the slots that a resize adds" {
   expect reopened.fast_groups() == [3, 50, 70]
 }
 
+test "a fill takes the slot that an interrupted swap left empty, and its trial goes on" {
+  var engine = new_engine()
+  engine.use_steadily([3, 50], 600)
+  for use in 0..1000 {
+    engine.visit([50, 70][use / 4 % 2] * 4 + use % 4)
+    if engine.fast_groups() == [50] { break }
+  }
+
+  _ = take engine
+
+  var reopened = open("store"), moved = List<Int>()
+  counted = copy reopened.planner.demand
+  reopened.fill(outcome => moved.push(outcome.proposal.group))
+  expect moved == [70] and reopened.fast_groups() == [50, 70]
+  _ = take reopened
+  expect counted.is_on_trial(70)
+  expect bytes.encode(open("store").planner.demand) == bytes.encode(counted)
+}
+
 test "wherever the power fails in a resize, the counts go with the sizes" with Log = FakeLog {} {
   var engine = Engine(store.create("store", Layout { ..small, pages: 12 }))
   engine.use_steadily([0, 2], 200)

@@ -449,6 +449,18 @@ const fill_moves = [
   "moved pages 6-7 (count 21) into a free slot, to save 96.1 ms at a cost of 15.2 ms\n",
 ]
 
+const filled_status = """
+  19 pages in groups of 2
+  a fast page costs 100 us to use, and a slow one 5000 us
+  the fast file holds 8 of at most 12 pages
+    slot 0: pages 2-3 (count 41)
+    slot 1: pages 12-13 (count 30)
+    slot 2: page 18 (count 22)
+    slot 3: pages 6-7 (count 21)
+  no slow page is in lasting demand
+
+  """
+
 fn expect_crowded_pages() {
   expect run_command("run a", input: "read 2\nread 7\nread 12\nread 18\nread 13\n")
     == CommandResult {
@@ -469,16 +481,7 @@ test "fill brings in the busiest groups, until the slots or the groups run out" 
       == CommandResult { stdout: "pages: 19 -> 19\nfast pages: 7 -> 12\n" }
     expect run_command("fill a")
       == CommandResult { stdout: "{fill_moves[2]}the fast file holds 8 of at most 12 pages\n" }
-    expect run_command("status a").stdout.lines() == [
-      "19 pages in groups of 2",
-      "a fast page costs 100 us to use, and a slow one 5000 us",
-      "the fast file holds 8 of at most 12 pages",
-      "  slot 0: pages 2-3 (count 41)",
-      "  slot 1: pages 12-13 (count 30)",
-      "  slot 2: page 18 (count 22)",
-      "  slot 3: pages 6-7 (count 21)",
-      "no slow page is in lasting demand",
-    ]
+    expect run_command("status a") == CommandResult { stdout: filled_status }
 
     expect_crowded_pages()
   })
@@ -539,6 +542,45 @@ test "a damaged page moves with its group in a fill, and stays damaged" with sce
       ..failure(4, "the store is damaged: 1 of 19 pages can't be read"),
       stdout: "page {page} in the fast file fails its checksum\n",
     }
+  })
+}
+
+test "whatever fails in a fill, each printed move is kept, and the next fill does the rest"
+    with scenarios {
+  set_time_limit(120s)
+  with_machine(() => {
+    create_crowded_store()
+    _ = run_command("resize a --fast-pages 12")
+    counts = contents_of("a/counts")
+    summary = "the fast file holds 8 of at most 12 pages\n"
+    first = simulate(() => run_command("fill a"))
+    expect (fill_moves.join("") + summary).starts_with(first.stdout)
+    expect first.exit_code != 0 or first.stdout.ends_with(summary)
+    power_loss()
+
+    // The move after the last printed one may have been made too.
+    printed = first.stdout.count("moved")
+    made = run_command("status a").stdout.count("  slot ") - 1
+    expect printed <= made <= printed + 1
+    expect run_command("fill a") == CommandResult { stdout: fill_moves[made..].join("") + summary }
+    expect run_command("status a") == CommandResult { stdout: filled_status }
+    expect contents_of("a/counts") == counts
+    expect run_command("check a") == CommandResult { stdout: "every page is intact\n" }
+    expect_crowded_pages()
+  })
+}
+
+test "a fill takes its turn with other commands" with scenarios {
+  set_time_limit(120s)
+  with_machine(() => {
+    create_crowded_store()
+    _ = run_command("resize a --fast-pages 4")
+    check_concurrent(
+      "fill a",
+      each("fill a", "write a 12", "resize a --fast-pages 2"),
+      reads: ["status a", "read a 12"],
+      second_input: "new",
+    )
   })
 }
 

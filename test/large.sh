@@ -18,3 +18,10 @@ grep -q '^every page read back' out
 [ "$(grep -c 'out to the slow file$' out)" -eq 256 ]
 [ "$(wc -c < store/fast.pages)" -eq $((2048 * 4096)) ]
 "$PROGRAM" check store
+
+# They all come back when there's room again.
+"$PROGRAM" resize store --fast-pages 4096
+"$PROGRAM" fill store > out
+[ "$(grep -c 'into a free slot' out)" -eq 256 ]
+[ "$(tail -n 1 out)" = "the fast file holds 4096 of at most 4096 pages" ]
+"$PROGRAM" check store

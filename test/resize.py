@@ -1,5 +1,5 @@
 #!/usr/bin/env python3
-"""Kills the built program, $PROGRAM, while it resizes a store whose fast file is a link."""
+"""Kills the built program, $PROGRAM, while it resizes or fills a store whose fast file is a link."""
 import os
 import random
 import resource
@@ -76,6 +76,34 @@ def kill_at_random_times(options, expected_sizes):
         assert checked_state() in ([after] if printed else [before, after])
 
 
+def kill_fills_at_random_times():
+    def make_room():
+        restore()
+        tiers("resize", "store", "--fast-pages=64")
+        tiers("resize", "store", "--fast-pages=512")
+
+    make_room()
+    started = time.monotonic()
+    lines = tiers("fill", "store").splitlines()
+    duration = time.monotonic() - started
+    assert len(lines) > 20
+    after = checked_state()
+
+    rng = random.Random(1)
+    for _ in range(20):
+        make_room()
+        process = subprocess.Popen([PROGRAM, "fill", "store"], stdout=subprocess.PIPE, text=True)
+        time.sleep(rng.uniform(0, duration))
+        process.kill()
+        printed = process.communicate()[0].splitlines()
+        assert printed == lines[: len(printed)]
+
+        # The kill may have come between a move and its line.
+        moves = sum(line.startswith("moved") for line in printed)
+        assert tiers("fill", "store").splitlines() in (lines[moves:], lines[moves + 1 :])
+        assert checked_state() == after
+
+
 def run_out_of_room():
     restore()
     before = checked_state()
@@ -92,4 +120,5 @@ def run_out_of_room():
 create_original()
 kill_at_random_times(["--pages=1500", "--fast-pages=260"], [256, 1504])
 kill_at_random_times(["--pages=700", "--fast-pages=800"], [704, 704])
+kill_fills_at_random_times()
 run_out_of_room()
