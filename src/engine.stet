@@ -139,6 +139,11 @@ fn Engine.follow_plan(edit self) -> Outcome? {
     Store.continue_move returned _ and @planner.plan.items() == (old @planner.plan).items()[done..]
   }
 
+  // Filling a free slot disturbs no other.
+  claim if (old @planner.plan).first()?.evicts is none and not (old @store).is_demoting() {
+    @store.homes.only_adds_to(old @store.homes) and not @store.is_demoting()
+  }
+
   proposal = try @planner.plan.first()
   if @store.transfer is none {
     move = proposal.moves().first_where(move => @store.homes.allows(move))
@@ -181,10 +186,31 @@ pub fn Engine.settle(edit self) -> List<Outcome> {
 
 // Brings the busiest slow groups into the free slots, and explains each move once it's durable.
 pub fn Engine.fill<E>(edit self, explain: fn(Outcome) fails E) {
-  require not @planner.has_work()
+  require not @planner.has_work(), @store.transfer is none
+
+  // Even if it fails partway, each group that was fast is still in its slot.
+  claim @store.homes.only_adds_to(old @store.homes)
+  claim before Store.begin_move(_, move) {
+    move.to is :fast
+      and policy.is_justified(old @planner.demand, old @planner.costs, move.group, none)
+  }
+
+  spec planned = policy.fills(old @planner.demand, old @store.homes, old @planner.costs)
+  claim if succeeds {
+    every move in planned { @store.homes.slot_of.has(move.group) }
+  }
+
+  // It's neither a use nor a review.
+  claim identical(@planner.demand, old @planner.demand) and Engine.save_counts never called
 
   @planner.plan_fill(@store.homes)
   while not @planner.plan.is_empty() {
+    invariant @store.homes.only_adds_to(old @store.homes) and not @store.is_demoting()
+    invariant every move in @planner.plan { move.evicts is none }
+    invariant every move in planned {
+      @store.homes.slot_of.has(move.group) or @planner.plan.items().has(move)
+    }
+
     if @follow_plan() is some(outcome) { explain(outcome) }
   }
 

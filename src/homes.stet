@@ -58,6 +58,11 @@ pub spec fn Homes.is_free(self, slot: Int) -> Bool {
   0 <= slot < @layout.slots() and not @occupant_of.has(slot)
 }
 
+// Each group that was fast is still in the same slot.
+pub spec fn Homes.only_adds_to(self, earlier: Homes) -> Bool {
+  every group, slot in earlier.slot_of { @slot_of.get(group) == slot }
+}
+
 pub fn Homes.free_slots(self) -> List<Int> {
   claim every slot: Int { result.has(slot) == @is_free(slot) }
 

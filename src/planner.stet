@@ -124,6 +124,8 @@ pub fn Planner.review(edit self, homes: Homes) {
 
 pub fn Planner.plan_fill(edit self, homes: Homes) {
   require @plan.is_empty()
+  claim @plan.items() == policy.fills(old @demand, homes, old @costs)
+  claim identical(self, Planner { ..old self, plan: @plan })
 
   for move in policy.fills(@demand, homes, @costs) { @plan.push_back(move) }
 }

@@ -106,6 +106,23 @@ pub fn plan(demand: Demand, homes: Homes, costs: Costs) -> List<Proposal> {
 
 // The moves that fill the free slots, in order. As in a review, each has to pay.
 pub fn fills(demand: Demand, homes: Homes, costs: Costs) -> List<Proposal> {
+  claim every move in result {
+    move.evicts is none
+      and homes.is_free(move.slot)
+      and is_justified(demand, costs, move.group, none)
+  }
+
+  // There's a move to make if any slow group is worth a free slot.
+  spec is_wanted = any group: Int {
+    not homes.slot_of.has(group) and is_worthwhile(demand, costs, demand.count(group), none)
+  }
+
+  claim if is_wanted and (any slot: Int { homes.is_free(slot) }) { not result.is_empty() } by {
+    prove openings(demand, homes)[0].evicts is none
+    prove proposals(demand, homes, costs)[0].evicts is none
+    prove plan(demand, homes, costs).has(proposals(demand, homes, costs)[0])
+  }
+
   plan(demand, homes, costs).filter(move => move.evicts is none)
 }
 

@@ -96,6 +96,8 @@ spec fn Store.is_copy_current(self) -> Bool {
 // What's at the page's official home.
 pub spec fn Store.held(self, page: Int) -> Held { @files.held_at(@homes.home_of(page)) }
 
+pub spec fn Store.is_demoting(self) -> Bool { @transfer?.move.to == :slow }
+
 fn journal_path(folder: Path) -> Path { "{folder}/journal" }
 
 fn draft_path(folder: Path) -> Path { "{folder}/journal.draft" }
@@ -434,6 +436,8 @@ pub fn Store.begin_move(edit self, move: Move) {
 // Copies one page, or if all have been copied, makes the new home official and ends the transfer.
 // Pages may be read and written between any two calls.
 pub fn Store.continue_move(edit self) {
+  claim (old self).is_demoting() or @homes.only_adds_to(old @homes)
+
   Transfer { move, pages_copied } = @transfer else return
   layout = @homes.layout
   if @journal?.is_long() == true { @checkpoint() }
