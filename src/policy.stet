@@ -109,6 +109,7 @@ pub fn fills(demand: Demand, homes: Homes, costs: Costs) -> List<Proposal> {
   claim every move in result {
     move.evicts is none
       and homes.is_free(move.slot)
+      and not homes.slot_of.has(move.group)
       and is_justified(demand, costs, move.group, none)
   }
 
