@@ -70,3 +70,83 @@ README.md or NOTES.md names each of these. Each was seen, and could hurt a user.
   only groups with no count. This is the open question in NOTES.md.
 - **A pass can finish a trial that would have lapsed.** At 16 reads a page, it brought in a group that
   was 1.4 times as busy as the fast ones, which stayed slow without the pass.
+
+## 2027-01-08, a second review, at 9595ece
+
+This looked where the first didn't. Tried on the built program, with no fault found:
+- 48,000 simulated power cuts in `run`, `resize` and `fill`, half of them with more during recovery.
+  Its traced system calls were replayed on a model disk that dropped, tore or garbled unsynced
+  writes. The stores had 1 to 20 pages, and a third of the cuts were on stores that had been made by
+  the builds at c6240ed and ff86d84.
+- 2,000,000 pages with 500,000 slots, a resize and a `fill` that each moved 49,000 groups, and groups
+  of 5,000 pages. No command took over 16 s. The largest store (4 TB) still wasn't tried.
+- 240 replays of `scan` and `burst`, with various seeds and sizes. Neither brought about a swap.
+- A killed `create`, signals partway through a `write`'s input, private file modes, a linked journal
+  and slow file, a store inside another, and a store that's renamed during a `run`.
+
+### Bugs
+
+The numbers go on from the first review's. These are worst first, and 3 is the worst of all five.
+
+**3. A `run` destroys another store's journal, if that store takes over its folder's name.**
+
+    tiers create a; tiers create b; echo precious | tiers write b 20
+    ln -s a current
+    (echo 'write 1 hello'; sleep 1; ln -sfn b current) | tiers run current
+    tiers read b 20
+
+- Right: `precious`. By rule 8 of NOTES.md, a store never changes another's pages, and no command
+  was using `b`. The `run` could finish on `a`, or fail.
+- Got: the `run` exits with 0 and no warning. Then `read` exits with 4, as do `status` and `check`:
+  `fast.pages and slow.pages don't match the journal`. The journal of `b` has been overwritten, so
+  there's no right file to put back, and without a backup all of its pages are out of reach.
+- It needs no link: `mv a a.old; mv b a` during `tiers run a` does the same.
+
+**4. One pass can save a nearly idle fast group, and have a steadily used one evicted instead.**
+
+    import subprocess
+    def tiers(command, pages=(), *options):
+        lines = "".join(f"read {page}\n" for page in pages)
+        return subprocess.check_output(["tmp/main", command, "store", *options], text=True, input=lines)
+
+    idle, steady = [*range(8)], [*range(3848, 4096)]
+    tiers("create")
+    tiers("run", (idle + steady) * 40 + steady * 200 + idle + steady * 3)
+    print(tiers("status"))
+    tiers("run", [page for page in range(4096) for _ in range(16)])
+    print(tiers("resize", (), "--fast-pages", "248"))
+
+- Right: pages 0-7 go back, as they do without the pass. `status` gives them a count of 6, against
+  116 for pages 3848-3855. SPEC.md says that a pass never displaces steadily used pages, and the
+  resize ticket (80f868b) that "a recent pass or burst can't save an idle group at a steady one's
+  expense".
+- Got: `moved pages 3848-3855 (count 84) out to the slow file`. It wasn't seen at 8 reads a page or
+  fewer. At 128, a pass saved even a group that had had no use for 38 rounds.
+- A review does it too. In place of the last two lines, run `(steady + [1000] * 60) * 60`, taking
+  turns read by read with a pass of 32 reads a page. Pages 1000-1007 displace 3984-3991, and another
+  swap brings those back. Without the pass, they displace pages 0-7. Unlike in bug 1, the newcomer
+  has earned a slot, and the wrong group pays for it.
+
+**5. A store's slow file is accepted as its fast file, and undoes a confirmed write.** The two have to
+be the same size, as they are by default for up to 256 pages.
+
+    tiers create s --pages 256; echo old | tiers write s 3
+    yes 'read 3' | head -1200 | tiers run s > /dev/null
+    echo new | tiers write s 3
+    cp s/slow.pages s/fast.pages
+    tiers read s 3; tiers check s
+
+- Right: exit 4, which README.md gives for damage or files that don't belong together (and rule 6).
+- Got: `old` and `every page is intact`, both with exit 0. If the two files trade names instead,
+  `read` still prints `old`, though `check` then reports other pages.
+
+### Gaps, for the owner to decide
+
+- **A half-refreshed backup serves old pages.** Copy a default store, and rewrite page 3000 of the
+  original. Refresh the copy's files in place, but stop halfway through `slow.pages`
+  (`dd conv=notrunc`). The copy opens and gives the old contents, and `check` blames only page 4095.
+  README.md says that an older copy can go unnoticed "if it's of single blocks", and this is half a file.
+- **A `counts` file that the disk can't read keeps every page from being read.** `read` and `status`
+  exit with 3, while `check` passes. Counts that fail their checksum only draw a warning.
+- **`check` stops at the first page that the disk can't read,** with 3. It doesn't name that page, and
+  a damaged page further on goes unreported.
