@@ -9,7 +9,8 @@ import ./layout { Layout, PageCount }
 import ./planner { Planner }
 import ./policy { Proposal }
 import ./refit
-import ./store { Refusal, Store, counts_path }
+import ./store { Refusal, Store, counts_name }
+import ./turn { Turn }
 
 // What has been done since the engine was opened. The costs are simulated microseconds.
 pub data Tally {
@@ -59,7 +60,7 @@ pub fn Engine.layout(self) -> Layout { @store.homes.layout }
 // The counts are only advice, so losing them doesn't keep anyone from their pages.
 fn load_counts(opened: Store) -> Demand {
   layout = opened.homes.layout
-  sealed = io.read(counts_path(opened.folder)) catch io.Error { reason: :missing, .. } {
+  sealed = opened.turn.read(counts_name) catch io.Error { reason: :missing, .. } {
     return Demand(layout)
   }
 
@@ -74,7 +75,7 @@ fn load_counts(opened: Store) -> Demand {
 }
 
 fn Engine.save_counts(self, counts: Demand) {
-  io.save(counts_path(@store.folder), blocks.seal(counts_label, bytes.encode(counts)))
+  @store.turn.save(counts_name, blocks.seal(counts_label, bytes.encode(counts)))
 }
 
 // The planner has been told of one use, which was of this page in this file.
@@ -224,7 +225,7 @@ pub data Resized { before: Layout, after: Layout, sent_back: List<SentBack> = []
 // A size that's none stays as it is. The resize is durable once this returns.
 pub fn resize(take opened: Engine, pages: PageCount?, fast_limit: PageCount?) -> Resized {
   // Nothing is changed until the pages that would be dropped are found to be empty.
-  claim before io.save { Store.check_dropped_pages returned _ }
+  claim before Turn.save_with { Store.check_dropped_pages returned _ }
   claim before store.apply_refit(_, plan) {
     Store.check_dropped_pages(_, plan.homes.layout) returned _
   }

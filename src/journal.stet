@@ -10,6 +10,7 @@ import ./homes { Move }
 import ./layout { Layout }
 import ./page_files { Damaged, Resize }
 import ./stamps { Stamps, no_stamp }
+import ./turn { Turn }
 
 // The promotions are those that rebuild the map from an empty one.
 pub data Snapshot {
@@ -39,12 +40,12 @@ pub unique type Journal { file: io.File, entry_label: u64, header_size: Int, end
 //
 // An existing journal is never appended to. Its end may be torn, or after a failed sync may read
 // back without being on the disk.
-pub fn start(path: Path, snapshot: Snapshot, carried: [Entry] = []) -> Journal {
+pub fn start(turn: Turn, name: Literal, snapshot: Snapshot, carried: [Entry] = []) -> Journal {
   header = Header { entry_label: Random.bytes(8).load_be64(0), snapshot, carried }
   sealed = blocks.seal(header_label, bytes.encode(header))
-  io.save(path, sealed)
+  turn.save(name, sealed)
   Journal {
-    file: io.open_to_write(path, create: false),
+    file: turn.open_to_write(name),
     entry_label: header.entry_label,
     header_size: sealed.size,
     end: sealed.size,
@@ -52,17 +53,17 @@ pub fn start(path: Path, snapshot: Snapshot, carried: [Entry] = []) -> Journal {
 }
 
 // Whether `start` made this file for a new store, whose map fits in one block.
-pub fn is_draft(path: Path) -> Bool {
-  block = io.open(path).read_exact(0, blocks.size) else return false
+pub fn is_draft(file: io.File) -> Bool {
+  block = file.read_exact(0, blocks.size) else return false
   blocks.unseal(header_label, block) is not none
 }
 
 // Changes no file. The snapshot is durable by then, but the last entry may not be. The snapshot's
 // stamps are those that the page files may have after the entries.
-pub fn read(path: Path) -> (Snapshot, List<Entry>) {
-  claim if succeeds { io.sync_parent(path) returned _ }
+pub fn read(turn: Turn, name: Literal) -> (Snapshot, List<Entry>) {
+  claim if succeeds { io.Folder.sync returned _ }
 
-  saved = io.read(path)
+  saved = turn.read(name)
   payload = blocks.unseal(header_label, saved)
     else fail Damaged { what: "the journal's map fails its checksum" }
   header = bytes.try_decode<Header>(payload)
@@ -70,7 +71,7 @@ pub fn read(path: Path) -> (Snapshot, List<Entry>) {
   appended = read_entries(header.entry_label, saved[blocks.sealed_size(payload.size)..])
 
   // The last run may have renamed this file into place without making the name durable.
-  io.sync_parent(path)
+  turn.sync_names()
 
   snapshot = Snapshot { ..header.snapshot, stamps: stamps_after(header.snapshot.stamps, appended) }
   (snapshot, header.carried + appended)

@@ -14,18 +14,20 @@ const samples: List<Entry> = [
   :wrote(0, []),
 ]
 
+fn here() -> Turn { Turn.wait_for(".") }
+
 // Writes a journal of four blocks: the header and the samples.
 fn write_samples() {
-  var journal = start("journal", snapshot)
+  var journal = start(here(), "journal", snapshot)
   for entry in samples { journal.append(entry) }
 }
 
-fn saved_entries() -> List<Entry> { read("journal").1 }
+fn saved_entries() -> List<Entry> { read(here(), "journal").1 }
 
 test "the snapshot and the entries survive a power cut" {
   write_samples()
   Disk.restart(each(0..4))
-  (found, entries) = read("journal")
+  (found, entries) = read(here(), "journal")
   expect found == snapshot and entries == samples
 }
 
@@ -34,7 +36,8 @@ test "a torn last entry is dropped, and the next one takes its place" {
   file = io.open_to_write("journal")
   if each(true, false) { file.resize(3 * 4096 + 100) } else { file.write_at(3 * 4096, "junk") }
 
-  var journal = start("journal", snapshot, saved_entries())
+  kept = saved_entries()
+  var journal = start(here(), "journal", snapshot, kept)
   journal.append(:wrote(1, []))
   expect saved_entries() == samples[..2] + [:wrote(1, [])]
 }
@@ -50,13 +53,13 @@ test "damage before the last entry is reported, and the file is left as it was" 
 test "a block of an older journal isn't taken for an entry" {
   write_samples()
   stale = copy io.read("journal")[4096..8192]
-  _ = start("journal", snapshot)
+  _ = start(here(), "journal", snapshot)
   io.open_to_write("journal").add(stale)
   expect saved_entries().is_empty()
 }
 
 test "a last entry that's intact but can't be understood isn't dropped as a torn one" {
-  journal = start("journal", snapshot)
+  journal = start(here(), "journal", snapshot)
   journal.file.add(blocks.seal(journal.entry_label, "junk"))
   expect saved_entries() fails Damaged { what: "entry 1 of the journal is in an unknown format" }
 }

@@ -13,6 +13,7 @@ import ./replay
 import ./report
 import ./session { BadRequest }
 import ./store { Refusal, Store }
+import ./turn { Turn }
 import ./workload { Workload }
 
 // The store's claims are on these functions, so nothing may go around them.
@@ -38,6 +39,29 @@ claim never uses store.apply_refit except [engine.resize]
 claim never uses PageFiles.grow except [store.resize_files]
 claim never uses PageFiles.trim except [store.open_locked, store.finish_resize]
 claim never uses Homes.apply except [store.rebuild_map, Store.commit_move, refit.plan]
+
+// A path may come to mean another store, so files are reached only through the command's turn.
+claim never uses files except [
+  io.make_folders,
+  io.exists,
+  Turn.wait_for,
+  Turn.anchor_to,
+  Turn.has,
+  Turn.rename,
+  Turn.sync_names,
+  Turn.open,
+  Turn.open_to_write,
+  Turn.save_with,
+  io.File.size,
+  io.File.read_all,
+  io.File.read_exact,
+  io.File.write_at,
+  io.File.resize,
+  io.File.sync,
+  io.Reader.read_all,
+  io.Reader.read_line,
+  io.Reader.fill,
+]
 
 // Only reads and writes are counted, and only the plan moves pages.
 claim never uses Planner.note_use except [Engine.read, Engine.write]
@@ -143,7 +167,7 @@ fn fill_store(folder: Path) {
 
 fn perform(command: Command) {
   // A command has one turn at the store, so no other can come between two parts of it.
-  claim io.lock.calls.size <= 1
+  claim io.Folder.lock.calls.size <= 1
 
   match command {
     :create(folder, options) => { _created = create_store(folder.path(), options) }

@@ -109,7 +109,7 @@ test "damage to any one block costs at most its page, until that's written again
   shape = each(shapes)
   make("a", shape, each(History.closed, History.killed))
   tier = each(Tier.all)
-  path = page_files.path_of("a", tier)
+  path: Path = "a/{page_files.file_name(tier)}"
   index = each(0..io.read(path).size / 4096)
   damage_block(path, index, each(Damage.all))
 
@@ -127,8 +127,8 @@ test "one block of another store is never handed out, and costs only its page" {
   make("b", shape, :closed)
   stray = each(0..shape.pages)
   home = store.open("a").homes.home_of(stray)
-  block = copy io.read(page_files.path_of("b", home.tier))[home.index * 4096..][..4096]
-  io.open_to_write(page_files.path_of("a", home.tier)).write_at(home.index * 4096, block)
+  block = copy io.read("b/{page_files.file_name(home.tier)}")[home.index * 4096..][..4096]
+  io.open_to_write("a/{page_files.file_name(home.tier)}").write_at(home.index * 4096, block)
 
   opened = store.open("a")
   expect opened.read(stray) fails Damaged { .. }

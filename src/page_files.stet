@@ -4,6 +4,7 @@ import ./blocks
 import ./homes { Place, Shift, Tier }
 import ./layout { Layout }
 import ./stamps { Stamp, Stamps, no_stamp }
+import ./turn { Turn }
 
 // This leaves room in a block for the seal, and for a stamp or, in the journal, the page's number.
 pub const max_page_bytes = 4000
@@ -35,20 +36,20 @@ pub spec fn PageFiles.held_at(self, place: Place) -> Held {
   @changes.get(place) else :original(place)
 }
 
-pub fn path_of(folder: Path, tier: Tier) -> Path {
+pub fn file_name(tier: Tier) -> Literal {
   match tier {
-    :fast => "{folder}/fast.pages"
-    :slow => "{folder}/slow.pages"
+    :fast => "fast.pages"
+    :slow => "slow.pages"
   }
 }
 
 // Writes both files out at their full size, with every page empty and at home in the slow file.
 // Leaving holes would be quicker, but a confirmed write could then find the disk full.
-pub fn create(folder: Path, layout: Layout, first: Stamps) {
+pub fn create(turn: Turn, layout: Layout, first: Stamps) {
   for tier in Tier.all {
     count = size_in(layout, tier)
-    io.save_with(
-      path_of(folder, tier),
+    turn.save_with(
+      file_name(tier),
       add => for index in 0..count { add(new_block(Place { tier, index }, count, first)) },
     )
   }
@@ -65,12 +66,12 @@ fn new_block(place: Place, count: Int, own: Stamps) -> List<u8> {
 }
 
 // Changes neither file.
-pub fn open(folder: Path, layout: Layout, expected: Stamps, resize: Resize? = none) -> PageFiles {
+pub fn open(turn: Turn, layout: Layout, expected: Stamps, resize: Resize? = none) -> PageFiles {
   files = PageFiles {
     layout,
     resize,
-    fast: io.open_to_write(path_of(folder, :fast), create: false),
-    slow: io.open_to_write(path_of(folder, :slow), create: false),
+    fast: turn.open_to_write(file_name(:fast)),
+    slow: turn.open_to_write(file_name(:slow)),
     stamps: expected,
   }
 

@@ -7,10 +7,12 @@ const expected = Stamps { original: 55, current: 77 }
 const slow_5 = Place { tier: :slow, index: 5 }
 const fast_1 = Place { tier: :fast, index: 1 }
 
+fn path_of(folder: Path, tier: Tier) -> Path { "{folder}/{file_name(tier)}" }
+
 fn new_files() -> PageFiles {
   io.make_folders("store")
-  create("store", small, expected)
-  open("store", small, expected)
+  create(Turn.wait_for("store"), small, expected)
+  open(Turn.wait_for("store"), small, expected)
 }
 
 test "a page starts empty, and can be written and copied" {
@@ -33,7 +35,7 @@ test "a place that holds another page, or none, is damaged" {
 test "a file of the wrong size is refused" {
   _ = new_files()
   io.open_to_write(path_of("store", each(Tier.all))).resize(4096)
-  expect open("store", small, expected) fails Damaged { .. }
+  expect open(Turn.wait_for("store"), small, expected) fails Damaged { .. }
 }
 
 test "a file that's cut short while it's open is damaged" {
@@ -45,15 +47,15 @@ test "a file that's cut short while it's open is damaged" {
 test "a stamped block that can't be read is passed over, unless no other is left" {
   _ = new_files()
   Disk.read_at.answer_next(:failed(:other))
-  expect open("store", small, expected) succeeds
+  expect open(Turn.wait_for("store"), small, expected) succeeds
 
   Disk.read_at.answer_next(:failed(:other))
-  expect open("store", small, Stamps { current: 99 }) fails Damaged {
+  expect open(Turn.wait_for("store"), small, Stamps { current: 99 }) fails Damaged {
     what: "fast.pages and slow.pages don't match the journal",
   }
 
   for _ in 0..2 { Disk.read_at.answer_next(:failed(:other)) }
-  expect open("store", small, expected) fails io.Error { .. }
+  expect open(Turn.wait_for("store"), small, expected) fails io.Error { .. }
 }
 
 const large = Layout { pages: 9, fast_limit: 7, group_pages: 2 }
@@ -63,7 +65,7 @@ test "files grow by the blocks that new ones would have, and are trimmed back to
   tier = each(Tier.all)
   before = io.read(path_of("store", tier))
   io.make_folders("new")
-  create("new", large, expected)
+  create(Turn.wait_for("new"), large, expected)
 
   files.allow_spare(large)
   files.grow(large)
@@ -85,6 +87,6 @@ test "in a resize, a file may have any length between its two, but at the commit
 }
 
 fn is_accepted(layout: Layout, resize: Resize) -> Bool {
-  _ = open("store", layout, expected, resize) catch Damaged(_) { return false }
+  _ = open(Turn.wait_for("store"), layout, expected, resize) catch Damaged(_) { return false }
   true
 }

@@ -29,16 +29,16 @@ pub fn apply_refit(take opened: Store, refit: Refit) {
   opened.checkpoint()
   opened.begin_change()
 
-  Store { folder, costs, homes, files: stamped, lock, .. } = take opened
+  Store { turn, costs, homes, files: stamped, .. } = take opened
   var files = stamped
-  resize_files(folder, homes, costs, edit files, refit) catch e {
+  resize_files(turn, homes, costs, edit files, refit) catch e {
     // Recovery gives the space back at once. If it fails too, the next command's will.
-    _recovered = open_locked(folder, lock) catch _ { fail e }
+    _recovered = open_locked(turn) catch _ { fail e }
     fail e
   }
 }
 
-fn resize_files(folder: Path, homes: Homes, costs: Costs, edit files: PageFiles, refit: Refit) {
+fn resize_files(turn: Turn, homes: Homes, costs: Costs, edit files: PageFiles, refit: Refit) {
   require files.layout == homes.layout
   proved require refit.leads_from(homes)
 
@@ -53,7 +53,7 @@ fn resize_files(folder: Path, homes: Homes, costs: Costs, edit files: PageFiles,
 
   // The journal allows for longer files before they grow, and they're durable before the commit.
   claim before PageFiles.grow(_, layout) {
-    any journal.start(_, snapshot, _) returned _ {
+    any journal.start(_, _, snapshot, _) returned _ {
       snapshot.layout == homes.layout and snapshot.resize == :spare(layout)
     }
   }
@@ -64,7 +64,7 @@ fn resize_files(folder: Path, homes: Homes, costs: Costs, edit files: PageFiles,
   carried = pages_near_stamps(homes, files, refit.homes)
 
   files.allow_spare(layout)
-  _ = start_journal(folder, homes, costs, files.stamps, [], files.resize)
+  _ = start_journal(turn, homes, costs, files.stamps, [], files.resize)
   files.grow(layout)
   copies.evict(edit files, homes, refit.evictions)
   files.sync(:fast)
@@ -72,7 +72,7 @@ fn resize_files(folder: Path, homes: Homes, costs: Costs, edit files: PageFiles,
   check_finishable(files, refit)
   files.adopt(layout, refit.shifts)
   spec prepared = files
-  _ = catch_up(folder, refit.homes, costs, edit files, carried)
+  _ = catch_up(turn, refit.homes, costs, edit files, carried)
   prove is_finished(files, prepared, refit.homes, carried, homes.layout, refit.shifts)
   prove every page in 0..min(homes.layout.pages, layout.pages) {
     files.held_at(refit.homes.home_of(page))
@@ -84,7 +84,7 @@ fn resize_files(folder: Path, homes: Homes, costs: Costs, edit files: PageFiles,
     prove prepared.held_at(source) == (old files).held_at(homes.home_of(page))
   }
 
-  _ = start_journal(folder, refit.homes, costs, files.stamps.at_rest(), [])
+  _ = start_journal(turn, refit.homes, costs, files.stamps.at_rest(), [])
 }
 
 spec fn was_read(homes: Homes, page: Int, contents: [u8]) -> Bool {
@@ -143,7 +143,7 @@ fn pages_near_stamps(before: Homes, files: PageFiles, after: Homes) -> List<Entr
 
 // Does all that's left after the commit, once the files have their new stamp.
 fn finish_resize(
-  folder: Path,
+  turn: Turn,
   homes: Homes,
   costs: Costs,
   edit files: PageFiles,
@@ -154,7 +154,7 @@ fn finish_resize(
   // The new homes are synced, then the journal gives up the old ones, and then those are cut off.
   claim before journal.start { are_writes_synced() }
   claim before PageFiles.trim {
-    any journal.start(_, snapshot, _) returned _ { snapshot.resize == :spare(before) }
+    any journal.start(_, _, snapshot, _) returned _ { snapshot.resize == :spare(before) }
   }
 
   claim if succeeds {
@@ -170,7 +170,7 @@ fn finish_resize(
   // A trim that's interrupted may leave zeros in the old slots, so they're given up first.
   spec finished = files
   files.allow_spare(before)
-  started = start_journal(folder, homes, costs, files.stamps, [], files.resize)
+  started = start_journal(turn, homes, costs, files.stamps, [], files.resize)
   files.trim()
   prove every place: Place { files.held_at(place) == finished.held_at(place) }
   started

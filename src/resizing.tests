@@ -129,14 +129,14 @@ fn Case.run(self) { resize(store.open("a"), @after) }
 fn Case.expect_pages(self) -> Homes { expect_pages(page => @contents(page)) }
 
 fn damage(tier: Tier, index: Int) {
-  io.open_to_write(page_files.path_of("a", tier)).write_at(index * 4096, "junk")
+  io.open_to_write("a/{page_files.file_name(tier)}").write_at(index * 4096, "junk")
 }
 
 test "a damaged block costs at most its own page, and stops a resize only if that's dropped" {
   case = each(cases)
   case.make("a")
   tier = each(Tier.all)
-  index = each(0..io.read(page_files.path_of("a", tier)).size / 4096)
+  index = each(0..io.read("a/{page_files.file_name(tier)}").size / 4096)
   damage(tier, index)
   damaged = store.open("a").homes.page_at(Place { tier, index })
   if damaged is some(page) and page >= case.after.pages {

@@ -11,6 +11,7 @@ import ./layout { Layout }
 import ./page_files { Damaged, Held, PageFiles, Resize }
 import ./refit { Refit, all_shift_inward }
 import ./stamps { Stamp, Stamps }
+import ./turn { Turn }
 
 pub type Refusal =
   | no_store
@@ -38,7 +39,7 @@ pub fn Refusal.message(self) -> Text {
 pub data Transfer { move: Move, pages_copied: Int = 0 }
 
 pub unique type Store {
-  pub readonly folder: Path,
+  pub readonly turn: Turn,
   pub readonly costs: Costs,
   pub readonly homes: Homes,
   pub readonly transfer: Transfer? = none,
@@ -47,7 +48,6 @@ pub unique type Store {
   // Set while the files are being changed, so it stays set if that fails. Memory and the disk may
   // then disagree, and only opening the store again can tell which changes were made.
   pub readonly is_unsettled: Bool = false,
-  lock: io.Lock,
 }
   claim if @transfer is some(Transfer { move, pages_copied }) {
     @homes.allows(move) and 0 <= pages_copied <= @homes.layout.group_pages
@@ -98,18 +98,17 @@ pub spec fn Store.held(self, page: Int) -> Held { @files.held_at(@homes.home_of(
 
 pub spec fn Store.is_demoting(self) -> Bool { @transfer?.move.to == :slow }
 
-fn journal_path(folder: Path) -> Path { "{folder}/journal" }
-
-fn draft_path(folder: Path) -> Path { "{folder}/journal.draft" }
+const journal_name: Literal = "journal"
+const draft_name: Literal = "journal.draft"
 
 // The engine keeps its counts of use here.
-pub fn counts_path(folder: Path) -> Path { "{folder}/counts" }
+pub const counts_name: Literal = "counts"
 
 // Whether a new store would replace any file but those of a creation that was interrupted.
-fn is_taken(folder: Path) -> Bool {
-  if io.exists(journal_path(folder)) or io.exists(counts_path(folder)) { return true }
-  if io.exists(draft_path(folder)) { return not journal.is_draft(draft_path(folder)) }
-  Tier.all.any(tier => io.exists(page_files.path_of(folder, tier)))
+fn is_taken(turn: Turn) -> Bool {
+  if turn.has(journal_name) or turn.has(counts_name) { return true }
+  if turn.has(draft_name) { return not journal.is_draft(turn.open(draft_name)) }
+  Tier.all.any(tier => turn.has(page_files.file_name(tier)))
 }
 
 // Returns the new store, open, before anyone else has had a turn at it.
@@ -118,71 +117,72 @@ fn is_taken(folder: Path) -> Bool {
 // that was interrupted can be told from those of a store that has lost its journal.
 pub fn create(folder: Path, layout: Layout, costs: Costs = Costs {}) -> Store {
   io.make_folders(folder)
-  lock = io.lock("{folder}/")
-  if is_taken(folder) {
-    io.sync(folder)  // An interrupted creation may have finished all but this.
+  turn = Turn.wait_for(folder)
+  if is_taken(turn) {
+    turn.sync_names()  // An interrupted creation may have finished all but this.
     fail Refusal.already_exists
   }
 
   first = stamps.of_new_store()
-  _ = journal.start(draft_path(folder), Snapshot { layout, costs, promotions: [], stamps: first })
-  page_files.create(folder, layout, first)
-  io.rename(draft_path(folder), journal_path(folder))
-  open_locked(folder, lock)
+  _ = journal.start(turn, draft_name, Snapshot { layout, costs, promotions: [], stamps: first })
+  page_files.create(turn, layout, first)
+  turn.rename(draft_name, journal_name)
+  open_locked(turn)
 }
 
 // Waits until nobody else has the store open, and recovers it if the last run didn't close it.
 pub fn open(folder: Path) -> Store {
   // Each page holds the last write to it that the journal has.
   claim if succeeds {
-    any journal.read(_) returned found {
+    any journal.read(_, _) returned found {
       every page in 0..result.homes.layout.pages {
         if last_write(found.1, page) is some(held) { result.held(page) == held }
       }
     }
   }
 
-  if not io.exists(journal_path(folder)) { fail Refusal.no_store }
+  if not io.exists("{folder}/{journal_name}") { fail Refusal.no_store }
 
-  open_locked(folder, io.lock("{folder}/"))
+  open_locked(Turn.wait_for(folder))
 }
 
-fn open_locked(folder: Path, take lock: io.Lock) -> Store {
+fn open_locked(take turn: Turn) -> Store {
   // Nothing is changed, and no store is returned, until the page files are found to be its own.
-  claim before io.save { are_files_verified() }
+  claim before Turn.save_with { are_files_verified() }
   claim before io.File.write_at { are_files_verified() }
   claim before io.File.resize { are_files_verified() }
   claim if succeeds { are_files_verified() }
 
   // The journal that takes the old one's place has all of its writes, and the map that it led to.
   claim before renew_stamp(_, new_homes, new_costs, _, _, writes) {
-    any journal.read(_) returned found {
+    any journal.read(_, _) returned found {
       writes == found.1.filter(entry => entry is :wrote(_, _))
         and new_costs == found.0.costs
         and rebuild_map(found.0, found.1) returned new_homes
     }
   }
 
-  (snapshot, entries) = journal.read(journal_path(folder))
+  (snapshot, entries) = journal.read(turn, journal_name)
   costs = snapshot.costs
   homes = rebuild_map(snapshot, entries)
-  var files = page_files.open(folder, snapshot.layout, snapshot.stamps, snapshot.resize)
+  var files = page_files.open(turn, snapshot.layout, snapshot.stamps, snapshot.resize)
+  turn.anchor_to(page_files.file_name(:slow))
   if entries.is_empty() and not snapshot.stamps.is_changing and snapshot.resize is none {
-    return Store { folder, costs, homes, files, journal: none, lock }
+    return Store { turn, costs, homes, files, journal: none }
   }
 
   // This comes first, since the spare blocks may have left no room for a new journal.
   if snapshot.resize is some(:spare(_)) { files.trim() }
 
-  started = catch_up(folder, homes, costs, edit files, entries)
-  var store = Store { folder, costs, homes, files, journal: started, lock }
+  started = catch_up(turn, homes, costs, edit files, entries)
+  var store = Store { turn, costs, homes, files, journal: started }
   store.checkpoint()
   store
 }
 
 // Brings the page files up to date with this map and these entries, under a new journal.
 fn catch_up(
-  folder: Path,
+  turn: Turn,
   homes: Homes,
   costs: Costs,
   edit files: PageFiles,
@@ -195,7 +195,7 @@ fn catch_up(
   // The new journal makes these writes durable before any page is changed by them, and the new
   // stamp rules out a copy that was taken since the crash.
   started = renew_stamp(
-    folder,
+    turn,
     homes,
     costs,
     edit files,
@@ -203,7 +203,7 @@ fn catch_up(
     entries.filter(entry => entry is :wrote(_, _)),
   )
   if files.resize is some(:committed(before, shifts)) {
-    return finish_resize(folder, homes, costs, edit files, entries, before, shifts)
+    return finish_resize(turn, homes, costs, edit files, entries, before, shifts)
   }
 
   redo_writes(edit files, homes, entries)
@@ -211,12 +211,12 @@ fn catch_up(
 }
 
 spec fn are_files_verified() -> Bool {
-  any journal.read(_) returned found { PageFiles.verify(_, found.0.stamps) returned _ }
+  any journal.read(_, _) returned found { PageFiles.verify(_, found.0.stamps) returned _ }
 }
 
 // Starts a journal that carries these writes, and then gives the page files its new stamp.
 fn renew_stamp(
-  folder: Path,
+  turn: Turn,
   homes: Homes,
   costs: Costs,
   edit files: PageFiles,
@@ -225,10 +225,10 @@ fn renew_stamp(
 ) -> Journal {
   // The journal has the new stamp before the files do, and still takes those that they may have.
   claim before PageFiles.restamp(_, given) {
-    any journal.start(_, snapshot, _) returned _ { snapshot.stamps == given }
+    any journal.start(_, _, snapshot, _) returned _ { snapshot.stamps == given }
   }
 
-  claim before journal.start(_, snapshot, _) {
+  claim before journal.start(_, _, snapshot, _) {
     every stamp: Stamp {
       if expected.has(stamp) { snapshot.stamps.has(stamp) }
     }
@@ -244,7 +244,7 @@ fn renew_stamp(
 
   renewed = expected.renewed()
   started =
-    start_journal(folder, homes, costs, renewed, stamped_pages(homes, files) + writes, files.resize)
+    start_journal(turn, homes, costs, renewed, stamped_pages(homes, files) + writes, files.resize)
   files.restamp(renewed)
   started
 }
@@ -265,7 +265,7 @@ fn stamped_pages(homes: Homes, files: PageFiles) -> List<Entry> {
 }
 
 fn start_journal(
-  folder: Path,
+  turn: Turn,
   homes: Homes,
   costs: Costs,
   expected: Stamps,
@@ -273,14 +273,14 @@ fn start_journal(
   resize: Resize? = none,
 ) -> Journal {
   // The new journal begins with the same sizes and costs, and the whole map.
-  claim before journal.start(_, snapshot, carried) {
+  claim before journal.start(_, _, snapshot, carried) {
     snapshot.layout == homes.layout
       and snapshot.costs == costs
       and snapshot.resize == resize
       and carried == writes
   }
 
-  claim before journal.start(_, snapshot, _) {
+  claim before journal.start(_, _, snapshot, _) {
     every move: Move {
       snapshot.promotions.has(move)
         == (move.to is :fast and homes.slot_of.get(move.group) == move.slot)
@@ -289,7 +289,7 @@ fn start_journal(
 
   promotions = homes.slot_of.map((group, slot) => Move { group, slot, to: :fast })
   snapshot = Snapshot { layout: homes.layout, costs, promotions, stamps: expected, resize }
-  journal.start(journal_path(folder), snapshot, writes)
+  journal.start(turn, journal_name, snapshot, writes)
 }
 
 fn append(edit started: Journal?, entry: Entry) {
@@ -485,7 +485,7 @@ pub fn Store.checkpoint(edit self) {
   @begin_change()
   @files.sync(:fast)
   @files.sync(:slow)
-  _ = start_journal(@folder, @homes, @costs, @files.stamps.at_rest(), [])
+  _ = start_journal(@turn, @homes, @costs, @files.stamps.at_rest(), [])
   @journal = none
   @end_change()
 }
@@ -506,7 +506,7 @@ fn Store.begin_change(edit self) {
   // A file that has been overwritten since it was opened mustn't be given this store's stamp.
   expected = @files.stamps.at_rest()
   @files.verify(expected)
-  @journal = renew_stamp(@folder, @homes, @costs, edit @files, expected, [])
+  @journal = renew_stamp(@turn, @homes, @costs, edit @files, expected, [])
 }
 
 fn Store.end_change(edit self) {
