@@ -1,6 +1,7 @@
 #!/usr/bin/env python3
 """Moves, replaces and cuts a store's files under the built program, $PROGRAM."""
 import os
+import random
 import subprocess
 from pathlib import Path
 
@@ -26,6 +27,26 @@ def files_of(store):
     return {path.name: path.read_bytes() for path in Path(store).iterdir()}
 
 
+def kill_after(store, requests):
+    run = start_run(store, requests)
+    run.kill()
+    run.wait()
+
+
+def expect_refusal(store, wrong_files):
+    """Tries the store with these contents in its files, and then puts the right ones back."""
+    right = files_of(store)
+    for name, contents in wrong_files.items():
+        Path(store, name).write_bytes(contents)
+    for command in [["status", store], ["read", store, "3"], ["check", store]]:
+        refused = subprocess.run([PROGRAM, *command], capture_output=True, text=True)
+        assert (refused.returncode, refused.stdout) == (4, ""), refused
+        assert all(name in refused.stderr for name in wrong_files)
+        assert files_of(store) == right | wrong_files
+    for name in wrong_files:
+        Path(store, name).write_bytes(right[name])
+
+
 def give_the_name_to_another_store(request, is_link):
     a, b, link = (f"{name}-{request.split()[0]}-{is_link}" for name in ["a", "b", "link"])
     for store in [a, b]:
@@ -45,6 +66,17 @@ def give_the_name_to_another_store(request, is_link):
     assert tiers("read", f"{name}.old", "1") == ("hello" if "hello" in request else "")
 
 
+def put_in_random_bytes_after_a_kill(name):
+    store = f"random-{name}"
+    tiers("create", store)
+    kill_after(store, ["write 20 kept"])
+    size = Path(store, name).stat().st_size
+    expect_refusal(store, {name: random.Random(1).randbytes(size)})
+    assert tiers("read", store, "20") == "kept"
+
+
 for request in ["write 1 hello", "read 1"]:
     for is_link in [False, True]:
         give_the_name_to_another_store(request, is_link)
+for name in ["fast.pages", "slow.pages"]:
+    put_in_random_bytes_after_a_kill(name)
