@@ -21,8 +21,7 @@ const shapes: List<Layout> = [
 type History = unused | closed | killed
 
 fn move_group_0(edit opened: Store, to: Tier) {
-  opened.begin_move(Move { group: 0, slot: opened.homes.layout.slots() - 1, to })
-  while opened.transfer is not none { opened.continue_move() }
+  finish_move(edit opened, Move { group: 0, slot: opened.homes.layout.slots() - 1, to })
 }
 
 // Unless it's unused, page N holds "page N", and the first group is fast.
@@ -270,4 +269,74 @@ test "no page is lost if a power cut tears every stamped block" {
 
   opened = store.open("a")
   for page in 0..shape.pages { expect opened.read(page) == "page {page}".bytes }
+}
+
+// One move can't touch more than half of either file.
+const roomy = Layout { pages: 12, fast_limit: 8, group_pages: 4 }
+
+type RoomyPage = Int where 0 <= it < 12
+type Step = write(RoomyPage) | bring_in(RoomyPage) | checkpoint
+
+fn finish_move(edit opened: Store, move: Move) {
+  opened.begin_move(move)
+  while opened.transfer is not none { opened.continue_move() }
+}
+
+// As in a review, the group takes the lowest free slot, or else another group's.
+fn bring_in(edit opened: Store, group: Int) {
+  if opened.homes.slot_of.has(group) { return }
+  if opened.homes.free_slots().is_empty() {
+    evicted = opened.homes.slot_of.entry_list()[0]
+    finish_move(edit opened, Move { group: evicted.key, slot: evicted.value, to: :slow })
+  }
+
+  finish_move(edit opened, Move { group, slot: opened.homes.free_slots()[0], to: :fast })
+}
+
+// Page N holds "page N" throughout.
+fn make_roomy() {
+  _ = store.create("a", roomy)
+  run_until_killed(List.filled_by(12, page => Step.write(page)) + [:checkpoint])
+}
+
+fn run_until_killed(steps: [Step]) {
+  var opened = store.open("a")
+  for step in steps {
+    match step {
+      :write(page) => opened.write(page, "page {page}")
+      :bring_in(page) => bring_in(edit opened, page / 4)
+      :checkpoint => opened.checkpoint()
+    }
+  }
+}
+
+fn expect_roomy_pages() {
+  opened = store.open("a")
+  for page in 0..12 { expect opened.read(page) == "page {page}".bytes }
+}
+
+// After three writes, a power cut and one damaged block could leave the whole fast file garbled.
+type FewSteps = List<Step> where it.size <= 2
+
+test "wherever a command stops, random bytes are refused for either page file" (
+  earlier: List<Step>,
+  steps: FewSteps,
+) {
+  make_roomy()
+  run_until_killed(earlier + [:checkpoint])
+  Disk.failing_changes = [Sim.below(60)]
+  run_until_killed(steps) catch io.Error { .. } {}
+  Disk.failing_changes = []
+
+  name = sim.one_of(names[..2])
+  expect_refusal(name, Random.bytes(io.read("a/{name}").size))
+  expect_roomy_pages()
+}
+
+test "a file is refused if it lacks stamps that no power cut could have torn" {
+  make_roomy()
+  run_until_killed([:write(5)])
+  io.copy_file("a/slow.pages", "unstamped")
+  for index in [0, 1, 11] { damage_block("unstamped", index, :junk) }
+  expect_refusal("slow.pages", io.read("unstamped"))
 }
