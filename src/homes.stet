@@ -74,6 +74,8 @@ pub fn Homes.free_slots(self) -> List<Int> {
   free
 }
 
+pub fn Homes.lowest_free_slot(self) -> Int? { @free_slots().first() }
+
 // A promotion needs a slot that's already free. So a swap is a demotion and then a promotion, and
 // takes no space beyond the slot that changes hands.
 pub fn Homes.allows(self, move: Move) -> Bool {

@@ -6,6 +6,7 @@ import bytes { Bytes }
 import io
 import ./blocks
 import ./costs { Costs }
+import ./crash { Unsynced }
 import ./homes { Move }
 import ./layout { Layout }
 import ./page_files { Damaged, Resize }
@@ -60,7 +61,7 @@ pub fn is_draft(file: io.File) -> Bool {
 
 // Changes no file. The snapshot is durable by then, but the last entry may not be. The snapshot's
 // stamps are those that the page files may have after the entries.
-pub fn read(turn: Turn, name: Literal) -> (Snapshot, List<Entry>) {
+pub fn read(turn: Turn, name: Literal) -> (Snapshot, List<Entry>, Unsynced) {
   claim if succeeds { io.Folder.sync returned _ }
 
   saved = turn.read(name)
@@ -74,7 +75,20 @@ pub fn read(turn: Turn, name: Literal) -> (Snapshot, List<Entry>) {
   turn.sync_names()
 
   snapshot = Snapshot { ..header.snapshot, stamps: stamps_after(header.snapshot.stamps, appended) }
-  (snapshot, header.carried + appended)
+  (snapshot, header.carried + appended, unsynced_after(header.carried, appended))
+}
+
+// The page files are synced before the first entry is appended, and before each move's.
+fn unsynced_after(carried: [Entry], appended: [Entry]) -> Unsynced {
+  var pages = Set<Int>()
+  for entry in if appended.is_empty() { carried } else { appended } {
+    match entry {
+      :wrote(page, _) => pages.add(page)
+      :moved(_) => pages.clear()
+    }
+  }
+
+  Unsynced { pages, has_stamps: appended.is_empty() }
 }
 
 // Nothing is appended until the new stamp is durable. So an entry rules out a file with no stamp,

@@ -27,7 +27,7 @@ fn saved_entries() -> List<Entry> { read(here(), "journal").1 }
 test "the snapshot and the entries survive a power cut" {
   write_samples()
   Disk.restart(each(0..4))
-  (found, entries) = read(here(), "journal")
+  (found, entries, _) = read(here(), "journal")
   expect found == snapshot and entries == samples
 }
 

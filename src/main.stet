@@ -21,7 +21,14 @@ claim never uses io.File.write_at except [PageFiles.write_block, Journal.append]
 claim never uses io.File.resize except [PageFiles.trim]
 claim never uses page_files.create except [store.create]
 claim never uses PageFiles.write_block except [PageFiles.put, PageFiles.grow]
-claim never uses PageFiles.put except [PageFiles.write, PageFiles.copy_page, PageFiles.restamp]
+
+claim never uses PageFiles.put except [
+  PageFiles.write,
+  PageFiles.copy_page,
+  PageFiles.restamp,
+  PageFiles.clear_lowest_free_slot,
+]
+
 claim never uses PageFiles.restamp except [store.renew_stamp]
 claim never uses Journal.append except [Store.write, Store.commit_move]
 claim never uses journal.start except [store.create, store.start_journal]

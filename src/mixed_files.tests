@@ -8,6 +8,7 @@ import ./old_store
 import ./page_files { Damaged }
 import ./stamps
 import ./store { Store }
+import ./worst_cut
 
 with Fs, Disk, FileInfo, FileControl = FakeDisk.new()
 
@@ -258,8 +259,11 @@ test "whatever stops a new stamp, and then its recovery, a store keeps its files
 test "no page is lost if a power cut tears every stamped block" {
   shape = each(shapes)
   make("a", shape, :closed)
+
+  // A move's first step renews the stamps, and leaves no entry to show that they were synced.
   var killed = store.open("a")
-  killed.write(0, "page 0")
+  killed.begin_move(Move { group: 0, slot: shape.slots() - 1, to: :slow })
+  killed.continue_move()
   _ = take killed
   for name in names[..2] {
     for index in stamps.stamped_indexes(io.read("a/{name}").size / 4096) {
@@ -293,7 +297,7 @@ fn bring_in(edit opened: Store, group: Int) {
   finish_move(edit opened, Move { group, slot: opened.homes.free_slots()[0], to: :fast })
 }
 
-// Page N holds "page N" throughout.
+// Page N begins with "page N;" throughout.
 fn make_roomy() {
   _ = store.create("a", roomy)
   run_until_killed(List.filled_by(12, page => Step.write(page)) + [:checkpoint])
@@ -303,7 +307,7 @@ fn run_until_killed(steps: [Step]) {
   var opened = store.open("a")
   for step in steps {
     match step {
-      :write(page) => opened.write(page, "page {page}")
+      :write(page) => opened.write(page, "page {page};{Random.below(1000)}")
       :bring_in(page) => bring_in(edit opened, page / 4)
       :checkpoint => opened.checkpoint()
     }
@@ -312,7 +316,7 @@ fn run_until_killed(steps: [Step]) {
 
 fn expect_roomy_pages() {
   opened = store.open("a")
-  for page in 0..12 { expect opened.read(page) == "page {page}".bytes }
+  for page in 0..12 { expect opened.read(page).starts_with("page {page};") }
 }
 
 // After three writes, a power cut and one damaged block could leave the whole fast file garbled.
@@ -339,4 +343,31 @@ test "a file is refused if it lacks stamps that no power cut could have torn" {
   io.copy_file("a/slow.pages", "unstamped")
   for index in [0, 1, 11] { damage_block("unstamped", index, :junk) }
   expect_refusal("slow.pages", io.read("unstamped"))
+}
+
+test "a store keeps its files and pages, though each power cut garbles all that it can" (
+  runs: [List<Step>; 4],
+) {
+  make_roomy()
+  for steps in runs {
+    Disk.power_loss_after = Sim.below(50)
+    run_until_killed(steps) catch io.Error { .. } {}
+    worst_cut.cut_power()
+  }
+
+  expect_roomy_pages()
+}
+
+test "a damaged block costs only its page, even beside the worst power cut" {
+  make_roomy()
+  damaged = each(0..12)
+  damage_block("a/slow.pages", damaged, :junk)
+  Disk.power_loss_after = each(0..=max_changes)
+  run_until_killed([:write(0), :write(1), :write(11), :bring_in(4)]) catch io.Error { .. } {}
+  worst_cut.cut_power()
+
+  opened = store.open("a")
+  for page in 0..12 {
+    if page != damaged { expect opened.read(page).starts_with("page {page};") }
+  }
 }

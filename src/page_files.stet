@@ -1,7 +1,8 @@
 // The fast file and the slow file, each a row of blocks with one page in each.
 import io
 import ./blocks
-import ./homes { Place, Shift, Tier }
+import ./crash { Crash }
+import ./homes { Homes, Place, Shift, Tier }
 import ./layout { Layout }
 import ./stamps { Stamp, Stamps, no_stamp }
 import ./turn { Turn }
@@ -66,7 +67,13 @@ fn new_block(place: Place, count: Int, own: Stamps) -> List<u8> {
 }
 
 // Changes neither file.
-pub fn open(turn: Turn, layout: Layout, expected: Stamps, resize: Resize? = none) -> PageFiles {
+pub fn open(
+  turn: Turn,
+  layout: Layout,
+  expected: Stamps,
+  resize: Resize? = none,
+  crash: Crash? = none,
+) -> PageFiles {
   files = PageFiles {
     layout,
     resize,
@@ -75,18 +82,18 @@ pub fn open(turn: Turn, layout: Layout, expected: Stamps, resize: Resize? = none
     stamps: expected,
   }
 
-  files.verify(expected)
+  files.verify(expected, crash)
   files
 }
 
 // Fails unless both files belong with a journal that expects these stamps.
-pub fn PageFiles.verify(self, expected: Stamps) {
+pub fn PageFiles.verify(self, expected: Stamps, crash: Crash? = none) {
   claim if succeeds {
-    PageFiles.belongs(_, :fast, expected) returned true
-      and PageFiles.belongs(_, :slow, expected) returned true
+    PageFiles.belongs(_, :fast, expected, _) returned true
+      and PageFiles.belongs(_, :slow, expected, _) returned true
   }
 
-  strays = match (@belongs(:fast, expected), @belongs(:slow, expected)) {
+  strays = match (@belongs(:fast, expected, crash), @belongs(:slow, expected, crash)) {
     (true, true) => return
     (false, true) => "fast.pages doesn't"
     (true, false) => "slow.pages doesn't"
@@ -96,7 +103,7 @@ pub fn PageFiles.verify(self, expected: Stamps) {
   fail Damaged { what: "{strays} match the journal" }
 }
 
-fn PageFiles.belongs(self, tier: Tier, expected: Stamps) -> Bool {
+fn PageFiles.belongs(self, tier: Tier, expected: Stamps, crash: Crash?) -> Bool {
   // Spare blocks may be half written, so they don't vouch for a file. By the commit, they're whole.
   whole = if @resize is some(:committed(_, _)) { @capacity(tier) } else { @size(tier) }
   length = @file(tier).size()
@@ -110,6 +117,38 @@ fn PageFiles.belongs(self, tier: Tier, expected: Stamps) -> Bool {
 
   if failure is some(e) and stamped.all(block => stamps.stamp_in(block) is none) { fail e }
   expected.accepts(stamped)
+    or (expected.look_torn(stamped) and crash is some(cut) and @could_be_left_by(cut, tier, whole))
+}
+
+// Whether a file of this many blocks, with no legible stamp, may yet be the store's own. Beyond
+// what the crash explains, it may have one damaged block, or as many unstamped ones as intact
+// pages.
+fn PageFiles.could_be_left_by(self, crash: Crash, tier: Tier, size: Int) -> Bool {
+  var damaged = stamps.stamped_indexes(size)
+    .count(index => not crash.may_have_garbled(Place { tier, index }, is_stamped: true))
+  if damaged > 1 { return false }
+
+  var intact = 0
+  for index in 0..size {
+    place = Place { tier, index }
+    if stamps.is_stamped(index, size) { continue }
+
+    page = crash.homes.page_at(place)
+    if @is_sound(place, page) {
+      if page is not none { intact += 1 }
+    } else if not crash.may_have_garbled(place, is_stamped: false) {
+      damaged += 1
+    }
+  }
+
+  damaged <= max(intact, 1)
+}
+
+// Whether an unstamped block holds this page, or if it's no page's home, isn't garbled.
+fn PageFiles.is_sound(self, place: Place, page: Int?) -> Bool {
+  block = @read_block(place) catch io.Error(_) { return false }
+  number = page else return not stamps.is_garbled(block)
+  blocks.unseal(@stamps.label_of(number), block) is not none
 }
 
 pub fn PageFiles.stamped_places(self) -> List<Place> {
@@ -176,6 +215,17 @@ pub fn PageFiles.copy_page(edit self, from: Place, to: Place) {
 
   @put(to, @load(from))
   @changes = proof_only(@changes.with_entry(to, @held_at(from)))
+}
+
+// Wipes out whatever an abandoned move may have left in the fast file.
+pub fn PageFiles.clear_lowest_free_slot(self, homes: Homes) {
+  claim before PageFiles.put(_, place, _) { homes.page_at(place) is none }
+
+  slot = homes.lowest_free_slot() else return
+  for offset in 0..homes.layout.group_pages {
+    place = Place { tier: :fast, index: slot * homes.layout.group_pages + offset }
+    @put(place, List.filled(blocks.size, u8(0)))
+  }
 }
 
 // A power cut can tear the pages that share the stamped blocks, so the journal has to have them.

@@ -14,7 +14,12 @@ fn Archive.read(edit self, pages: [Int], times: Int = 1) {
       @planner.note_use(page, @homes.tier_of(page))
       if @planner.can_review() { @planner.review(@homes) }
       while @planner.plan.first() is some(proposal) {
-        for move in proposal.moves() { @homes.apply(move) }
+        for move in proposal.moves() {
+          // Recovery relies on this, to tell what a power cut may have garbled.
+          expect @homes.lowest_free_slot() == if move.to is :fast { some(move.slot) } else { none }
+          @homes.apply(move)
+        }
+
         if proposal.evicts is not none { @evictions += 1 }
         @planner.finish_first()
       }

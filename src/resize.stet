@@ -63,6 +63,9 @@ fn resize_files(turn: Turn, homes: Homes, costs: Costs, edit files: PageFiles, r
   layout = refit.homes.layout
   carried = pages_near_stamps(homes, files, refit.homes)
 
+  // Only the lowest free slot may hold garbage, and this one may not stay the lowest.
+  files.clear_lowest_free_slot(homes)
+
   files.allow_spare(layout)
   _ = start_journal(turn, homes, costs, files.stamps, [], files.resize)
   files.grow(layout)

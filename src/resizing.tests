@@ -9,6 +9,7 @@ import ./old_store
 import ./page_files { Damaged }
 import ./refit
 import ./store { Refusal, Store }
+import ./worst_cut
 
 with Fs, Disk, FileInfo, FileControl = FakeDisk.new()
 
@@ -207,6 +208,33 @@ test "whatever stops a resize, the pages are kept, and the map is the old one or
 test "that's so whatever stops its recoveries too" (power_cuts: [u8?; 4]) {
   faults = power_cuts.map(power_cut => Fault { changes: Sim.below(70), power_cut })
   sim.one_of(cases).expect_all_or_nothing(faults[0], faults[1..].sorted_by(fault => fault.changes))
+}
+
+test "the pages are kept if power cuts garble all that they can, in a resize and its recovery" {
+  set_time_limit(120s)
+  case = each(cases)
+  case.make("a")
+  for changes in [each(0..=max_changes), each(12, 16)] {
+    Disk.power_loss_after = changes
+    case.run() catch io.Error { .. } {}
+    worst_cut.cut_power()
+  }
+
+  _ = case.expect_pages()
+}
+
+test "a slot that a power cut garbled isn't held against the file once a lower one is free" {
+  case = Case { before: shape(12, 8, 4), fast: [2], after: shape(8, 8, 4) }
+  case.make("a")
+  io.open_to_write("a/fast.pages").write_at(4 * 4096, Random.bytes(3 * 4096))
+  case.run()
+
+  var opened = store.open("a")
+  Disk.power_loss_after = each(0..20)
+  opened.write(0, case.contents(0)) catch io.Error { .. } {}
+  _ = take opened
+  worst_cut.cut_power()
+  _ = case.expect_pages()
 }
 
 test "a store from an older build can be resized, even if the power fails at first" {

@@ -67,6 +67,8 @@ pub fn stamp_in(block: [u8]) -> Stamp? {
   if blocks.is_padded(block) and not is_blank(block) { no_stamp } else { none }
 }
 
+pub fn is_garbled(block: [u8]) -> Bool { stamp_in(block) is none and not is_blank(block) }
+
 // What a journal expects of its page files.
 pub data Stamps {
   original: Stamp = no_stamp,  // the one that the store was created with
@@ -99,8 +101,10 @@ pub fn Stamps.accepts(self, stamped: [List<u8>]) -> Bool {
   }
 
   // Damage to a file's only block mustn't cost more than that block.
-  if @has(no_stamp) or stamped.size == 1 { return true }
+  @current == no_stamp or stamped.size == 1
+}
 
-  // A power cut can tear them all. But blank ones are those of a fast file from before stamps.
-  @is_changing and not stamped.any(block => is_blank(block))
+// A power cut can tear them all. But blank ones are those of a fast file from before stamps.
+pub fn Stamps.look_torn(self, stamped: [List<u8>]) -> Bool {
+  stamped.all(block => stamp_in(block) is none and (@has(no_stamp) or not is_blank(block)))
 }

@@ -5,6 +5,7 @@ part resize
 import io
 import ./copies
 import ./costs { Costs }
+import ./crash { Crash }
 import ./homes { Homes, Move, Place, Shift, Tier, no_two_pages_share_a_home }
 import ./journal { Entry, Journal, Snapshot }
 import ./layout { Layout }
@@ -162,10 +163,16 @@ fn open_locked(take turn: Turn) -> Store {
     }
   }
 
-  (snapshot, entries) = journal.read(turn, journal_name)
+  (snapshot, entries, unsynced) = journal.read(turn, journal_name)
   costs = snapshot.costs
   homes = rebuild_map(snapshot, entries)
-  var files = page_files.open(turn, snapshot.layout, snapshot.stamps, snapshot.resize)
+  crash = if snapshot.stamps.is_changing {
+    some(Crash(homes, unsynced, snapshot.resize))
+  } else {
+    none
+  }
+
+  var files = page_files.open(turn, snapshot.layout, snapshot.stamps, snapshot.resize, crash)
   turn.anchor_to(page_files.file_name(:slow))
   if entries.is_empty() and not snapshot.stamps.is_changing and snapshot.resize is none {
     return Store { turn, costs, homes, files, journal: none }
@@ -211,7 +218,7 @@ fn catch_up(
 }
 
 spec fn are_files_verified() -> Bool {
-  any journal.read(_, _) returned found { PageFiles.verify(_, found.0.stamps) returned _ }
+  any journal.read(_, _) returned found { PageFiles.verify(_, found.0.stamps, _) returned _ }
 }
 
 // Starts a journal that carries these writes, and then gives the page files its new stamp.
