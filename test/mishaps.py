@@ -75,8 +75,17 @@ def put_in_random_bytes_after_a_kill(name):
     assert tiers("read", store, "20") == "kept"
 
 
+def cut_the_journal_in_half_after_a_kill():
+    tiers("create", "cut")
+    kill_after("cut", [f"write 20 v{version}" for version in range(1, 11)])
+    journal = Path("cut/journal").read_bytes()
+    expect_refusal("cut", {"journal": journal[: len(journal) // 2]})
+    assert tiers("read", "cut", "20") == "v10"
+
+
 for request in ["write 1 hello", "read 1"]:
     for is_link in [False, True]:
         give_the_name_to_another_store(request, is_link)
 for name in ["fast.pages", "slow.pages"]:
     put_in_random_bytes_after_a_kill(name)
+cut_the_journal_in_half_after_a_kill()
