@@ -42,6 +42,24 @@ test "a torn last entry is dropped, and the next one takes its place" {
   expect saved_entries() == samples[..2] + [:wrote(1, [])]
 }
 
+test "wherever the power fails, a cut that takes two confirmed entries is noticed" {
+  var journal = start(here(), "journal", snapshot), confirmed = 0
+  Disk.garbles_torn_writes = true
+  Disk.power_loss_after = each(0..=18)
+  for entry in samples + samples {
+    journal.append(entry) catch io.Error { .. } { break }
+    confirmed += 1
+  }
+
+  Disk.restart(each(0..20))
+  expect saved_entries().size >= confirmed
+  for kept in reverse 0..io.read("journal").size / 4096 {
+    io.open_to_write("journal").resize(kept * 4096)
+    found = saved_entries() catch Damaged(_) { continue }
+    expect found.size >= confirmed - 1
+  }
+}
+
 test "damage before the last entry is reported, and the file is left as it was" {
   write_samples()
   io.open_to_write("journal").write_at(each(0..3) * 4096 + 12, "junk")

@@ -173,6 +173,27 @@ test "the store agrees with a plain list of pages, across kills and power cuts" 
   model.run([])
 }
 
+test "a journal that's cut anywhere is refused, or loses no more than its last entry" (
+  steps: List<Step>,
+) {
+  _ = create("store", small)
+  var model = Model {}
+  model.run(steps + [:write(4)])
+  whole = io.read("store/journal")
+  for block in 0..whole.size / 4096 - 1 {
+    for more in [0, 1, 4095] {
+      io.save("store/journal", whole[..block * 4096 + more])
+      before = copy Fs.files
+      expect open("store") fails Damaged { .. }
+      expect Fs.files == before
+    }
+  }
+
+  io.save("store/journal", whole[..whole.size - 1 - Random.below(4096)])
+  reopened = open("store")
+  for page in 0..4 { expect model.versions[page] == [reopened.read(page)] }
+}
+
 // A promotion, and then a swap that reuses its slot, with writes on both sides of each copy.
 const swap_with_writes: List<Step> = [
   :write(0),
