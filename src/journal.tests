@@ -16,7 +16,7 @@ const samples: List<Entry> = [
 
 fn here() -> Turn { Turn.wait_for(".") }
 
-// Writes a journal of four blocks: the header and the samples.
+// Writes a journal of six blocks: the header, two marks and the samples.
 fn write_samples() {
   var journal = start(here(), "journal", snapshot)
   for entry in samples { journal.append(entry) }
@@ -34,7 +34,7 @@ test "the snapshot and the entries survive a power cut" {
 test "a torn last entry is dropped, and the next one takes its place" {
   write_samples()
   file = io.open_to_write("journal")
-  if each(true, false) { file.resize(3 * 4096 + 100) } else { file.write_at(3 * 4096, "junk") }
+  if each(true, false) { file.resize(5 * 4096 + 100) } else { file.write_at(5 * 4096, "junk") }
 
   kept = saved_entries()
   var journal = start(here(), "journal", snapshot, kept)
@@ -62,15 +62,25 @@ test "wherever the power fails, a cut that takes two confirmed entries is notice
 
 test "damage before the last entry is reported, and the file is left as it was" {
   write_samples()
-  io.open_to_write("journal").write_at(each(0..3) * 4096 + 12, "junk")
+  io.open_to_write("journal").write_at(each(0, 3, 4) * 4096 + 12, "junk")
   before = io.read("journal")
   expect saved_entries() fails Damaged { .. }
   expect io.read("journal") == before
 }
 
+test "a crash can tear either mark, but not both" {
+  write_samples()
+  (first, second) = each((1, 2), (2, 1))
+  io.open_to_write("journal").write_at(first * 4096, "junk")
+  expect saved_entries() == samples
+
+  io.open_to_write("journal").write_at(second * 4096, "junk")
+  expect saved_entries() fails Damaged { what: "the journal's marks fail their checksums" }
+}
+
 test "a block of an older journal isn't taken for an entry" {
   write_samples()
-  stale = copy io.read("journal")[4096..8192]
+  stale = copy io.read("journal")[3 * 4096..4 * 4096]
   _ = start(here(), "journal", snapshot)
   io.open_to_write("journal").add(stale)
   expect saved_entries().is_empty()

@@ -220,7 +220,7 @@ const swap_with_writes: List<Step> = [
   :write(2),
 ]
 
-const max_changes = 110
+const max_changes = 125
 
 test "no write is lost if the power fails at any point of a swap, and again in the recovery" {
   _ = create("store", small)
@@ -261,7 +261,7 @@ test "a long journal is emptied, even in the middle of a move" {
   store.begin_move(Move { group: 0, slot: 0, to: :fast })
   store.continue_move()
   for version in 1..=1030 { store.write(0, "{version}") }
-  expect io.read("store/journal").size == 7 * 4096
+  expect io.read("store/journal").size == 9 * 4096
 
   store.finish_move()
   expect store.read(0) == "1030".bytes
@@ -274,7 +274,7 @@ test "a journal that's long with moves alone is emptied too" {
     store.finish_move()
   }
 
-  expect io.read("store/journal").size == 7 * 4096
+  expect io.read("store/journal").size == 9 * 4096
 }
 
 test "a store from an older build opens with all its pages, and keeps them when it's written to" {
