@@ -83,9 +83,22 @@ def cut_the_journal_in_half_after_a_kill():
     assert tiers("read", "cut", "20") == "v10"
 
 
+def mix_up_the_page_files():
+    tiers("create", "mixed", "--pages=16", "--fast-pages=16")
+    requests = "write 3 old\nwrite 12 knee MRI\n" + "read 3\n" * 200 + "write 3 new\n"
+    moved = "moved pages 0-7 (count 56) into a free slot, to save 235.2 ms at a cost of 45.8 ms"
+    assert moved in tiers("run", "mixed", requests=requests).splitlines()
+
+    fast, slow = (Path("mixed", name).read_bytes() for name in ["fast.pages", "slow.pages"])
+    expect_refusal("mixed", {"fast.pages": slow})
+    expect_refusal("mixed", {"fast.pages": slow, "slow.pages": fast})
+    assert tiers("run", "mixed", requests="read 3\nread 12\n") == "read 3 new\nread 12 knee MRI\n"
+
+
 for request in ["write 1 hello", "read 1"]:
     for is_link in [False, True]:
         give_the_name_to_another_store(request, is_link)
 for name in ["fast.pages", "slow.pages"]:
     put_in_random_bytes_after_a_kill(name)
 cut_the_journal_in_half_after_a_kill()
+mix_up_the_page_files()
