@@ -215,6 +215,30 @@ test "a store from an older build is protected from its first write" {
   expect_refusal(name, io.read("b/{name}"))
 }
 
+test "neither page file is taken for the other, wherever a command stopped" {
+  make(
+    "a",
+    each(shapes[..2] + [Layout { pages: 6, fast_limit: 6, group_pages: 2 }]),
+    each(History.all),
+  )
+  interrupt(each(0..=max_changes), false, () => change("a", :write_first, is_killed: true))
+  (name, other) = each(("fast.pages", "slow.pages"), ("slow.pages", "fast.pages"))
+  stray = io.read("a/{other}")
+
+  // A file of one torn block could be either.
+  if stray.size == 4096 and stamps.is_garbled(stray) { return }
+  expect_refusal(name, stray)
+}
+
+test "files that shared a stamp are told apart from the first write, and so are their older copies" {
+  old_store.save_with_shared_stamp("a")
+  copy_store("a", "backup")
+  change("a", :write_last, is_killed: each(false, true))
+  (name, other) = each(("fast.pages", "slow.pages"), ("slow.pages", "fast.pages"))
+  expect_refusal(name, io.read("./{each("a", "backup")}/{other}"))
+  expect store.open("a").read(0) == "page 0".bytes
+}
+
 test "a file that's overwritten while the store is open isn't given its stamp" {
   make("a", shapes[2], :closed)
   older = io.read("a/fast.pages")
@@ -239,6 +263,8 @@ test "whatever stops a new stamp, and then its recovery, a store keeps its files
   Disk.garbles_torn_writes = true
   if shapes.get(each(0..=3)) is some(shape) {
     make("a", shape, :closed)
+  } else if each(false, true) {
+    old_store.save_with_shared_stamp("a")
   } else {
     old_store.save("a")
   }
