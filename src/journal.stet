@@ -14,7 +14,7 @@ import ./crash { Unsynced }
 import ./homes { Move }
 import ./layout { Layout }
 import ./page_files { Damaged, Resize }
-import ./stamps { Stamps, no_stamp }
+import ./stamps { Stamps }
 import ./turn { Turn }
 
 // The promotions are those that rebuild the map from an empty one.
@@ -103,13 +103,13 @@ fn unsynced_after(carried: [Entry], appended: [Entry]) -> Unsynced {
   Unsynced { pages, has_stamps: appended.is_empty() }
 }
 
-// Nothing is appended until the new stamp is durable. So an entry rules out a file with no stamp,
-// which could be any store's. A move can't be redone, so it rules out every earlier stamp.
+// Nothing is appended until the new stamp is durable. So an entry rules out an older build's file,
+// which could be the other page file. A move can't be redone, so it rules out every earlier stamp.
 fn stamps_after(saved: Stamps, appended: [Entry]) -> Stamps {
   if appended.is_empty() { return saved }
 
   has_move = appended.any(entry => entry is :moved(_))
-  earlier = saved.earlier.filter(stamp => stamp != no_stamp and not has_move)
+  earlier = saved.earlier.filter(stamp => not stamps.is_shared(stamp) and not has_move)
   Stamps { ..saved, earlier }
 }
 

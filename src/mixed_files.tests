@@ -249,7 +249,7 @@ test "a file that's overwritten while the store is open isn't given its stamp" {
   expect io.read("a/fast.pages") == older
 }
 
-const max_changes = 40
+const max_changes = 50
 
 // Runs the work with the power cut, or one change failing, after this many changes.
 fn interrupt<E>(changes: Int, is_power_cut: Bool, work: fn() fails io.Error | E) {

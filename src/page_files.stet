@@ -63,7 +63,11 @@ fn new_block(place: Place, count: Int, own: Stamps) -> List<u8> {
     :slow => blocks.seal(own.label_of(place.index), [])
   }
 
-  if stamps.is_stamped(place.index, count) { stamps.add(own.current, block) } else { block }
+  if stamps.is_stamped(place.index, count) {
+    stamps.add(own.current_for(place.tier), block)
+  } else {
+    block
+  }
 }
 
 // Changes neither file.
@@ -116,7 +120,7 @@ fn PageFiles.belongs(self, tier: Tier, expected: Stamps, crash: Crash?) -> Bool 
   }
 
   if failure is some(e) and stamped.all(block => stamps.stamp_in(block) is none) { fail e }
-  expected.accepts(stamped)
+  expected.accepts(tier, stamped)
     or (expected.look_torn(stamped) and crash is some(cut) and @could_be_left_by(cut, tier, whole))
 }
 
@@ -308,7 +312,7 @@ fn PageFiles.load(self, place: Place) -> List<u8> {
     any PageFiles.read_block(_, from) returned block {
       from == place
         and if @has_stamp_at(place) {
-          stamps.remove(@stamps.current, block) returned result
+          stamps.remove(@stamps.current_for(place.tier), block) returned result
         } else {
           result == block
         }
@@ -316,7 +320,7 @@ fn PageFiles.load(self, place: Place) -> List<u8> {
   }
 
   block = @read_block(place)
-  if @has_stamp_at(place) { stamps.remove(@stamps.current, block) } else { block }
+  if @has_stamp_at(place) { stamps.remove(@stamps.current_for(place.tier), block) } else { block }
 }
 
 // Writes a sealed page, with the stamp if this place has one.
@@ -325,14 +329,14 @@ fn PageFiles.put(self, place: Place, sealed: [u8]) {
   claim before PageFiles.write_block(_, to, block) {
     to == place
       and if @has_stamp_at(place) {
-        stamps.add(@stamps.current, sealed) returned block
+        stamps.add(@stamps.current_for(place.tier), sealed) returned block
       } else {
         block == sealed
       }
   }
 
   if @has_stamp_at(place) {
-    @write_block(place, stamps.add(@stamps.current, sealed))
+    @write_block(place, stamps.add(@stamps.current_for(place.tier), sealed))
   } else {
     @write_block(place, sealed)
   }

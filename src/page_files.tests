@@ -3,7 +3,7 @@ import system { FakeDisk }
 with Fs, Disk, FileInfo, FileControl = FakeDisk.new()
 
 const small = Layout { pages: 6, fast_limit: 3, group_pages: 2 }
-const expected = Stamps { original: 55, current: 77 }
+const expected = Stamps { original: 55, current: 78 }
 const slow_5 = Place { tier: :slow, index: 5 }
 const fast_1 = Place { tier: :fast, index: 1 }
 

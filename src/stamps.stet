@@ -5,6 +5,7 @@
 // The fast file has no block to spare, so a stamp shares its block with a page. The page's sealed
 // block is sealed again, with the stamp in place of the end of its padding.
 import ./blocks
+import ./homes { Tier }
 
 pub type Stamp = u64
 
@@ -17,7 +18,19 @@ const stamp_size = 8
 // How much of a page's sealed block is kept.
 const room = blocks.size - blocks.header_size - stamp_size
 
-pub fn fresh() -> Stamp { Random.bytes(8).load_be64(0) | 1 }
+pub fn fresh() -> Stamp {
+  claim not is_shared(result)
+
+  Random.bytes(8).load_be64(0) / 4 * 4 + 2
+}
+
+// Older builds gave both files the same stamp, which was always odd, or else none.
+pub fn is_shared(stamp: Stamp) -> Bool { stamp % 2 == 1 or stamp == no_stamp }
+
+// Each file has its own form of the journal's stamp, so that neither can pass for the other.
+fn for_file(stamp: Stamp, tier: Tier) -> Stamp {
+  if tier is :slow or is_shared(stamp) { stamp } else { ~stamp }
+}
 
 // A file's first two blocks and its last are stamped. So one stray block is outvoted, a file that's
 // partly overwritten by another is refused, and damage at one end leaves a stamp at the other.
@@ -85,6 +98,8 @@ pub fn of_new_store() -> Stamps {
 // What a page is sealed with, so that even a single block of another store fails its checksum.
 pub fn Stamps.label_of(self, page: Int) -> u64 { @original ^ u64(page) }
 
+pub fn Stamps.current_for(self, tier: Tier) -> Stamp { for_file(@current, tier) }
+
 pub fn Stamps.renewed(self) -> Stamps {
   Stamps { ..self, current: fresh(), earlier: @earlier + [@current], is_changing: true }
 }
@@ -94,10 +109,11 @@ pub fn Stamps.at_rest(self) -> Stamps { Stamps { original: @original, current: @
 pub fn Stamps.has(self, stamp: Stamp) -> Bool { stamp == @current or @earlier.has(stamp) }
 
 // Whether a file belongs with the journal, given its blocks at the stamped indexes.
-pub fn Stamps.accepts(self, stamped: [List<u8>]) -> Bool {
+pub fn Stamps.accepts(self, tier: Tier, stamped: [List<u8>]) -> Bool {
   legible = stamped.filter_map(block => stamp_in(block))
   if not legible.is_empty() {
-    return 2 * legible.count(stamp => @has(stamp)) >= legible.size
+    own = (@earlier + [@current]).map(stamp => for_file(stamp, tier))
+    return 2 * legible.count(stamp => own.has(stamp)) >= legible.size
   }
 
   // Damage to a file's only block mustn't cost more than that block.

@@ -11,8 +11,9 @@ test "a file goes by most of its legible stamps, and a tie is in its favor" {
   page = blocks.seal(7, "chest")
   (own, other, junk) = (add(5, page), add(3, page), List.filled(blocks.size, u8(1)))
   expected = Stamps { current: 5 }
-  expect expected.accepts([other, own, own]) and expected.accepts([junk, junk, own])
-  expect expected.accepts([own, page])
-  expect not expected.accepts([other, other, own]) and not expected.accepts([junk, junk, page])
-  expect not expected.accepts([junk, junk, junk])
+  expect expected.accepts(:slow, [other, own, own]) and expected.accepts(:slow, [junk, junk, own])
+  expect expected.accepts(:slow, [own, page])
+  expect not expected.accepts(:slow, [other, other, own])
+    and not expected.accepts(:slow, [junk, junk, page])
+  expect not expected.accepts(:slow, [junk, junk, junk])
 }
