@@ -216,6 +216,37 @@ test "a swap waits for its trial, which goes on from one command to the next" wi
   })
 }
 
+fn reads_up_to(pages: Int) -> Text { List.filled_by(pages, page => "read {page}\n").join("") }
+
+test "a pass of many reads a page doesn't bring in a group that's half as busy" with scenarios {
+  with_machine(() => {
+    cycle = reads_up_to(16) + reads_up_to(24)
+    expect run_command("create p --pages 32 --fast-pages 16") == CommandResult {}
+    warmed = run_command("run p", input: reads_up_to(16).repeat(20) + cycle.repeat(20))
+    expect warmed.stdout.lines().filter(line => line.contains("moved")) == [
+      "moved pages 0-7 (count 28) into a free slot, to save 98.0 ms at a cost of 45.8 ms",
+      "moved pages 8-15 (count 28) into a free slot, to save 98.0 ms at a cost of 45.8 ms",
+    ]
+
+    expect run_command("status p").stdout.lines()[3..] == [
+      "  slot 0: pages 0-7 (count 166)",
+      "  slot 1: pages 8-15 (count 169)",
+      "not worth moving: pages 16-23 (count 74) in place of pages 0-7 (count 166), "
+        + "to save -695.2 ms at a cost of 91.6 ms",
+    ]
+
+    pass = List.filled_by(32, page => "read {page}\n".repeat(56) + cycle).join("")
+    passed = run_command("run p", input: pass + cycle.repeat(30))
+    expect passed.exit_code == 0 and not passed.stdout.contains("moved")
+    expect run_command("status p").stdout.lines()[3..] == [
+      "  slot 0: pages 0-7 (count 172)",
+      "  slot 1: pages 8-15 (count 176)",
+      "not worth moving: pages 16-23 (count 98) in place of pages 0-7 (count 172), "
+        + "to save -612.2 ms at a cost of 91.6 ms",
+    ]
+  })
+}
+
 test "a refused request doesn't leave a swap half made" with scenarios {
   with_store(() => {
     requests = warm_up + "read 5\n".repeat(323) + "read 6\n"

@@ -46,6 +46,16 @@ def pass_that_takes_several_commands():
         assert swaps("pieces", pages[start : start + 900]) == 0
 
 
+def pass_over_a_group_that_has_other_use():
+    fast = [*range(256)]
+    cycle = fast * 2 + [*range(256, 264)]
+    create("other")
+    assert swaps("other", fast * 40 + cycle * 40) == 0
+    assert swaps("other", [used for page in range(4096) for used in [page] * 48 + cycle]) == 0
+    assert swaps("other", (cycle + [256] * 48) * 15) == 1, "one busy page should be enough"
+
+
 pass_over_a_group_that_is_nearly_busy_enough()
 pass_that_reads_each_page_eight_times()
 pass_that_takes_several_commands()
+pass_over_a_group_that_has_other_use()
