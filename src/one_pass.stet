@@ -22,6 +22,22 @@ pub spec fn only_passes_over(layout: Layout, pages: [Int], group: Int) -> Bool {
   }
 }
 
+// The page's uses, apart from those of a visit that begins at this index and lasts for a round.
+spec fn uses_outside(layout: Layout, pages: [Int], page: Int, visit: Int) -> Int {
+  claim result >= 0
+
+  latest = pages.last() else return 0
+  at = pages.size - 1
+  is_outside = latest == page and not (visit <= at < visit + round_length(layout))
+  uses_outside(layout, pages[..at], page, visit) + if is_outside { 1 } else { 0 }
+}
+
+// The group's uses, apart from those of a pass. `visits` says where its visit to each page begins.
+pub spec fn other_uses(layout: Layout, pages: [Int], group: Int, visits: [Int]) -> Int {
+  range_list(group * layout.group_pages, (group + 1) * layout.group_pages)
+    .sum(page => uses_outside(layout, pages, page, visits.get(page) else 0))
+}
+
 // No group's lead has grown by more than its own uses.
 spec fn leads_are_earned(before: Demand, pages: [Int], after: Demand) -> Bool {
   every group: Int {

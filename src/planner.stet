@@ -2,8 +2,8 @@
 import ./costs { Costs }
 import ./demand { Demand }
 import ./homes { Homes, Tier }
-import ./one_pass { can_become, only_passes_over, uses_of }
-import ./policy { Proposal, is_justified, lead, repays }
+import ./one_pass { can_become, only_passes_over, other_uses, uses_of }
+import ./policy { Proposal, is_justified, is_worthwhile, lead, repays }
 
 pub type Planner {
   pub readonly demand: Demand,
@@ -76,6 +76,18 @@ pub fn Planner.review(edit self, homes: Homes) {
   } by {
     // A swap needs a trial count, and a trial that began during the pass has none.
     one_pass.a_pass_confirms_nothing(before, @pages[start..], old @demand, move.group)
+  }
+
+  // If the group has had other use too, that has to be enough for the swap by itself.
+  claim every start, before in @counts_before {
+    every move in @plan {
+      every visits: List<Int> {
+        spec others = other_uses(@demand.layout, @pages[start..], move.group, visits)
+        if move.evicts is not none and not before.is_on_trial(move.group) {
+          is_worthwhile(@demand, @costs, 100 * others, move.evicts)
+        }
+      }
+    }
   }
 
   // If the pass used each page once, the group is only moved in if that was already worth its cost.

@@ -102,6 +102,33 @@ test "no pass brings in a group that's nearly busy enough, then or later" (seed:
   expect archive.evictions == 0
 }
 
+test "no pass brings in a group whose other use doesn't pay, however long its visits" (seed: u16) {
+  var archive = full_archive(), rng = random.new(seed), done = 0
+  pages_in_use = rng.between(1, 8)
+  cycle = steady_cycle(0) + List.filled_by(rng.between(1, 18), at => at % pages_in_use)
+  archive.go_on(cycle, edit done, rng.between(1000, 1500))
+
+  var pass = in_order(0, 128)
+  if rng.below(2) == 0 { rng.shuffle(edit pass) }
+  fewest_reads = rng.between(1, 64)
+  most_between = rng.below(3 * cycle.size)
+  for page in pass {
+    archive.read([page], times: rng.between(fewest_reads, 64))
+    archive.go_on(cycle, edit done, rng.between(most_between / 2, most_between))
+  }
+
+  archive.go_on(cycle, edit done, 2000)
+  expect archive.evictions == 0
+}
+
+test "lasting demand wins its swap on any number of pages, even if it comes in bursts" {
+  var archive = full_archive()
+  (pages_in_use, cycles_apart) = (each(1..=8), each(1, 2))
+  burst = in_order(0, pages_in_use, times: 48 * cycles_apart / pages_in_use)
+  archive.read(steady_cycle(0).repeat(cycles_apart) + burst, times: 18 / cycles_apart)
+  expect archive.evictions == 1
+}
+
 // Makes more of a cycle's reads, from where they left off.
 fn Archive.go_on(edit self, cycle: [Int], edit done: Int, more: Int) {
   @read(List.filled_by(more, at => cycle[(done + at) % cycle.size]))
