@@ -6,6 +6,7 @@
 import bytes { Bytes }
 import ./homes { Tier }
 import ./layout { Layout }
+import ./page_trial { PageTrial }
 
 // Counts are kept in hundredths of a use, so that small ones fade smoothly.
 pub const one_use = 100
@@ -20,11 +21,11 @@ data Stretch { first: Size, last: Size }
 type Stage = first_use | first_round | lasting
 
 // A second count for a group that seems worth a swap, which starts from nothing. A pass can make a
-// swap look worthwhile, but it doesn't come back to the same pages, so it can't confirm it too.
-data Trial {
-  count: Size = 0,
-  first_uses: Map<Int, Size> = Map(),  // when each page was first counted during the trial
-}
+// swap look worthwhile, but each page's busiest round is left out, so it can't confirm it too.
+data Trial { pages: Map<Int, PageTrial> = Map() }
+
+// An older build's trial may have counted a pass, so it starts again.
+Trial is Bytes { removed = ["count", "first_uses"] }
 
 // The counts again, but without a page's first visit until the page is used once more. A pass adds
 // to the count of a fast group that nobody uses, and this shows that the group is still the idlest.
@@ -77,7 +78,7 @@ pub fn round_length(layout: Layout) -> Int {
 }
 
 // Losing an eighth each round makes a steady count equal to the uses of the last seven rounds.
-fn faded(count: Size) -> Size { count * 7 / 8 }
+pub fn faded(count: Size) -> Size { count * 7 / 8 }
 
 pub fn Demand.count(self, group: Int) -> Size { @counts.get(group) else 0 }
 
@@ -85,10 +86,24 @@ pub fn Demand.lasting_count(self, group: Int) -> Size { @lasting.count(group) }
 
 pub fn Demand.is_on_trial(self, group: Int) -> Bool { @trials.has(group) }
 
-pub fn Demand.trial_count(self, group: Int) -> Size { @trials.get(group)?.count else 0 }
+pub fn Demand.trial_count(self, group: Int) -> Size {
+  claim result == pages_of(@layout, group).sum(page => @page_trial(group, page).count)
 
-pub spec fn Demand.first_trial_use(self, group: Int, page: Int) -> Size? {
-  (try @trials.get(group)).first_uses.get(page)
+  running = @trials.get(group) else return 0
+  var count: Size = 0
+  for page in @layout.first_page(group)..@layout.first_page(group + 1) {
+    count += running.pages.get(page)?.count else 0
+  }
+
+  count
+}
+
+pub spec fn pages_of(layout: Layout, group: Int) -> List<Int> {
+  range_list(group * layout.group_pages, (group + 1) * layout.group_pages)
+}
+
+pub spec fn Demand.page_trial(self, group: Int, page: Int) -> PageTrial {
+  share_in(@trials, group, page)
 }
 
 // The counts are as they were, and so is each trial that goes on. A new trial is empty.
@@ -97,7 +112,7 @@ pub spec fn Demand.only_begins_or_ends_trials(self, last: Demand) -> Bool {
     if last.trials.get(group) is some(running) {
       identical(trial, running)
     } else {
-      trial.count == 0 and trial.first_uses.is_empty()
+      trial.pages.is_empty()
     }
   }
 }
@@ -129,14 +144,13 @@ pub spec fn Demand.would_count(self, page: Int, tier: Tier) -> Bool {
 }
 
 // What a use makes of a count.
-spec fn next_count(count: Int, gains_a_use: Bool, ends_round: Bool) -> Int {
+pub spec fn next_count(count: Int, gains_a_use: Bool, ends_round: Bool) -> Int {
   raised = if gains_a_use { count + 100 } else { count }
   if ends_round { raised * 7 / 8 } else { raised }
 }
 
 // These are the counts that one more use makes of the last ones. A use that's counted adds one to
-// its own group, and to its trial if the page was first counted there a round ago or more. All
-// counts fade together when a round ends.
+// its own group, and is recorded in its trial. All counts fade together when a round ends.
 pub spec fn Demand.follows(
   self,
   last: Demand,
@@ -145,18 +159,15 @@ pub spec fn Demand.follows(
   ends_round: Bool,
 ) -> Bool {
   own = @layout.group_of(page)
-  first = last.first_trial_use(own, page) else @now
-  has_lasted = @now - first >= round_length(@layout)
   @layout == last.layout and @now == last.now + 1 and every group: Int {
     gains = is_counted and group == own
     is_tried = gains and last.is_on_trial(group)
     @count(group) == next_count(last.count(group), gains, ends_round)
       and @is_on_trial(group) == last.is_on_trial(group)
-      and @trial_count(group)
-        == next_count(last.trial_count(group), is_tried and has_lasted, ends_round)
       and every used: Int {
-        @first_trial_use(group, used)
-          == if is_tried and used == page { some(first) } else { last.first_trial_use(group, used) }
+        is_used = is_tried and used == page
+        @page_trial(group, used)
+          .follows(last.page_trial(group, used), @now, round_length(@layout), is_used, ends_round)
       }
   }
 }
@@ -200,7 +211,9 @@ pub fn Demand.record(edit self, page: Int, tier: Tier) -> Bool {
   group = @layout.group_of(page)
   @counts[group] = @count(group) + one_use
   @lasting.record(group, page, stage)
-  if edit @trials.get(group) is some(trial) { trial.record(page, @now, round_length(@layout)) }
+  if edit @trials.get(group) is some(trial) {
+    trial.pages.get_or_insert(page, PageTrial {}).record(@now, round_length(@layout))
+  }
 
   @counted_this_round += 1
   if @counted_this_round < round_length(@layout) { return false }
@@ -208,8 +221,48 @@ pub fn Demand.record(edit self, page: Int, tier: Tier) -> Bool {
   @counted_this_round = 0
   fade(edit @counts)
   @lasting.end_round()
-  for _, edit trial in @trials { trial.count = faded(trial.count) }
+  spec unfaded = self
+  fade_trials(edit @trials)
+  prove every tried: Int {
+    every used: Int {
+      spec is_used = tried == group and used == page and @is_on_trial(group)
+      @page_trial(tried, used)
+        .follows((old self).page_trial(tried, used), @now, round_length(@layout), is_used, true)
+    }
+  } by {
+    @page_trial(tried, used).fades_after_use(
+      unfaded.page_trial(tried, used),
+      (old self).page_trial(tried, used),
+      @now,
+      round_length(@layout),
+      tried == group and used == page and @is_on_trial(group),
+    )
+  }
+
   true
+}
+
+spec fn Trial.share(self, page: Int) -> PageTrial { @pages.get(page) else PageTrial {} }
+
+spec fn share_in(trials: Map<Int, Trial>, group: Int, page: Int) -> PageTrial {
+  running = trials.get(group) else return PageTrial {}
+  running.share(page)
+}
+
+fn fade_trials(edit trials: Map<Int, Trial>) {
+  claim every group: Int {
+    trials.has(group) == (old trials).has(group) and every page: Int {
+      share_in(trials, group, page).has_faded_from(share_in(old trials, group, page))
+    }
+  }
+
+  for _, edit trial in trials { trial.end_round() }
+}
+
+fn Trial.end_round(edit self) {
+  claim every page: Int { @share(page).has_faded_from((old self).share(page)) }
+
+  for _, edit share in @pages { share.end_round() }
 }
 
 fn Lasting.count(self, group: Int) -> Size { @counts.get(group) else 0 }
@@ -246,12 +299,6 @@ fn Lasting.end_round(edit self) {
 
   fade(edit @counts)
   fade(edit @first_visits)
-}
-
-// As with a page that's new, the uses in its first round are left out.
-fn Trial.record(edit self, page: Int, now: Size, round: Int) {
-  first = @first_uses.get_or_insert(page, now)
-  if now - first >= round { @count += one_use }
 }
 
 fn Demand.extend_stretch(edit self, page: Int) -> Stage {

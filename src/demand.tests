@@ -1,3 +1,5 @@
+import codec
+
 // A round here is 64 uses, and a page is remembered for 256.
 const archive = Layout { pages: 10_000, fast_limit: 16, group_pages: 4 }
 
@@ -72,6 +74,26 @@ test "a trial counts a page from its second round, fades, and starts again once 
   demand.set_on_trial(Set.of([1]))
   _ = demand.record(5, :slow)
   expect demand.trial_count(1) == 0
+}
+
+test "a trial leaves out a page's busiest round, wherever it begins" {
+  var demand = Demand(archive)
+  demand.set_on_trial(Set.of([1]))
+  for uses in [1, 2, each(3, 40), 1, 3] {
+    for _ in 0..uses { _ = demand.record(5, :fast) }
+    demand.scan(100 + demand.now, 100 + demand.now + each(64, 90))
+  }
+
+  expect demand.trial_count(1) == 700
+}
+
+test "an older build's counts are kept, and its trial starts again" {
+  hex = "883d15f14d46b23eb6b3c13ccf4ed87ae2620282656c45e46205194101193011e019ac01832f3ebf9706ae0602"
+    + "02829f507ae260640119a70e0219f34a182c640282c090f8bb0118800582c090f8bb188119ac01640119a70e02"
+    + "19f34a"
+  saved = codec.from_hex(hex) else panic("that's hex")
+  older = bytes.try_decode<Demand>(saved) else panic("older counts still load")
+  expect older.count(2) == 19_187 and older.is_on_trial(2) and older.trial_count(2) == 0
 }
 
 test "a fast page's first visit is left out of the lasting count until its next, however late" {

@@ -1,9 +1,9 @@
 // What a pass can do to the counts. The planner keeps `can_become` true from each use to the
 // present, and its review's claims about a pass follow from that.
 import ./costs { Costs }
-import ./demand { Demand, round_length }
+import ./demand { Demand, pages_of, round_length }
 import ./layout { Layout }
-import ./policy { is_justified, lead, repays }
+import ./policy { is_justified, is_worthwhile, lead, repays }
 
 // In all of these, `pages` has the page of each use, in order.
 pub spec fn uses_of(layout: Layout, pages: [Int], group: Int) -> Int {
@@ -34,8 +34,7 @@ spec fn uses_outside(layout: Layout, pages: [Int], page: Int, visit: Int) -> Int
 
 // The group's uses, apart from those of a pass. `visits` says where its visit to each page begins.
 pub spec fn other_uses(layout: Layout, pages: [Int], group: Int, visits: [Int]) -> Int {
-  range_list(group * layout.group_pages, (group + 1) * layout.group_pages)
-    .sum(page => uses_outside(layout, pages, page, visits.get(page) else 0))
+  pages_of(layout, group).sum(page => uses_outside(layout, pages, page, visits.get(page) else 0))
 }
 
 // No group's lead has grown by more than its own uses.
@@ -48,17 +47,29 @@ spec fn leads_are_earned(before: Demand, pages: [Int], after: Demand) -> Bool {
   }
 }
 
-// A trial that began meanwhile knows only of these uses, and has counted none of a pass's.
+// A trial that began meanwhile has counted no more than each page's uses outside any one visit.
 spec fn trials_are_earned(before: Demand, pages: [Int], after: Demand) -> Bool {
   every group: Int {
-    if not before.is_on_trial(group) and only_passes_over(before.layout, pages, group) {
-      after.trial_count(group) == 0 and every page: Int {
-        if after.first_trial_use(group, page) is some(time) {
-          pages.get(time - before.now - 1) == page
-        }
+    every page: Int {
+      every visit: Int {
+        before.is_on_trial(group) or is_earned(before, pages, after, group, page, visit)
       }
     }
   }
+}
+
+spec fn is_earned(
+  before: Demand,
+  pages: [Int],
+  after: Demand,
+  group: Int,
+  page: Int,
+  visit: Int,
+) -> Bool {
+  others = uses_outside(before.layout, pages, page, visit)
+  share = after.page_trial(group, page)
+  share.is_earned(others, before.now + 1 + visit, after.now, round_length(before.layout))
+    and (share.count == 0 or before.layout.group_of(page) == group)
 }
 
 pub spec fn can_become(before: Demand, pages: [Int], after: Demand) -> Bool {
@@ -69,7 +80,20 @@ pub spec fn can_become(before: Demand, pages: [Int], after: Demand) -> Bool {
     and trials_are_earned(before, pages, after)
 }
 
-pub proof fn at_first(before: Demand) { claim can_become(before, [], before) }
+pub proof fn at_first(before: Demand) {
+  claim can_become(before, [], before)
+
+  prove every group: Int {
+    every page: Int {
+      every visit: Int {
+        before.is_on_trial(group) or is_earned(before, [], before, group, page, visit)
+      }
+    }
+  } by {
+    before.page_trial(group, page)
+      .starts_earned(0, before.now + 1 + visit, before.now, round_length(before.layout))
+  }
+}
 
 pub proof fn after_a_use(
   before: Demand,
@@ -86,9 +110,28 @@ pub proof fn after_a_use(
 
   prove leads_are_earned(before, pages + [page], next)
   prove every group: Int {
-    if only_passes_over(before.layout, pages + [page], group) {
-      only_passes_over(before.layout, pages, group)
+    every used: Int {
+      every visit: Int {
+        if not before.is_on_trial(group) {
+          is_earned(before, pages + [page], next, group, used, visit)
+        }
+      }
     }
+  } by {
+    prove is_earned(before, pages, last, group, used, visit)
+    next.page_trial(group, used).stays_earned(
+      last.page_trial(group, used),
+      uses_outside(before.layout, pages, used, visit),
+      uses_outside(before.layout, pages + [page], used, visit),
+      before.now + 1 + visit,
+      next.now,
+      round_length(before.layout),
+      is_counted
+        and used == page
+        and group == next.layout.group_of(page)
+        and last.is_on_trial(group),
+      ends_round,
+    )
   }
 
   prove trials_are_earned(before, pages + [page], next)
@@ -98,6 +141,21 @@ pub proof fn after_a_review(before: Demand, pages: [Int], last: Demand, next: De
   require can_become(before, pages, last), next.only_begins_or_ends_trials(last)
 
   claim can_become(before, pages, next)
+
+  prove every group: Int {
+    every page: Int {
+      every visit: Int {
+        before.is_on_trial(group) or is_earned(before, pages, next, group, page, visit)
+      }
+    }
+  } by {
+    next.page_trial(group, page).starts_earned(
+      uses_outside(before.layout, pages, page, visit),
+      before.now + 1 + visit,
+      next.now,
+      round_length(before.layout),
+    )
+  }
 }
 
 pub proof fn a_pass_confirms_nothing(before: Demand, pages: [Int], after: Demand, group: Int) {
@@ -105,6 +163,70 @@ pub proof fn a_pass_confirms_nothing(before: Demand, pages: [Int], after: Demand
 
   claim if only_passes_over(after.layout, pages, group) and after.trial_count(group) > 0 {
     before.is_on_trial(group)
+  }
+
+  if only_passes_over(after.layout, pages, group) and not before.is_on_trial(group) {
+    prove every page in pages_of(after.layout, group) {
+      after.page_trial(group, page).count == 0
+    } by {
+      spec visit = pages.find(page) else 0
+      prove is_earned(before, pages, after, group, page, visit)
+      if after.layout.group_of(page) == group { one_visit_is_all(after.layout, pages, page, visit) }
+      only_other_use_counts(before, pages, after, group, page, visit)
+    }
+  }
+}
+
+proof fn one_visit_is_all(layout: Layout, pages: [Int], page: Int, visit: Int) {
+  require every at, used in pages { used != page or visit <= at < visit + round_length(layout) }
+
+  claim uses_outside(layout, pages, page, visit) == 0
+}
+
+proof fn only_other_use_counts(
+  before: Demand,
+  pages: [Int],
+  after: Demand,
+  group: Int,
+  page: Int,
+  visit: Int,
+) {
+  require can_become(before, pages, after), not before.is_on_trial(group)
+
+  spec others = uses_outside(after.layout, pages, page, visit)
+  claim after.page_trial(group, page).count <= 100 * others
+
+  prove is_earned(before, pages, after, group, page, visit)
+  after.page_trial(group, page)
+    .counts_only_others(others, before.now + 1 + visit, after.now, round_length(after.layout))
+}
+
+pub proof fn other_use_pays(
+  before: Demand,
+  pages: [Int],
+  after: Demand,
+  costs: Costs,
+  group: Int,
+  evicts: Int?,
+  visits: [Int],
+) {
+  require can_become(before, pages, after)
+
+  spec others = other_uses(after.layout, pages, group, visits)
+  claim if not before.is_on_trial(group)
+      and is_worthwhile(after, costs, after.trial_count(group), evicts) {
+    is_worthwhile(after, costs, 100 * others, evicts)
+  }
+
+  if not before.is_on_trial(group) {
+    prove every page in pages_of(after.layout, group) {
+      after.page_trial(group, page).count
+        <= 100 * uses_outside(after.layout, pages, page, visits.get(page) else 0)
+    } by {
+      only_other_use_counts(before, pages, after, group, page, visits.get(page) else 0)
+    }
+
+    prove after.trial_count(group) <= 100 * others
   }
 }
 

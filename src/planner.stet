@@ -88,6 +88,16 @@ pub fn Planner.review(edit self, homes: Homes) {
         }
       }
     }
+  } by {
+    one_pass.other_use_pays(
+      before,
+      @pages[start..],
+      old @demand,
+      @costs,
+      move.group,
+      move.evicts,
+      visits,
+    )
   }
 
   // If the pass used each page once, the group is only moved in if that was already worth its cost.

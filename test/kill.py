@@ -75,7 +75,7 @@ def kill_at_random_points():
     for life in range(40):
         session = Session("random")
         busy_group = life // 3 % 4
-        for use in range(rng.randrange(1500)):
+        for use in range(rng.randrange(2000)):
             page = busy_group * GROUP + rng.randrange(GROUP)
             if rng.randrange(10) == 0:
                 expected[page] = f"life {life}, use {use}"
