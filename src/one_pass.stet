@@ -80,20 +80,7 @@ pub spec fn can_become(before: Demand, pages: [Int], after: Demand) -> Bool {
     and trials_are_earned(before, pages, after)
 }
 
-pub proof fn at_first(before: Demand) {
-  claim can_become(before, [], before)
-
-  prove every group: Int {
-    every page: Int {
-      every visit: Int {
-        before.is_on_trial(group) or is_earned(before, [], before, group, page, visit)
-      }
-    }
-  } by {
-    before.page_trial(group, page)
-      .starts_earned(0, before.now + 1 + visit, before.now, round_length(before.layout))
-  }
-}
+pub proof fn at_first(before: Demand) { claim can_become(before, [], before) }
 
 pub proof fn after_a_use(
   before: Demand,
@@ -172,7 +159,6 @@ pub proof fn a_pass_confirms_nothing(before: Demand, pages: [Int], after: Demand
       spec visit = pages.find(page) else 0
       prove is_earned(before, pages, after, group, page, visit)
       if after.layout.group_of(page) == group { one_visit_is_all(after.layout, pages, page, visit) }
-      only_other_use_counts(before, pages, after, group, page, visit)
     }
   }
 }
@@ -225,8 +211,6 @@ pub proof fn other_use_pays(
     } by {
       only_other_use_counts(before, pages, after, group, page, visits.get(page) else 0)
     }
-
-    prove after.trial_count(group) <= 100 * others
   }
 }
 

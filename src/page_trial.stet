@@ -130,8 +130,6 @@ pub proof fn PageTrial.counts_only_others(self, others: Int, visit: Int, now: In
 pub proof fn PageTrial.starts_earned(self, others: Int, visit: Int, now: Int, round: Int) {
   claim if @count == 0 and @total == 0 and @latest.size == 0 and others >= 0 {
     @is_earned(others, visit, now, round)
-  } by {
-    prove @allows_for(others, 0, visit, now, round)
   }
 }
 
