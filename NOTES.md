@@ -1,10 +1,10 @@
 # Notes
 
 ## Open questions
-- Should `fill` bring in a group whose count is too low to repay its move? Its ticket goes on "until
-  the slots or the groups run out", and excepts only groups with no count. That clashes with rule 5
-  and with SPEC.md, which the ticket doesn't mention. So the rule is kept: such a group stays slow,
-  even if a slot stays free. At the default sizes and costs, a move takes a count of about 17.4.
+- Is it enough that a trial leaves out each page's busiest round? If a page's other use has had a
+  round as busy as a pass's visit, that round is left out in its place, though it has faded more.
+  Always leaving out the latest would close the gap, but lasting demand that only just pays would
+  then never win its swap.
 
 ## Rules that must always hold
 1. A write that was confirmed is never lost, even if it was made during a move, and even after a
@@ -14,13 +14,16 @@
    doesn't count toward that limit. During a resize it's the larger of the two limits, and once the
    resize ends, or the store is reopened, it's the one that `status` shows.
 4. A single pass through the archive never displaces steadily used pages by itself. It may finish a
-   trial that real demand began, and may delay a swap. README.md says what a pass is.
+   trial that real demand began, and may delay a swap. A trial that begins during the pass has to
+   be paid for by the group's other use. README.md says what a pass is, and gives the limits.
 5. Pages are moved only when the expected savings exceed the cost of moving them, or when a resize
    takes away their room.
 6. Damaged data is reported, and never handed out as a page's contents.
 7. A line that was cut short changes no page.
-8. A store never serves or changes another store's pages, and refuses an older copy of one of its
-   files without changing any. README.md gives the limits.
+8. A store never serves another store's pages or changes its files, even if that store takes its
+   name. It never serves old contents for a confirmed write: it refuses an older copy of a file, one
+   page file in the other's place, or a journal that's cut short, and changes none. README.md gives
+   the limits.
 9. No kill, power cut or failed write makes a store refuse its own files.
 10. Damage to any one block of a page file costs at most that block's page.
 11. A page holds 4,000 bytes.
@@ -28,6 +31,8 @@
     anything, even after a kill.
 13. `fill` never takes a group out of the fast file, or moves one to another slot.
 14. `fill` changes no page's contents, even if it's killed. Running it again finishes the job.
+15. A page file with no legible stamp is accepted only if a power cut, or damage within README.md's
+    limits, could have left the store's own file so.
 
 ## Other rules
 - A round is twice as many counted uses as the fast file has pages, and at least 64. Time on the
@@ -35,6 +40,9 @@
 - A slow page that goes unused for four rounds' worth of uses is new again.
 - A trial ends at the first review that doesn't find its group worth a swap. `status` calls a swap
   that hasn't passed its trial "worth moving if it lasts".
+- A trial that an older build saved goes on, but its count starts again from nothing.
+- A group comes in to the lowest free slot, and none goes out while a slot is free. Recovery relies
+  on both.
 - A group leaves the fast file only to make room for another, or in a resize.
 - Like a pass, a burst over an idle fast group can hold up swaps, until what it added has faded.
 - A store's group size and costs are fixed when it's created. Both files are written out in full
@@ -66,7 +74,7 @@
 - Damaged counts start again from zero, with a warning.
 - A write that wasn't confirmed is either made whole or not made at all.
 - A damaged page can't be read until it's written again, but its neighbors can. A journal that's
-  damaged before its last entry stops the store from opening.
+  damaged before its last entry stops the store from opening, unless it's just one of its two marks.
 - A page file of the wrong size is refused as one that doesn't match the journal. If the journal is
   the odd one out, the message names both page files.
 - No command salvages a store whose files don't match. It needs the right file, or a whole backup.

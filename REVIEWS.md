@@ -1,5 +1,8 @@
 # Reviews
 
+Bugs 1, 2, 3 and 5 below have been fixed, as has the recovery that shut out the real file. The owner
+has settled the rest as limits, which README.md gives.
+
 ## 2027-01-08, at ed52f8c
 
 Tried on the built program, with no fault found:
