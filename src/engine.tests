@@ -1,6 +1,7 @@
 import random
 import system { FakeDisk, FakeLog }
 import ./costs { Costs }
+import ./faults { Fault, interrupt }
 import ./layout { Layout }
 
 with Fs, Disk, FileInfo, FileControl = FakeDisk.new()
@@ -121,10 +122,7 @@ const max_changes = 60
 // The names come from a store that's stopped at each point, so a new kind of file is covered too.
 test "no file that a store makes replaces one that was there" {
   io.make_folders("sample")
-  changes = each(0..=max_changes)
-  Disk.failing_changes = [changes]
-  create_and_use("sample") catch io.Error { .. } { expect changes < max_changes }
-  Disk.failing_changes = []
+  interrupt(Fault { changes: each(0..=max_changes) }, max_changes, () => create_and_use("sample"))
 
   for name in io.list_names("sample") {
     folder: Path = "has-{name}"

@@ -1,4 +1,5 @@
 import system { FakeDisk }
+import ./faults { damage_block }
 
 with Fs, Disk, FileInfo, FileControl = FakeDisk.new()
 
@@ -33,8 +34,11 @@ test "the snapshot and the entries survive a power cut" {
 
 test "a torn last entry is dropped, and the next one takes its place" {
   write_samples()
-  file = io.open_to_write("journal")
-  if each(true, false) { file.resize(5 * 4096 + 100) } else { file.write_at(5 * 4096, "junk") }
+  if each(true, false) {
+    io.open_to_write("journal").resize(5 * 4096 + 100)
+  } else {
+    damage_block("journal", 5, :checksum)
+  }
 
   kept = saved_entries()
   var journal = start(here(), "journal", snapshot, kept)
@@ -62,7 +66,7 @@ test "wherever the power fails, a cut that takes two confirmed entries is notice
 
 test "damage before the last entry is reported, and the file is left as it was" {
   write_samples()
-  io.open_to_write("journal").write_at(each(0, 3, 4) * 4096 + 12, "junk")
+  damage_block("journal", each(0, 3, 4), :payload)
   before = io.read("journal")
   expect saved_entries() fails Damaged { .. }
   expect io.read("journal") == before
@@ -71,10 +75,10 @@ test "damage before the last entry is reported, and the file is left as it was" 
 test "a crash can tear either mark, but not both" {
   write_samples()
   (first, second) = each((1, 2), (2, 1))
-  io.open_to_write("journal").write_at(first * 4096, "junk")
+  damage_block("journal", first, :checksum)
   expect saved_entries() == samples
 
-  io.open_to_write("journal").write_at(second * 4096, "junk")
+  damage_block("journal", second, :checksum)
   expect saved_entries() fails Damaged { what: "the journal's marks fail their checksums" }
 }
 

@@ -1,5 +1,6 @@
 // Helpers for the tests that run the real main on a simulated machine.
-import server/scenarios { CommandResult, read_file_bytes, run_command }
+import io
+import server/scenarios { CommandResult, main_host, read_file_bytes, run_command }
 import ./main
 
 pub const create_small = "create store --pages 6 --fast-pages 2 --group-pages 2"
@@ -27,10 +28,11 @@ pub fn failure(exit_code: Int, message: Str) -> CommandResult {
   CommandResult { exit_code, stderr: "tiers: {message}\n" }
 }
 
-pub fn contents_of(path: Str) -> List<u8> {
-  read_file_bytes(path) else panic("the store has that file")
+// Runs a helper that uses files, such as `files_of` or `damage_block`, on the machine's disk.
+pub fn on_machine<R>(helper: fn() -> R fails io.Error) -> R {
+  main_host().run_function(() => helper() catch e { panic("a test's helper failed: {e}") })
 }
 
-pub fn files_of_a() -> List<List<u8>> {
-  ["fast.pages", "slow.pages", "journal", "counts"].map(name => contents_of("a/{name}"))
+pub fn contents_of(path: Str) -> List<u8> {
+  read_file_bytes(path) else panic("the store has that file")
 }

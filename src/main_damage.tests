@@ -1,14 +1,14 @@
 // Tests what the commands say of damage, and of files that aren't the store's own.
-import server/scenarios { CommandResult, read_file_bytes, run_command, write_file }
-import ./machine { contents_of, create_with_page_7, failure, files_of_a, with_machine, with_store }
+import server/scenarios { CommandResult, run_command, write_file }
+import ./faults { damage_block }
+import ./helpers { complaint_about, files_of }
+import ./machine { contents_of, create_with_page_7, failure, on_machine, with_machine, with_store }
 
 test "check names each damaged page" with scenarios {
   with_store(() => {
     expect run_command("check store") == CommandResult { stdout: "every page is intact\n" }
 
-    var slow = read_file_bytes("store/slow.pages") else panic("the store was just created")
-    slow[4096 + 12] ^= 1
-    write_file("store/slow.pages", slow)
+    on_machine(() => damage_block("store/slow.pages", 1, :payload))
     expect run_command("check store") == CommandResult {
       ..failure(4, "the store is damaged: 1 of 6 pages can't be read"),
       stdout: "page 1 in the slow file fails its checksum\n",
@@ -24,10 +24,10 @@ fn make_page_7_fast(folder: Str) {
 }
 
 // Tries each command on store a with these contents in one of its files, and puts that file back.
-fn expect_refusal(name: Str, contents: [u8], complaint: Str) {
+fn expect_commands_to_refuse(name: Str, contents: [u8]) {
   right = contents_of("a/{name}")
   write_file("a/{name}", contents)
-  before = files_of_a()
+  before = on_machine(() => files_of("a"))
   for command in [
     "read a 7",
     "write a 7",
@@ -38,8 +38,8 @@ fn expect_refusal(name: Str, contents: [u8], complaint: Str) {
     "fill a",
   ] {
     expect run_command(command, input: "write 7 refused\n")
-      == failure(4, "the store is damaged: {complaint}")
-    expect files_of_a() == before
+      == failure(4, "the store is damaged: {complaint_about(name)}")
+    expect on_machine(() => files_of("a")) == before
   }
 
   write_file("a/{name}", right)
@@ -54,7 +54,7 @@ test "every command refuses another store's page file" with scenarios {
     }
 
     for name in ["fast.pages", "slow.pages"] {
-      expect_refusal(name, contents_of("b/{name}"), "{name} doesn't match the journal")
+      expect_commands_to_refuse(name, contents_of("b/{name}"))
       expect run_command("read a 7") == CommandResult { stdout: "patient a" }
     }
   })
@@ -69,9 +69,9 @@ test "every command refuses an older copy of a page file or of the journal" with
     fast = contents_of("a/fast.pages")
     expect run_command("write a 7", input: "new") == CommandResult {}
 
-    expect_refusal("fast.pages", fast, "fast.pages doesn't match the journal")
-    expect_refusal("slow.pages", slow, "slow.pages doesn't match the journal")
-    expect_refusal("journal", map, "fast.pages and slow.pages don't match the journal")
+    expect_commands_to_refuse("fast.pages", fast)
+    expect_commands_to_refuse("slow.pages", slow)
+    expect_commands_to_refuse("journal", map)
     expect run_command("read a 7") == CommandResult { stdout: "new" }
   })
 }

@@ -1,6 +1,8 @@
 // Tests the `fill` command.
-import server/scenarios { CommandResult, check_concurrent, power_loss, run_command, write_file }
-import ./machine { contents_of, create_small, failure, files_of_a, with_machine }
+import server/scenarios { CommandResult, check_concurrent, power_loss, run_command }
+import ./faults { damage_block }
+import ./helpers { files_of }
+import ./machine { contents_of, create_small, failure, on_machine, with_machine }
 
 // Pages 2-3 take the only slot. Pages 12-13, 18 and 6-7 are wanted too, in that order.
 fn create_crowded_store() {
@@ -71,10 +73,10 @@ test "a fill that moves nothing says what the fast file holds, and changes no fi
     _ = run_command("run a", input: "read 2\n".repeat(idle.reads))
     if idle is :no_free_slot { _ = run_command("run a", input: "read 5\n".repeat(192)) }
 
-    before = files_of_a()
+    before = on_machine(() => files_of("a"))
     expect run_command("fill a")
       == CommandResult { stdout: "the fast file holds {idle.fast_pages} of at most 2 pages\n" }
-    expect files_of_a() == before
+    expect on_machine(() => files_of("a")) == before
   })
 }
 
@@ -89,8 +91,8 @@ test "fill moves a group as soon as that pays, and leaves the counts as they wer
     ]
 
     // It also leaves nothing for the next command to recover.
-    after = files_of_a()
-    expect run_command("check a").exit_code == 0 and files_of_a() == after
+    after = on_machine(() => files_of("a"))
+    expect run_command("check a").exit_code == 0 and on_machine(() => files_of("a")) == after
     expect contents_of("a/counts") == counts
   })
 }
@@ -100,9 +102,7 @@ test "a damaged page moves with its group in a fill, and stays damaged" with sce
     create_crowded_store()
     _ = run_command("resize a --fast-pages 12")
     page = each(6, 12, 13, 18)
-    var slow = contents_of("a/slow.pages")
-    slow[page * 4096] ^= 1
-    write_file("a/slow.pages", slow)
+    on_machine(() => damage_block("a/slow.pages", page, :checksum))
 
     expect run_command("fill a") == CommandResult {
       stdout: "{fill_moves.join("")}the fast file holds 8 of at most 12 pages\n",

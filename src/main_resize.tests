@@ -1,6 +1,8 @@
 // Tests the `resize` command.
-import server/scenarios { CommandResult, check_all_or_nothing, run_command, write_file }
-import ./machine { contents_of, create_with_page_7, failure, files_of_a, with_machine }
+import server/scenarios { CommandResult, check_all_or_nothing, run_command }
+import ./faults { damage_block }
+import ./helpers { files_of }
+import ./machine { create_with_page_7, failure, on_machine, with_machine }
 
 // This brings pages 0-7, 16-23 and 40-47 into the fast file, in that order.
 fn create_busy_store() {
@@ -58,16 +60,14 @@ table IdleResize | options: Str                | exit_code: Int | stdout: Str {
 test "a resize that's refused, or asks for the present sizes, changes nothing" with scenarios {
   with_machine(() => {
     create_with_page_7("a", "kept")
-    var slow = contents_of("a/slow.pages")
-    slow[20 * 4096] ^= 1
-    write_file("a/slow.pages", slow)
+    on_machine(() => damage_block("a/slow.pages", 20, :checksum))
 
-    before = files_of_a()
+    before = on_machine(() => files_of("a"))
     idle = each(IdleResize.all)
     answer = run_command("resize a {idle.options}")
     expect answer.exit_code == idle.exit_code and answer.stdout == idle.stdout
     expect answer.stderr.contains("page 20 ") == (idle is :drops_damage)
-    expect files_of_a() == before
+    expect on_machine(() => files_of("a")) == before
   })
 }
 

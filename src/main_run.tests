@@ -1,6 +1,7 @@
 // Tests how `run` reads and answers its lines.
-import server/scenarios { CommandResult, read_file_bytes, run_command, write_file }
-import ./machine { create_small, failure, warm_up, with_machine, with_store }
+import server/scenarios { CommandResult, read_file_bytes, run_command }
+import ./faults { damage_block }
+import ./machine { create_small, failure, on_machine, warm_up, with_machine, with_store }
 
 test "run answers each line, and stops at one that it can't" with scenarios {
   with_store(() => {
@@ -88,9 +89,7 @@ test "an impossible request ends a run just as the end of its input would" with 
   with_machine(() => {
     for folder in ["ended", "stopped"] {
       expect run_command(create_small.replace("store", folder)) == CommandResult {}
-      var slow = read_file_bytes("{folder}/slow.pages") else panic("the store was just created")
-      slow[0] ^= 1
-      write_file("{folder}/slow.pages", slow)
+      on_machine(() => damage_block("./{folder}/slow.pages", 0, :checksum))
     }
 
     requests = warm_up + "read 5\n".repeat(each(0, 5 * 64) + each(0..=6))

@@ -2,13 +2,14 @@
 import io
 import sim
 import system { FakeDisk }
+import ./faults { Damage, Fault, cut_power_at_worst, damage_block, interrupt }
+import ./helpers { expect_refusal, is_one_torn_block, make_move, matched_names }
 import ./homes { Move, Tier }
 import ./layout { Layout }
 import ./old_store
 import ./page_files { Damaged }
 import ./stamps
 import ./store { Store }
-import ./worst_cut
 
 with Fs, Disk, FileInfo, FileControl = FakeDisk.new()
 
@@ -22,7 +23,7 @@ const shapes: List<Layout> = [
 type History = unused | closed | killed
 
 fn move_group_0(edit opened: Store, to: Tier) {
-  finish_move(edit opened, Move { group: 0, slot: opened.homes.layout.slots() - 1, to })
+  make_move(edit opened, Move { group: 0, slot: opened.homes.layout.slots() - 1, to })
 }
 
 // Unless it's unused, page N holds "page N", and the first group is fast.
@@ -35,30 +36,11 @@ fn make(folder: Path, shape: Layout, history: History) {
   if history is :closed { made.checkpoint() }
 }
 
-fn files_of_a() -> List<(Text, List<u8>)> {
-  io.list_names("a").map(name => (name, io.read("a/{name}")))
-}
-
-// Store a is refused and left alone while its file has these contents, and opens once it's back.
-fn expect_refusal(name: Str, contents: [u8]) {
-  right = io.read("a/{name}")
-  io.save("a/{name}", contents)
-  before = files_of_a()
-  blamed = if name == "journal" { "fast.pages and slow.pages don't" } else { "{name} doesn't" }
-  expect store.open("a") fails Damaged { what: "{blamed} match the journal" }
-  expect files_of_a() == before
-
-  io.save("a/{name}", right)
-  expect store.open("a") succeeds
-}
-
-const names = ["fast.pages", "slow.pages", "journal"]
-
 test "any file of another store is refused, whatever either store has been through" {
   shape = each(shapes)
   make("a", shape, each(History.all))
   make("b", shape, each(History.all))
-  name = each(names)
+  name = each(matched_names)
   expect_refusal(name, io.read("b/{name}"))
 }
 
@@ -66,7 +48,7 @@ test "stores of an older build and of this one refuse each other's files" {
   (older, newer) = each(("a", "b"), ("b", "a"))
   old_store.save("./{older}", was_killed: each(false, true))
   make("./{newer}", shapes[2], each(History.all))
-  name = each(names)
+  name = each(matched_names)
   expect_refusal(name, io.read("b/{name}"))
 }
 
@@ -79,28 +61,15 @@ test "a fast file that an older build never used is refused" {
 test "a file of another size is named too" {
   make("a", shapes[1], :killed)
   make("b", shapes[2], :closed)
-  name = each(names[..2])
+  name = each(matched_names[..2])
   expect_refusal(name, io.read("b/{name}"))
-}
-
-table Damage   | from: Int | to: Int | byte: u8 {
-  zeros        | 0         | 4096    | 0
-  junk         | 0         | 4096    | 0xa5
-  first_sector | 0         | 512     | 0
-  last_sector  | 3584      | 4096    | 0
-  length       | 11        | 12      | 1
-}
-
-fn damage_block(path: Path, index: Int, damage: Damage) {
-  patch = List.filled(damage.to - damage.from, damage.byte)
-  io.open_to_write(path).write_at(index * 4096 + damage.from, patch)
 }
 
 test "another store's file is refused even if one of its blocks is damaged" {
   shape = each(shapes[1..])
   make("a", shape, each(History.closed, History.killed))
   make("b", shape, :closed)
-  name = each(names[..2])
+  name = each(matched_names[..2])
   damage_block("b/{name}", each(0..io.read("b/{name}").size / 4096), each(Damage.all))
   expect_refusal(name, io.read("b/{name}"))
 }
@@ -152,7 +121,7 @@ fn change(folder: Path, what: Change, is_killed: Bool) {
 
 fn copy_store(from: Path, to: Path) {
   io.make_folders(to)
-  for name in names { io.copy_file("{from}/{name}", "{to}/{name}") }
+  for name in matched_names { io.copy_file("{from}/{name}", "{to}/{name}") }
 }
 
 data Command { change: Change, is_killed: Bool }
@@ -169,7 +138,7 @@ test "after any history, a file from before a finished command is refused, but n
   change("a", finished, is_killed: false)
   for command in after { change("a", command.change, command.is_killed) }
 
-  name = sim.one_of(names)
+  name = sim.one_of(matched_names)
   expect_refusal(name, io.read("backup/{name}"))
   copy_store("backup", "a")
   expect store.open("a").read(0) succeeds
@@ -181,7 +150,7 @@ test "a file from before a recovery is refused after it" {
   Disk.restart(0)
   copy_store("a", "backup")
   _ = store.open("a")
-  name = each(names)
+  name = each(matched_names)
   expect_refusal(name, io.read("backup/{name}"))
 }
 
@@ -190,7 +159,7 @@ test "a copy of a store is another store from its first change" {
   copy_store("a", "b")
   if each(false, true) { change("a", :write_first, is_killed: each(false, true)) }
   change("b", :write_first, is_killed: each(false, true))
-  name = each(names[..2])
+  name = each(matched_names[..2])
   expect_refusal(name, io.read("b/{name}"))
 }
 
@@ -211,9 +180,11 @@ test "a store from an older build is protected from its first write" {
   old_store.save("a")
   old_store.save("b")
   change("a", :write_first, is_killed: each(false, true))
-  name = each(names)
+  name = each(matched_names)
   expect_refusal(name, io.read("b/{name}"))
 }
+
+const max_changes = 50
 
 test "neither page file is taken for the other, wherever a command stopped" {
   make(
@@ -221,12 +192,13 @@ test "neither page file is taken for the other, wherever a command stopped" {
     each(shapes[..2] + [Layout { pages: 6, fast_limit: 6, group_pages: 2 }]),
     each(History.all),
   )
-  interrupt(each(0..=max_changes), false, () => change("a", :write_first, is_killed: true))
+  fault = Fault { changes: each(0..=max_changes) }
+  interrupt(fault, max_changes, () => change("a", :write_first, is_killed: true))
   (name, other) = each(("fast.pages", "slow.pages"), ("slow.pages", "fast.pages"))
   stray = io.read("a/{other}")
 
   // A file of one torn block could be either.
-  if stray.size == 4096 and stamps.is_garbled(stray) { return }
+  if is_one_torn_block(stray) { return }
   expect_refusal(name, stray)
 }
 
@@ -249,14 +221,8 @@ test "a file that's overwritten while the store is open isn't given its stamp" {
   expect io.read("a/fast.pages") == older
 }
 
-const max_changes = 50
-
-// Runs the work with the power cut, or one change failing, after this many changes.
-fn interrupt<E>(changes: Int, is_power_cut: Bool, work: fn() fails io.Error | E) {
-  if is_power_cut { Disk.power_loss_after = changes } else { Disk.failing_changes = [changes] }
-  work() catch io.Error { .. } { expect changes < max_changes }  // So no point was left out.
-  Disk.failing_changes = []
-  if is_power_cut { Disk.restart(Random.below(1000)) }
+fn each_fault_after(changes: Size) -> Fault {
+  Fault { changes, power_cut: each(some(Random.below(1000)), none) }
 }
 
 test "whatever stops a new stamp, and then its recovery, a store keeps its files and pages" {
@@ -269,12 +235,9 @@ test "whatever stops a new stamp, and then its recovery, a store keeps its files
     old_store.save("a")
   }
 
-  interrupt(
-    each(0..=max_changes),
-    each(true, false),
-    () => change("a", :write_last, is_killed: false),
-  )
-  interrupt(each(3, 8, 11, 14), each(true, false), () => { _ = store.open("a") })
+  first = each_fault_after(each(0..=max_changes))
+  interrupt(first, max_changes, () => change("a", :write_last, is_killed: false))
+  interrupt(each_fault_after(each(3, 8, 11, 14)), max_changes, () => { _ = store.open("a") })
 
   opened = store.open("a")
   last = opened.homes.layout.pages - 1
@@ -291,7 +254,7 @@ test "no page is lost if a power cut tears every stamped block" {
   killed.begin_move(Move { group: 0, slot: shape.slots() - 1, to: :slow })
   killed.continue_move()
   _ = take killed
-  for name in names[..2] {
+  for name in matched_names[..2] {
     for index in stamps.stamped_indexes(io.read("a/{name}").size / 4096) {
       damage_block("a/{name}", index, :junk)
     }
@@ -307,20 +270,15 @@ const roomy = Layout { pages: 12, fast_limit: 8, group_pages: 4 }
 type RoomyPage = Int where 0 <= it < 12
 type Step = write(RoomyPage) | bring_in(RoomyPage) | checkpoint
 
-fn finish_move(edit opened: Store, move: Move) {
-  opened.begin_move(move)
-  while opened.transfer is not none { opened.continue_move() }
-}
-
 // As in a review, the group takes the lowest free slot, or else another group's.
 fn bring_in(edit opened: Store, group: Int) {
   if opened.homes.slot_of.has(group) { return }
   if opened.homes.free_slots().is_empty() {
     evicted = opened.homes.slot_of.entry_list()[0]
-    finish_move(edit opened, Move { group: evicted.key, slot: evicted.value, to: :slow })
+    make_move(edit opened, Move { group: evicted.key, slot: evicted.value, to: :slow })
   }
 
-  finish_move(edit opened, Move { group, slot: opened.homes.free_slots()[0], to: :fast })
+  make_move(edit opened, Move { group, slot: opened.homes.free_slots()[0], to: :fast })
 }
 
 // Page N begins with "page N;" throughout.
@@ -358,7 +316,7 @@ test "wherever a command stops, random bytes are refused for either page file" (
   run_until_killed(steps) catch io.Error { .. } {}
   Disk.failing_changes = []
 
-  name = sim.one_of(names[..2])
+  name = sim.one_of(matched_names[..2])
   expect_refusal(name, Random.bytes(io.read("a/{name}").size))
   expect_roomy_pages()
 }
@@ -378,7 +336,7 @@ test "a store keeps its files and pages, though each power cut garbles all that 
   for steps in runs {
     Disk.power_loss_after = Sim.below(50)
     run_until_killed(steps) catch io.Error { .. } {}
-    worst_cut.cut_power()
+    cut_power_at_worst()
   }
 
   expect_roomy_pages()
@@ -390,7 +348,7 @@ test "a damaged block costs only its page, even beside the worst power cut" {
   damage_block("a/slow.pages", damaged, :junk)
   Disk.power_loss_after = each(0..=max_changes)
   run_until_killed([:write(0), :write(1), :write(11), :bring_in(4)]) catch io.Error { .. } {}
-  worst_cut.cut_power()
+  cut_power_at_worst()
 
   opened = store.open("a")
   for page in 0..12 {

@@ -4,6 +4,7 @@ import io
 import system { FakeDisk }
 import tasks
 import ./engine { Engine }
+import ./helpers { files_of }
 import ./layout { Layout }
 import ./store
 
@@ -51,10 +52,6 @@ fn switch(how: Switch) {
       io.rename("b/{name}", "a/{name}")
     }
   }
-}
-
-fn files_of(folder: Path) -> List<(Text, List<u8>)> {
-  io.list_names(folder).map(name => (name, io.read("{folder}/{name}")))
 }
 
 type Work = read | write | move | fill | resize

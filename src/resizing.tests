@@ -3,13 +3,17 @@ import io
 import sim
 import system { FakeDisk }
 import ./demand { Demand }
+import ./faults { Fault, cut_power_at_worst, damage_block, interrupt }
+import ./helpers {
+  Stray, complaint_about, expect_refusal, expect_refusals, is_one_torn_block, make_move,
+  matched_names,
+}
 import ./homes { Homes, Move, Place, Tier }
 import ./layout { Layout }
 import ./old_store
 import ./page_files { Damaged }
 import ./refit
 import ./store { Refusal, Store }
-import ./worst_cut
 
 with Fs, Disk, FileInfo, FileControl = FakeDisk.new()
 
@@ -24,8 +28,7 @@ fn toggle(edit opened: Store, group: Int, slot: Int) {
     Move { group, slot, to: :fast }
   }
 
-  if opened.homes.allows(move) { opened.begin_move(move) }
-  while opened.transfer is not none { opened.continue_move() }
+  if opened.homes.allows(move) { make_move(edit opened, move) }
 }
 
 // With no counts, the groups with the lowest pages are sent back.
@@ -129,16 +132,13 @@ fn Case.run(self) { resize(store.open("a"), @after) }
 
 fn Case.expect_pages(self) -> Homes { expect_pages(page => @contents(page)) }
 
-fn damage(tier: Tier, index: Int) {
-  io.open_to_write("a/{page_files.file_name(tier)}").write_at(index * 4096, "junk")
-}
-
 test "a damaged block costs at most its own page, and stops a resize only if that's dropped" {
   case = each(cases)
   case.make("a")
   tier = each(Tier.all)
-  index = each(0..io.read("a/{page_files.file_name(tier)}").size / 4096)
-  damage(tier, index)
+  path: Path = "a/{page_files.file_name(tier)}"
+  index = each(0..io.read(path).size / 4096)
+  damage_block(path, index, :checksum)
   damaged = store.open("a").homes.page_at(Place { tier, index })
   if damaged is some(page) and page >= case.after.pages {
     expect case.run() fails Damaged {
@@ -160,23 +160,9 @@ test "a damaged block costs at most its own page, and stops a resize only if tha
 
 const max_changes = 100
 
-type Changes = Int where 0 <= it <= max_changes
-
-// After this many changes, the power is cut if there's a seed for that, or else one change fails.
-data Fault { changes: Changes, power_cut: u8? }
-
-fn interrupt<E>(fault: Fault, work: fn() fails io.Error | E) {
-  Fault { changes, power_cut } = fault
-  Disk.garbles_torn_writes = true
-  if power_cut is none { Disk.failing_changes = [changes] } else { Disk.power_loss_after = changes }
-  work() catch io.Error { .. } { expect changes < max_changes }  // So no point was left out.
-  Disk.failing_changes = []
-  if power_cut is some(seed) { Disk.restart(seed) }
-}
-
 fn each_power_cut() -> Fault {
   changes = each(0..=max_changes)
-  Fault { changes, power_cut: u8(changes) }
+  Fault { changes, power_cut: changes }
 }
 
 fn Case.expect_all_or_nothing(self, fault: Fault, in_recoveries: [Fault]) {
@@ -184,9 +170,9 @@ fn Case.expect_all_or_nothing(self, fault: Fault, in_recoveries: [Fault]) {
   before = @expect_pages()
   after = refit.plan(Demand(@before), before, @after).homes
 
-  interrupt(fault, () => @run())
+  interrupt(fault, max_changes, () => @run())
   for later in in_recoveries {
-    interrupt(later, () => { _opened = store.open("a") })
+    interrupt(later, max_changes, () => { _opened = store.open("a") })
   }
 
   found = @expect_pages()
@@ -217,7 +203,7 @@ test "the pages are kept if power cuts garble all that they can, in a resize and
   for changes in [each(0..=max_changes), each(12, 16)] {
     Disk.power_loss_after = changes
     case.run() catch io.Error { .. } {}
-    worst_cut.cut_power()
+    cut_power_at_worst()
   }
 
   _ = case.expect_pages()
@@ -233,14 +219,14 @@ test "a slot that a power cut garbled isn't held against the file once a lower o
   Disk.power_loss_after = each(0..20)
   opened.write(0, case.contents(0)) catch io.Error { .. } {}
   _ = take opened
-  worst_cut.cut_power()
+  cut_power_at_worst()
   _ = case.expect_pages()
 }
 
 test "a store from an older build can be resized, even if the power fails at first" {
   old_store.save("a", was_killed: true)
   after = shape(9, 2, 2)
-  interrupt(each_power_cut(), () => resize(store.open("a"), after))
+  interrupt(each_power_cut(), max_changes, () => resize(store.open("a"), after))
 
   pages = ["page 0", "page 1", "page 2", "late", "page 4", "", "", "", ""]
   if expect_pages(page => pages[page]).layout != after { resize(store.open("a"), after) }
@@ -274,46 +260,46 @@ test "a resize that was stopped as it filled the disk is undone with no room to 
   expect case.expect_pages().layout == case.before
 }
 
-fn files_of_a() -> List<(Text, List<u8>)> {
-  io.list_names("a").map(name => (name, io.read("a/{name}")))
-}
+// A page file of one torn block passes with any journal that expects one block, so it isn't blamed.
+fn stray_journal(layout: Layout, contents: [u8]) -> Stray {
+  blamed = if layout.fast_size() == 1 and is_one_torn_block(io.read("a/fast.pages")) {
+    "slow.pages"
+  } else if layout.slow_size() == 1 and is_one_torn_block(io.read("a/slow.pages")) {
+    "fast.pages"
+  } else {
+    "journal"
+  }
 
-// Store a is refused and left alone while its file has these contents.
-fn expect_refusal(name: Str, contents: [u8]) {
-  right = io.read("a/{name}")
-  io.save("a/{name}", contents)
-  before = files_of_a()
-  expect store.open("a") fails Damaged { .. }
-  expect files_of_a() == before
-  io.save("a/{name}", right)
+  Stray { name: "journal", contents, complaint: complaint_about(blamed) }
 }
-
-const names = ["fast.pages", "slow.pages", "journal"]
 
 test "wherever a resize stops, another store's file of either size is refused and untouched" {
   set_time_limit(120s)
   case = each(cases)
   case.make("a")
-  interrupt(each_power_cut(), () => case.run())
+  interrupt(each_power_cut(), max_changes, () => case.run())
 
+  var strays = List<Stray>()
   for number, layout in [case.before, case.after] {
     _other = store.create("other-{number}", layout)
-    for name in names { expect_refusal(name, io.read("other-{number}/{name}")) }
+    for name in matched_names[..2] { strays.push(Stray(name, io.read("other-{number}/{name}"))) }
+    strays.push(stray_journal(layout, io.read("other-{number}/journal")))
 
     // This is a fast file that an older build never used.
     blocks = layout.fast_size()
     if blocks > 1 {
-      expect_refusal("fast.pages", List.filled(blocks * 4096, u8(0)))
+      strays.push(Stray("fast.pages", List.filled(blocks * 4096, u8(0))))
     }
   }
 
+  expect_refusals(strays)
   _ = case.expect_pages()
 }
 
 test "a file from before a resize is an older copy, even once the sizes are back" {
   case = each(cases)
   case.make("a")
-  name = each(names)
+  name = each(matched_names)
   older = io.read("a/{name}")
   case.run()
   expect_refusal(name, older)
@@ -329,7 +315,7 @@ test "wherever a resize stops, damage to a file's first block costs at most one 
   Disk.failing_changes = [each(0..=max_changes), 0]
   case.run() catch io.Error { .. } {}
   Disk.failing_changes = []
-  damage(each(Tier.all), 0)
+  damage_block("a/{page_files.file_name(each(Tier.all))}", 0, :checksum)
 
   opened = store.open("a")
   var lost = 0
@@ -351,7 +337,7 @@ test "a resize commits only after it has read the blocks that finishing it will 
   case = Case { before: shape(12, 8, 1), fast: [0, 1, 2, 3, 4, 5, 6, 9], after: shape(10, 4, 1) }
   case.make("a")
   earlier_reads = Disk.read_at.calls.size
-  interrupt(each_power_cut(), () => case.run())
+  interrupt(each_power_cut(), max_changes, () => case.run())
   blocks_read = Disk.read_at.calls[earlier_reads..].map(call => call.args.at / 4096)
   if case.expect_pages().layout == case.after { expect blocks_read.has(6) and blocks_read.has(9) }
 }

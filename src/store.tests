@@ -1,4 +1,6 @@
 import system { FakeDisk }
+import ./faults { Fault, damage_block, interrupt }
+import ./helpers { finish_move, make_move }
 import ./old_store
 
 with Fs, Disk, FileInfo, FileControl = FakeDisk.new()
@@ -75,17 +77,10 @@ test "a journal that asks for the impossible is damaged" {
   expect open("store") fails Damaged { .. }
 }
 
-fn Store.finish_move(edit self) {
-  while @transfer is not none { @continue_move() }
-}
-
 test "a write at any point of a move, in either direction, arrives with its group" {
   var store = new_store()
   to = each(Tier.all)
-  if to is :slow {
-    store.begin_move(Move { group: 1, slot: 1, to: :fast })
-    store.finish_move()
-  }
+  if to is :slow { make_move(edit store, Move { group: 1, slot: 1, to: :fast }) }
 
   store.begin_move(Move { group: 1, slot: 1, to })
   for _ in 0..each(0..=2) { store.continue_move() }
@@ -93,16 +88,15 @@ test "a write at any point of a move, in either direction, arrives with its grou
   store.write(page, "during")
   expect store.homes.tier_of(page) != to and store.read(page) == "during".bytes
 
-  store.finish_move()
+  finish_move(edit store)
   expect store.homes.tier_of(page) == to and store.read(page) == "during".bytes
 }
 
 test "a damaged page is still reported after a move, and a write mends it" {
   _ = create("store", small)
-  io.open_to_write("store/slow.pages").write_at(0, "junk")
+  damage_block("store/slow.pages", 0, :checksum)
   var store = open("store")
-  store.begin_move(Move { group: 0, slot: 0, to: :fast })
-  store.finish_move()
+  make_move(edit store, Move { group: 0, slot: 0, to: :fast })
   expect store.read(0) fails Damaged { what: "page 0 in the fast file fails its checksum" }
 
   store.write(0, "new")
@@ -126,7 +120,7 @@ fn Model.step(edit self, edit store: Store, step: Step) {
       @versions[page] = [contents]
     }
     :move(page) => {
-      store.finish_move()
+      finish_move(edit store)
       group = page / 2
       if store.homes.slot_of.get(group) is some(slot) {
         store.begin_move(Move { group, slot, to: :slow })
@@ -225,19 +219,10 @@ const max_changes = 125
 test "no write is lost if the power fails at any point of a swap, and again in the recovery" {
   _ = create("store", small)
   var model = Model {}
-  Disk.garbles_torn_writes = true
   changes = each(0..=max_changes)
-  Disk.power_loss_after = changes
-  is_cut_short = {
-    model.run(swap_with_writes)
-    false
-  } catch io.Error { .. } {
-    true
-  }
+  fault = Fault { changes, power_cut: each(0..4) }
+  interrupt(fault, max_changes, () => model.run(swap_with_writes))
 
-  if changes == max_changes { expect not is_cut_short }  // So no point was left out.
-
-  Disk.restart(each(0..4))
   Disk.power_loss_after = each(2, 6, 9, 18, -1)
   model.run([]) catch io.Error { .. } {}
   Disk.restart(changes)
@@ -247,9 +232,8 @@ test "no write is lost if the power fails at any point of a swap, and again in t
 test "no write is lost if the disk fails at any point of a swap, and the power after that" {
   _ = create("store", small)
   var model = Model {}
-  Disk.failing_changes = [each(0..=max_changes)]
-  model.run(swap_with_writes) catch io.Error { .. } {}
-  Disk.failing_changes = []
+  fault = Fault { changes: each(0..=max_changes) }
+  interrupt(fault, max_changes, () => model.run(swap_with_writes))
 
   model.run(swap_with_writes[..each(0, 10)])
   Disk.restart(each(0..3))
@@ -263,15 +247,14 @@ test "a long journal is emptied, even in the middle of a move" {
   for version in 1..=1030 { store.write(0, "{version}") }
   expect io.read("store/journal").size == 9 * 4096
 
-  store.finish_move()
+  finish_move(edit store)
   expect store.read(0) == "1030".bytes
 }
 
 test "a journal that's long with moves alone is emptied too" {
   var store = new_store()
   for turn in 0..1030 {
-    store.begin_move(Move { group: 0, slot: 0, to: Tier.all[turn % 2] })
-    store.finish_move()
+    make_move(edit store, Move { group: 0, slot: 0, to: Tier.all[turn % 2] })
   }
 
   expect io.read("store/journal").size == 9 * 4096
