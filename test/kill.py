@@ -2,41 +2,12 @@
 """Kills the built program, $PROGRAM, while it moves pages, and checks each confirmed write."""
 import os
 import random
-import subprocess
-from pathlib import Path
 
-PROGRAM = os.environ["PROGRAM"]
+from tiers import LiveRun, expect_refusal, files_of, reads, tiers
+
 GROUP = 64
 PAGES = 4 * GROUP
 ROUND = 2 * GROUP  # The fast file has one slot.
-
-
-def tiers(*arguments, requests=""):
-    return subprocess.run(
-        [PROGRAM, *arguments], input=requests, stdout=subprocess.PIPE, text=True, check=True
-    ).stdout
-
-
-class Session:
-    def __init__(self, store):
-        self.process = subprocess.Popen(
-            [PROGRAM, "run", store], stdin=subprocess.PIPE, stdout=subprocess.PIPE, text=True
-        )
-        self.moves = 0
-
-    def send(self, request):
-        self.process.stdin.write(request + "\n")
-        self.process.stdin.flush()
-
-    def ask(self, request):
-        self.send(request)
-        while (answer := self.process.stdout.readline()).startswith("moved"):
-            self.moves += 1
-        return answer.rstrip("\n")
-
-    def kill(self):
-        self.process.kill()
-        self.process.wait()
 
 
 def create(store):
@@ -45,20 +16,20 @@ def create(store):
 
 def stored_pages(store):
     assert os.path.getsize(f"{store}/fast.pages") == GROUP * 4096
-    answers = tiers("run", store, requests="".join(f"read {page}\n" for page in range(PAGES)))
+    answers = tiers("run", store, requests=reads(range(PAGES)))
     return [line.split(" ", 2)[2] for line in answers.splitlines() if line.startswith("read")]
 
 
 def kill_halfway_through_a_move():
     create("halfway")
-    session = Session("halfway")
+    run = LiveRun("halfway")
 
     # Page 0 is counted after one round. Two more pay for its move, which then copies half a group.
     for _ in range(3 * ROUND + GROUP // 2):
-        session.ask("read 0")
-    assert session.ask("write 0 copied") == "wrote 0"
-    assert session.ask("write 63 not copied") == "wrote 63"
-    session.kill()
+        run.ask("read 0")
+    assert run.ask("write 0 copied") == "wrote 0"
+    assert run.ask("write 63 not copied") == "wrote 63"
+    run.kill()
 
     with open("halfway/fast.pages", "rb") as fast:
         assert b"copied" in fast.read(4096), "the move should have begun"
@@ -73,21 +44,21 @@ def kill_at_random_points():
     expected = [""] * PAGES
     moves = 0
     for life in range(40):
-        session = Session("random")
+        run = LiveRun("random")
         busy_group = life // 3 % 4
         for use in range(rng.randrange(2000)):
             page = busy_group * GROUP + rng.randrange(GROUP)
             if rng.randrange(10) == 0:
                 expected[page] = f"life {life}, use {use}"
-                assert session.ask(f"write {page} {expected[page]}") == f"wrote {page}"
+                assert run.ask(f"write {page} {expected[page]}") == f"wrote {page}"
             else:
-                assert session.ask(f"read {page}") == f"read {page} {expected[page]}"
+                assert run.ask(f"read {page}") == f"read {page} {expected[page]}"
 
         # This write races with the kill, so it may or may not be made.
         page = rng.randrange(PAGES)
-        session.send(f"write {page} unconfirmed {life}")
-        session.kill()
-        moves += session.moves
+        run.send(f"write {page} unconfirmed {life}")
+        run.kill()
+        moves += run.moves
 
         found = stored_pages("random")
         if found[page] == f"unconfirmed {life}":
@@ -100,27 +71,17 @@ def kill_at_random_points():
 def kill_and_link_to_another_fast_file():
     for store in ["mine", "theirs"]:
         create(store)
-        session = Session(store)
-        while session.moves == 0:
-            session.ask("read 7")
-        assert session.ask(f"write 7 {store}") == "wrote 7"
-        session.kill()
-
-    def files():
-        paths = [*Path("mine").iterdir(), *Path("theirs").iterdir()]
-        return {path: (path.read_bytes(), path.stat().st_mtime_ns) for path in paths}
+        run = LiveRun(store)
+        while run.moves == 0:
+            run.ask("read 7")
+        assert run.ask(f"write 7 {store}") == "wrote 7"
+        run.kill()
 
     os.rename("mine/fast.pages", "aside")
     os.symlink(os.path.abspath("theirs/fast.pages"), "mine/fast.pages")
-    before = files()
-    refused = subprocess.run(
-        [PROGRAM, "read", "mine", "7"],
-        env={**os.environ, "FAST_FOLDER": os.path.abspath("theirs")},
-        capture_output=True,
-        text=True,
-    )
-    assert (refused.returncode, refused.stdout) == (4, "") and "fast.pages" in refused.stderr
-    assert files() == before
+    theirs = files_of("theirs")
+    expect_refusal("mine", ["fast.pages"], FAST_FOLDER=os.path.abspath("theirs"))
+    assert files_of("theirs") == theirs
 
     os.replace("aside", "mine/fast.pages")
     for store in ["mine", "theirs"]:

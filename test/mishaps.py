@@ -2,49 +2,28 @@
 """Moves, replaces and cuts a store's files under the built program, $PROGRAM."""
 import os
 import random
-import subprocess
 from pathlib import Path
 
-PROGRAM = os.environ["PROGRAM"]
-
-
-def tiers(*arguments, requests=""):
-    return subprocess.check_output([PROGRAM, *arguments], input=requests, text=True)
+from tiers import LiveRun, expect_refusal, files_of, tiers
 
 
 def start_run(store, requests):
     """Returns a run that has answered these requests, and is waiting for more."""
-    run = subprocess.Popen(
-        [PROGRAM, "run", store], stdin=subprocess.PIPE, stdout=subprocess.PIPE, text=True
-    )
+    run = LiveRun(store)
     for request in requests:
-        print(request, file=run.stdin, flush=True)
-        assert run.stdout.readline().startswith(("read", "wrote"))
+        run.ask(request)
+    assert run.moves == 0
     return run
 
 
-def files_of(store):
-    return {path.name: path.read_bytes() for path in Path(store).iterdir()}
-
-
-def kill_after(store, requests):
-    run = start_run(store, requests)
-    run.kill()
-    run.wait()
-
-
-def expect_refusal(store, wrong_files):
-    """Tries the store with these contents in its files, and then puts the right ones back."""
-    right = files_of(store)
+def try_wrong_files(store, wrong_files):
+    """The store is refused with these contents in its files. The right ones are then put back."""
+    right = {name: Path(store, name).read_bytes() for name in wrong_files}
     for name, contents in wrong_files.items():
         Path(store, name).write_bytes(contents)
-    for command in [["status", store], ["read", store, "3"], ["check", store]]:
-        refused = subprocess.run([PROGRAM, *command], capture_output=True, text=True)
-        assert (refused.returncode, refused.stdout) == (4, ""), refused
-        assert all(name in refused.stderr for name in wrong_files)
-        assert files_of(store) == right | wrong_files
-    for name in wrong_files:
-        Path(store, name).write_bytes(right[name])
+    expect_refusal(store, blamed=wrong_files)
+    for name, contents in right.items():
+        Path(store, name).write_bytes(contents)
 
 
 def give_the_name_to_another_store(request, is_link):
@@ -59,27 +38,27 @@ def give_the_name_to_another_store(request, is_link):
     run = start_run(name, [request])
     os.rename(name, f"{name}.old")
     (os.symlink if is_link else os.rename)(b, name)
-    run.communicate()
+    run.finish()
 
     assert files_of(name) == before, "the other store's files were changed"
-    assert run.returncode == 0 and tiers("read", name, "20") == "precious"
+    assert tiers("read", name, "20") == "precious"
     assert tiers("read", f"{name}.old", "1") == ("hello" if "hello" in request else "")
 
 
 def put_in_random_bytes_after_a_kill(name):
     store = f"random-{name}"
     tiers("create", store)
-    kill_after(store, ["write 20 kept"])
+    start_run(store, ["write 20 kept"]).kill()
     size = Path(store, name).stat().st_size
-    expect_refusal(store, {name: random.Random(1).randbytes(size)})
+    try_wrong_files(store, {name: random.Random(1).randbytes(size)})
     assert tiers("read", store, "20") == "kept"
 
 
 def cut_the_journal_in_half_after_a_kill():
     tiers("create", "cut")
-    kill_after("cut", [f"write 20 v{version}" for version in range(1, 11)])
+    start_run("cut", [f"write 20 v{version}" for version in range(1, 11)]).kill()
     journal = Path("cut/journal").read_bytes()
-    expect_refusal("cut", {"journal": journal[: len(journal) // 2]})
+    try_wrong_files("cut", {"journal": journal[: len(journal) // 2]})
     assert tiers("read", "cut", "20") == "v10"
 
 
@@ -90,8 +69,8 @@ def mix_up_the_page_files():
     assert moved in tiers("run", "mixed", requests=requests).splitlines()
 
     fast, slow = (Path("mixed", name).read_bytes() for name in ["fast.pages", "slow.pages"])
-    expect_refusal("mixed", {"fast.pages": slow})
-    expect_refusal("mixed", {"fast.pages": slow, "slow.pages": fast})
+    try_wrong_files("mixed", {"fast.pages": slow})
+    try_wrong_files("mixed", {"fast.pages": slow, "slow.pages": fast})
     assert tiers("run", "mixed", requests="read 3\nread 12\n") == "read 3 new\nread 12 knee MRI\n"
 
 
