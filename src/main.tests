@@ -32,6 +32,14 @@ test "each mistake has its message and its exit code" with scenarios {
   })
 }
 
+test "a wrong command line names the option that's at fault" with scenarios {
+  with_machine(() => {
+    refused = run_command("create u --fast-pages 4 --group-pages 8")
+    expect refused.exit_code == 2 and refused.stdout == ""
+    expect refused.stderr.contains("--fast-pages is less than --group-pages")
+  })
+}
+
 test "whatever fails during a write, the page is the old one or the new one" with scenarios {
   with_store(
     () => check_all_or_nothing(

@@ -1,6 +1,6 @@
 // Tests the moves that the commands make, and what `run` and `status` say of them.
 import server/scenarios { CommandResult, power_loss, read_file_bytes, run_command }
-import ./machine { warm_up, with_machine, with_store }
+import ./machine { failure, warm_up, with_machine, with_store }
 
 // The first write is to a page that has been copied, the second comes just before the journal
 // records the move, and the third just after.
@@ -87,6 +87,47 @@ test "a swap waits for its trial, which goes on from one command to the next" wi
     round = "read 5\n".repeat(64)
     expect not run_command("run store", input: round).stdout.contains("moved")
     expect run_command("run store", input: round).stdout.contains("moved pages 4-5")
+  })
+}
+
+test "a swap whose trial spans commands keeps the writes that arrive during it" with scenarios {
+  with_machine(() => {
+    expect run_command("create t --pages 10 --fast-pages 2 --group-pages 2") == CommandResult {}
+    first =
+      "write 2 chest x-ray\nwrite 8 knee MRI\n" + "read 2\n".repeat(128) + "read 8\n".repeat(192)
+    expect run_command("run t", input: first) == CommandResult {
+      stdout: "wrote 2\nwrote 8\n"
+        + "read 2 chest x-ray\n".repeat(128)
+        + "moved pages 2-3 (count 56) into a free slot, to save 264.6 ms at a cost of 15.2 ms\n"
+        + "read 8 knee MRI\n".repeat(192),
+    }
+
+    expect run_command("status t").stdout.lines() == [
+      "10 pages in groups of 2",
+      "a fast page costs 100 us to use, and a slow one 5000 us",
+      "the fast file holds 2 of at most 2 pages",
+      "  slot 0: pages 2-3 (count 38)",
+      "worth moving if it lasts: pages 8-9 (count 148) in place of pages 2-3 (count 38), "
+        + "to save 480.0 ms at a cost of 30.4 ms",
+    ]
+
+    second = "read 8\n".repeat(62)
+      + "write 2 hip CT\nwrite 3 hand x-ray\nread 8\nwrite 8 skull CT\nwrite 9 foot MRI\n"
+    expect run_command("run t", input: second) == CommandResult {
+      stdout: "read 8 knee MRI\n".repeat(62)
+        + "wrote 2\nwrote 3\nread 8 knee MRI\nwrote 8\nwrote 9\n"
+        + "moved pages 8-9 (count 184) in place of pages 2-3 (count 33), "
+        + "to save 684.6 ms at a cost of 30.4 ms; 4 writes arrived meanwhile\n",
+    }
+
+    expect run_command("run t", input: "read 2\nread 3\nread 8\nread 9\nread 10\nwrite 2 never\n")
+      == CommandResult {
+        ..failure(1, "there's no page 10"),
+        stdout: "read 2 hip CT\nread 3 hand x-ray\nread 8 skull CT\nread 9 foot MRI\n",
+      }
+
+    expect run_command("replay t steady") == failure(1, "that folder already has a store's files")
+    expect run_command("read t 2") == CommandResult { stdout: "hip CT" }
   })
 }
 

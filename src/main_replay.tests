@@ -1,5 +1,5 @@
 // Tests the `replay` command.
-import server/scenarios { check_concurrent, run_command }
+import server/scenarios { CommandResult, check_concurrent, run_command }
 import ./machine { failure, with_machine, with_store }
 import ./workload { Workload }
 
@@ -43,6 +43,25 @@ test "a replay adds up its costs" with scenarios {
         + "against 12,800.0 ms with no fast file",
       "every page read back as it was last written",
     ]
+  })
+}
+
+test "a replay explains its move by the costs that it was given" with scenarios {
+  with_machine(() => {
+    options = "--pages 1 --group-pages 1 --fast-cost 200 --slow-cost 8000 --writes 0"
+    expect run_command("replay v steady {options}") == CommandResult {
+      stdout: "steady use:\n"
+        + "  use 129: moved page 0 (count 56) into a free slot, "
+        + "to save 429.0 ms at a cost of 16.2 ms\n"
+        + "  1,280 uses (89% fast) cost 1,262.2 ms and 1 move 16.2 ms, "
+        + "against 10,240.0 ms with no fast file\n"
+        + "steady use again:\n"
+        + "  1,280 uses (100% fast) cost 256.0 ms and 0 moves 0.0 ms, "
+        + "against 10,240.0 ms with no fast file\n"
+        + "in all: 2,560 uses (94% fast) cost 1,518.2 ms and 1 move 16.2 ms, "
+        + "against 20,480.0 ms with no fast file\n"
+        + "every page read back as it was last written\n",
+    }
   })
 }
 
