@@ -2,7 +2,7 @@
 import ./homes { Homes, Move, Place, Shift }
 import ./layout { Layout }
 import ./page_files { PageFiles }
-import ./refit { all_shift_inward, source_slot }
+import ./resize_plan { all_shift_inward, source_slot }
 
 // Copies each evicted group to the slow file, where it isn't yet at home.
 pub fn evict(edit files: PageFiles, homes: Homes, evictions: [Move]) {

@@ -1,7 +1,7 @@
 // What a power cut may have garbled, in a store that wasn't closed. A kill leaves the same journal,
 // so it has to be taken for one.
 import ./homes { Homes, Place }
-import ./page_files { Resize }
+import ./page_files { ResizeStage }
 
 // What the journal shows may have been written since the page files were last synced.
 pub data Unsynced { pages: Set<Int>, has_stamps: Bool }
@@ -9,12 +9,12 @@ pub data Unsynced { pages: Set<Int>, has_stamps: Bool }
 pub type Crash {
   pub readonly homes: Homes,
   unsynced: Unsynced,
-  resize: Resize?,
+  resize: ResizeStage?,
   copied_slots: Set<Int>,  // those that a group may have been on its way to
   may_be_demoting: Bool,
 }
 
-pub fn Crash.new(homes: Homes, unsynced: Unsynced, resize: Resize?) -> Crash {
+pub fn Crash.new(homes: Homes, unsynced: Unsynced, resize: ResizeStage?) -> Crash {
   // A move that's under way isn't in the journal. But a group only ever comes in to the lowest free
   // slot, and only goes out when there's none, to make room for a slow one.
   free_slot = homes.lowest_free_slot()

@@ -8,7 +8,7 @@ import ./homes { Tier }
 import ./layout { Layout, PageCount }
 import ./planner { Planner }
 import ./policy { Proposal }
-import ./refit
+import ./resize_plan { ResizePlan }
 import ./store { Refusal, Store, counts_name }
 import ./turn { Turn }
 
@@ -220,15 +220,13 @@ pub fn Engine.fill<E>(edit self, explain: fn(Outcome) fails E) {
 
 pub data SentBack { group: Int, count: Size }
 
-pub data Resized { before: Layout, after: Layout, sent_back: List<SentBack> = [] }
+pub data ResizeSummary { before: Layout, after: Layout, sent_back: List<SentBack> = [] }
 
 // A size that's none stays as it is. The resize is durable once this returns.
-pub fn resize(take opened: Engine, pages: PageCount?, fast_limit: PageCount?) -> Resized {
+pub fn resize(take opened: Engine, pages: PageCount?, fast_limit: PageCount?) -> ResizeSummary {
   // Nothing is changed until the pages that would be dropped are found to be empty.
   claim before Turn.save_with { Store.check_dropped_pages returned _ }
-  claim before store.apply_refit(_, plan) {
-    Store.check_dropped_pages(_, plan.homes.layout) returned _
-  }
+  claim before store.resize(_, plan) { Store.check_dropped_pages(_, plan.homes.layout) returned _ }
 
   before = opened.layout()
   if fast_limit is some(limit) and limit < before.group_pages {
@@ -241,16 +239,16 @@ pub fn resize(take opened: Engine, pages: PageCount?, fast_limit: PageCount?) ->
     fast_limit: fast_limit else before.fast_limit,
   }
 
-  if after == before { return Resized { before, after } }
+  if after == before { return ResizeSummary { before, after } }
 
   opened.store.check_dropped_pages(after)
   counts = opened.planner.demand
-  plan = refit.plan(counts, opened.store.homes, after)
+  plan = ResizePlan(counts, opened.store.homes, after)
   sent_back =
     plan.evictions.map(move => SentBack { group: move.group, count: counts.count(move.group) })
 
   // These counts load under either layout, so they follow the journal whichever way a crash goes.
   opened.save_counts(counts.before_resize(after))
-  store.apply_refit(take opened.store, plan)
-  Resized { before, after, sent_back }
+  store.resize(take opened.store, plan)
+  ResizeSummary { before, after, sent_back }
 }

@@ -13,7 +13,7 @@ import ./costs { Costs }
 import ./crash { Unsynced }
 import ./homes { Move }
 import ./layout { Layout }
-import ./page_files { Damaged, Resize }
+import ./page_files { Damaged, ResizeStage }
 import ./stamps { Stamps }
 import ./turn { Turn }
 
@@ -23,7 +23,7 @@ pub data Snapshot {
   costs: Costs,
   promotions: List<Move>,
   stamps: Stamps = Stamps {},
-  resize: Resize? = none,
+  resize: ResizeStage? = none,
 }
 
 pub type Entry = wrote(page: Int, contents: List<u8>) | moved(Move)

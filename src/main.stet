@@ -8,9 +8,9 @@ import ./journal { Journal }
 import ./layout { Layout, PageCount }
 import ./page_files { Damaged, PageFiles }
 import ./planner { Planner }
-import ./refit
 import ./replay
 import ./report
+import ./resize_plan { ResizePlan }
 import ./session { BadRequest }
 import ./store { Refusal, Store }
 import ./turn { Turn }
@@ -42,10 +42,10 @@ claim never uses store.start_journal except [
 
 claim never uses store.renew_stamp except [store.catch_up, Store.begin_change]
 claim never uses store.catch_up except [store.open_locked, store.resize_files]
-claim never uses store.apply_refit except [engine.resize]
+claim never uses store.resize except [engine.resize]
 claim never uses PageFiles.grow except [store.resize_files]
 claim never uses PageFiles.trim except [store.open_locked, store.finish_resize]
-claim never uses Homes.apply except [store.rebuild_map, Store.commit_move, refit.plan]
+claim never uses Homes.apply except [store.rebuild_map, Store.commit_move, ResizePlan.new]
 
 // A path may come to mean another store, so files are reached only through the command's turn.
 claim never uses files except [

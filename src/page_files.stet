@@ -4,7 +4,7 @@ import ./blocks
 import ./crash { Crash }
 import ./homes { Homes, Place, Shift, Tier }
 import ./layout { Layout }
-import ./stamps { Stamp, Stamps, no_stamp }
+import ./stamps { Stamps, no_stamp }
 import ./turn { Turn }
 
 // This leaves room in a block for the seal, and for a stamp or, in the journal, the page's number.
@@ -16,7 +16,7 @@ pub data Damaged { what: Text }
 pub type Held = original(Place) | written(page: Int, contents: List<u8>)
 
 // How far a resize has got. Until it's over, each file may be as long as either layout makes it.
-pub type Resize =
+pub type ResizeStage =
   // Nothing past the files' proper ends is needed. That's so before the commit, and at the last.
   | spare(other: Layout)
   // The new sizes are official, but pages may still have to be put in their new homes.
@@ -24,7 +24,7 @@ pub type Resize =
 
 pub unique type PageFiles {
   pub readonly layout: Layout,
-  pub readonly resize: Resize?,
+  pub readonly resize: ResizeStage?,
   fast: io.File,
   slow: io.File,
   pub readonly stamps: Stamps,
@@ -75,7 +75,7 @@ pub fn open(
   turn: Turn,
   layout: Layout,
   expected: Stamps,
-  resize: Resize? = none,
+  resize: ResizeStage? = none,
   crash: Crash? = none,
 ) -> PageFiles {
   files = PageFiles {
@@ -115,7 +115,7 @@ fn PageFiles.belongs(self, tier: Tier, expected: Stamps, crash: Crash?) -> Bool 
 
   // A bad sector doesn't keep the store from opening, if another block has a stamp to go by.
   var stamped = List<List<u8>>(), failure: io.Error? = none
-  for place in stamped_places_in(tier, whole, length / blocks.size) {
+  for place in stamped_places_in_file(tier, whole, length / blocks.size) {
     stamped.push(@read_block(place)) catch io.Error(e) { failure = e }
   }
 
@@ -155,18 +155,20 @@ fn PageFiles.is_sound(self, place: Place, page: Int?) -> Bool {
   blocks.unseal(@stamps.label_of(number), block) is not none
 }
 
-pub fn PageFiles.stamped_places(self) -> List<Place> {
-  Tier.all.flat_map(tier => stamped_places_in(tier, @size(tier), @capacity(tier)))
+pub fn PageFiles.places_to_restamp(self) -> List<Place> {
+  Tier.all.flat_map(tier => stamped_places_in_file(tier, @size(tier), @capacity(tier)))
 }
 
 // Where the stamps are when a store with this layout isn't being resized.
-pub fn stamped_places_of(layout: Layout) -> List<Place> {
-  Tier.all.flat_map(tier => stamped_places_in(tier, size_in(layout, tier), size_in(layout, tier)))
+pub fn stamped_places_at_rest(layout: Layout) -> List<Place> {
+  Tier.all.flat_map(
+    tier => stamped_places_in_file(tier, size_in(layout, tier), size_in(layout, tier))
+  )
 }
 
 // A second block counts even if it's spare, or a longer file could pass for a damaged one-block
 // one.
-fn stamped_places_in(tier: Tier, size: Int, size_with_spare: Int) -> List<Place> {
+fn stamped_places_in_file(tier: Tier, size: Int, size_with_spare: Int) -> List<Place> {
   stamps.stamped_indexes(max(size, min(size_with_spare, 2))).map(index => Place { tier, index })
 }
 
@@ -242,7 +244,7 @@ pub fn PageFiles.restamp(edit self, renewed: Stamps) {
     }
   }
 
-  loaded = @stamped_places().map(place => (place, @load(place)))
+  loaded = @places_to_restamp().map(place => (place, @load(place)))
   @stamps = renewed
   for (place, block) in loaded { @put(place, block) }
   @sync(:fast)

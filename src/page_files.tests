@@ -86,7 +86,7 @@ test "in a resize, a file may have any length between its two, but at the commit
   expect is_accepted(large, :committed(small, [])) == (length == 6 * 4096)
 }
 
-fn is_accepted(layout: Layout, resize: Resize) -> Bool {
+fn is_accepted(layout: Layout, resize: ResizeStage) -> Bool {
   _ = open(Turn.wait_for("store"), layout, expected, resize) catch Damaged(_) { return false }
   true
 }

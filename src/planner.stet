@@ -123,7 +123,7 @@ pub fn Planner.review(edit self, homes: Homes) {
 
   // The plan has just the confirmed moves, and the groups on trial are just those worth a swap.
   spec last = old @demand
-  spec paying = policy.plan(last, homes, old @costs)
+  spec paying = policy.paying_moves(last, homes, old @costs)
   claim @plan.items() == policy.confirmed_moves(last, homes, old @costs)
   claim every group: Int {
     @demand.is_on_trial(group)
@@ -134,7 +134,7 @@ pub fn Planner.review(edit self, homes: Homes) {
 
   for move in policy.confirmed_moves(@demand, homes, @costs) { @plan.push_back(move) }
 
-  swaps = policy.plan(@demand, homes, @costs).filter(move => move.evicts is not none)
+  swaps = policy.paying_moves(@demand, homes, @costs).filter(move => move.evicts is not none)
   @demand.set_on_trial(Set.of(swaps.map(swap => swap.group)))
   @is_review_due = false
 

@@ -82,7 +82,7 @@ pub spec fn takes_the_idlest(demand: Demand, homes: Homes, moves: [Proposal]) ->
 }
 
 // The moves that are worth making if their demand lasts, in order.
-pub fn plan(demand: Demand, homes: Homes, costs: Costs) -> List<Proposal> {
+pub fn paying_moves(demand: Demand, homes: Homes, costs: Costs) -> List<Proposal> {
   claim every move in result { is_justified(demand, costs, move.group, move.evicts) }
   claim every move in result {
     is_worthwhile(demand, costs, demand.count(move.group), move.evicts)
@@ -90,7 +90,7 @@ pub fn plan(demand: Demand, homes: Homes, costs: Costs) -> List<Proposal> {
       and is_opening(homes, move.slot, move.evicts)
   }
 
-  // The plan is empty only if no slow group is worth a free slot, or the idlest group's.
+  // There are none only if no slow group is worth a free slot, or the idlest group's.
   claim every group: Int {
     every opening: Opening {
       if not homes.slot_of.has(group)
@@ -121,10 +121,10 @@ pub fn fills(demand: Demand, homes: Homes, costs: Costs) -> List<Proposal> {
   claim if is_wanted and (any slot: Int { homes.is_free(slot) }) { not result.is_empty() } by {
     prove openings(demand, homes)[0].evicts is none
     prove proposals(demand, homes, costs)[0].evicts is none
-    prove plan(demand, homes, costs).has(proposals(demand, homes, costs)[0])
+    prove paying_moves(demand, homes, costs).has(proposals(demand, homes, costs)[0])
   }
 
-  plan(demand, homes, costs).filter(move => move.evicts is none)
+  paying_moves(demand, homes, costs).filter(move => move.evicts is none)
 }
 
 // Pairs the busiest slow groups with the free slots, and then with the idlest fast groups.
@@ -274,8 +274,8 @@ spec fn has_earned(demand: Demand, costs: Costs, group: Int, evicts: Int?) -> Bo
     and has_passed(demand, costs, group, evicts)
 }
 
-// The moves to make now. A group that hasn't passed its trial holds no place in the line, or it
-// would push the next newcomer onto a busier group.
+// The moves to make now, which become the planner's plan. A group that hasn't passed its trial
+// holds no place in the line, or it would push the next newcomer onto a busier group.
 pub fn confirmed_moves(demand: Demand, homes: Homes, costs: Costs) -> List<Proposal> {
   claim takes_the_idlest(demand, homes, result)
   claim every move in result { is_justified(demand, costs, move.group, move.evicts) }

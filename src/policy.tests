@@ -20,12 +20,13 @@ fn homes_with(fast_groups: [Int]) -> Homes {
   map
 }
 
-// The group that each planned move brings in, and the one that it evicts.
-fn planned(uses: [Int], fast_groups: [Int]) -> List<(Int, Int?)> {
-  plan(demand_of(uses), homes_with(fast_groups), prices).map(move => (move.group, move.evicts))
+// The group that each paying move brings in, and the one that it evicts.
+fn paying(uses: [Int], fast_groups: [Int]) -> List<(Int, Int?)> {
+  paying_moves(demand_of(uses), homes_with(fast_groups), prices)
+    .map(move => (move.group, move.evicts))
 }
 
-test planned {
+test paying {
   [], []                 => []
   [7], []                => []  // It would save (7 - 2) * 20 = 100.
   [8], []                => [(0, none)]
@@ -39,7 +40,7 @@ test planned {
 }
 
 test "a proposal gives its figures, and a swap demotes before it promotes" {
-  swap = plan(demand_of([9, 4, 19]), homes_with([0, 1]), prices)[0]
+  swap = paying_moves(demand_of([9, 4, 19]), homes_with([0, 1]), prices)[0]
   expect (swap.count, swap.evicted_count, swap.savings, swap.cost) == (1900, 400, 240, 220)
   expect swap.moves()
     == [Move { group: 1, slot: 1, to: :slow }, Move { group: 2, slot: 1, to: :fast }]
@@ -47,17 +48,18 @@ test "a proposal gives its figures, and a swap demotes before it promotes" {
 
 test "nothing moves if the files cost the same, even if that's nothing" {
   price = each(0, 30)
-  expect plan(demand_of([60]), homes_with([]), Costs { fast: price, slow: price }).is_empty()
+  expect paying_moves(demand_of([60]), homes_with([]), Costs { fast: price, slow: price })
+    .is_empty()
 }
 
 type Uses = Int where 0 <= it <= 200
 type FiveGroups = [Uses; 5]
 
-test "a plan can be carried out, and leaves nothing more that's worth doing" (uses: FiveGroups) {
+test "the paying moves can be made, and leave nothing more that's worth doing" (uses: FiveGroups) {
   tier = each(homes.Tier.all)
   counted = demand_of(uses.map(times => times), tier)
   var map = homes_with([3, 1][..each(0..=2)])
-  for proposal in plan(counted, map, prices) {
+  for proposal in paying_moves(counted, map, prices) {
     for move in proposal.moves() {
       expect map.allows(move)
       map.apply(move)
@@ -68,14 +70,14 @@ test "a plan can be carried out, and leaves nothing more that's worth doing" (us
   expect confirmed_moves(counted, map, prices).is_empty()
   if [0, 1, 2, 3, 4].all(group => counted.lasting_count(group) == counted.count(group))
       or tier is :slow {
-    expect plan(counted, map, prices).is_empty()
+    expect paying_moves(counted, map, prices).is_empty()
   }
 }
 
 test "a group that had one burst is evicted before one in lasting use, and doesn't come back" {
   counted = demand_of([0, 65, 166, 64, 0])
-  expect plan(counted, homes_with([3, 1]), prices).map(move => move.evicts) == [some(3)]
-  expect plan(counted, homes_with([2, 1]), prices).map(move => move.group) == [3]
+  expect paying_moves(counted, homes_with([3, 1]), prices).map(move => move.evicts) == [some(3)]
+  expect paying_moves(counted, homes_with([2, 1]), prices).map(move => move.group) == [3]
   expect confirmed_moves(counted, homes_with([2, 1]), prices).is_empty()
 }
 

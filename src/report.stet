@@ -1,7 +1,7 @@
 // The wording of what the commands print.
 import ./costs { Costs }
 import ./demand { Demand, one_use }
-import ./engine { Engine, Outcome, Resized, Tally }
+import ./engine { Engine, Outcome, ResizeSummary, Tally }
 import ./homes { Homes }
 import ./layout { Layout }
 import ./policy { Proposal }
@@ -37,8 +37,8 @@ pub fn outcome(layout: Layout, done: Outcome) -> Text {
   "{moved}; {done.writes_meanwhile.with_noun("write", "writes")} arrived meanwhile"
 }
 
-pub fn resized(done: Resized) -> Text {
-  Resized { before, after, sent_back } = done
+pub fn resized(done: ResizeSummary) -> Text {
+  ResizeSummary { before, after, sent_back } = done
   var text = ""
   for sent in sent_back {
     text.add("moved {group(after, sent.group, sent.count)} out to the slow file\n")

@@ -22,8 +22,8 @@ pub fn Store.check_dropped_pages(self, layout: Layout) {
 
 // The resize is durable once this returns, and the store is closed. If it fails, the store has both
 // old sizes or both new ones. The caller has to have checked the dropped pages.
-pub fn apply_refit(take opened: Store, refit: Refit) {
-  proved require refit.leads_from(opened.homes)
+pub fn resize(take opened: Store, plan: ResizePlan) {
+  proved require plan.leads_from(opened.homes)
 
   // Files of other lengths will be taken, so first these get a stamp that no others have.
   opened.checkpoint()
@@ -31,21 +31,21 @@ pub fn apply_refit(take opened: Store, refit: Refit) {
 
   Store { turn, costs, homes, files: stamped, .. } = take opened
   var files = stamped
-  resize_files(turn, homes, costs, edit files, refit) catch e {
+  resize_files(turn, homes, costs, edit files, plan) catch e {
     // Recovery gives the space back at once. If it fails too, the next command's will.
     _recovered = open_locked(turn) catch _ { fail e }
     fail e
   }
 }
 
-fn resize_files(turn: Turn, homes: Homes, costs: Costs, edit files: PageFiles, refit: Refit) {
+fn resize_files(turn: Turn, homes: Homes, costs: Costs, edit files: PageFiles, plan: ResizePlan) {
   require files.layout == homes.layout
-  proved require refit.leads_from(homes)
+  proved require plan.leads_from(homes)
 
   // A kept page's new home has the block from its old one, or the contents that were read there.
   claim if succeeds {
-    every page in 0..min(homes.layout.pages, refit.homes.layout.pages) {
-      spec held = files.held_at(refit.homes.home_of(page))
+    every page in 0..min(homes.layout.pages, plan.homes.layout.pages) {
+      spec held = files.held_at(plan.homes.home_of(page))
       held == (old files).held_at(homes.home_of(page))
         or (held is :written(to, contents) and to == page and was_read(homes, page, contents))
     }
@@ -60,8 +60,8 @@ fn resize_files(turn: Turn, homes: Homes, costs: Costs, edit files: PageFiles, r
 
   claim before catch_up { are_writes_synced() }
 
-  layout = refit.homes.layout
-  carried = pages_near_stamps(homes, files, refit.homes)
+  layout = plan.homes.layout
+  carried = pages_near_stamps(homes, files, plan.homes)
 
   // Only the lowest free slot may hold garbage, and this one may not stay the lowest.
   files.clear_lowest_free_slot(homes)
@@ -69,25 +69,25 @@ fn resize_files(turn: Turn, homes: Homes, costs: Costs, edit files: PageFiles, r
   files.allow_spare(layout)
   _ = start_journal(turn, homes, costs, files.stamps, [], files.resize)
   files.grow(layout)
-  copies.evict(edit files, homes, refit.evictions)
+  copies.evict(edit files, homes, plan.evictions)
   files.sync(:fast)
   files.sync(:slow)
-  check_finishable(files, refit)
-  files.adopt(layout, refit.shifts)
+  check_finishable(files, plan)
+  files.adopt(layout, plan.shifts)
   spec prepared = files
-  _ = catch_up(turn, refit.homes, costs, edit files, carried)
-  prove is_finished(files, prepared, refit.homes, carried, homes.layout, refit.shifts)
+  _ = catch_up(turn, plan.homes, costs, edit files, carried)
+  prove is_finished(files, prepared, plan.homes, carried, homes.layout, plan.shifts)
   prove every page in 0..min(homes.layout.pages, layout.pages) {
-    files.held_at(refit.homes.home_of(page))
+    files.held_at(plan.homes.home_of(page))
       == (last_write(carried, page) else (old files).held_at(homes.home_of(page)))
   } by {
-    spec target = refit.homes.home_of(page)
+    spec target = plan.homes.home_of(page)
     spec source = if target.tier is :slow { target } else { homes.home_of(page) }
-    prove copies.feeds(source, target, layout, refit.shifts)
+    prove copies.feeds(source, target, layout, plan.shifts)
     prove prepared.held_at(source) == (old files).held_at(homes.home_of(page))
   }
 
-  _ = start_journal(turn, refit.homes, costs, files.stamps.at_rest(), [])
+  _ = start_journal(turn, plan.homes, costs, files.stamps.at_rest(), [])
 }
 
 spec fn was_read(homes: Homes, page: Int, contents: [u8]) -> Bool {
@@ -106,10 +106,10 @@ spec fn are_writes_synced() -> Bool {
 }
 
 // Reads the blocks that are needed after the commit, when a bad sector would keep the store shut.
-fn check_finishable(files: PageFiles, refit: Refit) {
-  layout = refit.homes.layout
-  for place in page_files.stamped_places_of(layout) { files.check_readable(place) }
-  for shift in refit.shifts {
+fn check_finishable(files: PageFiles, plan: ResizePlan) {
+  layout = plan.homes.layout
+  for place in page_files.stamped_places_at_rest(layout) { files.check_readable(place) }
+  for shift in plan.shifts {
     for offset in 0..layout.group_pages { files.check_readable(shift.from(layout, offset)) }
   }
 }
@@ -125,8 +125,8 @@ fn pages_near_stamps(before: Homes, files: PageFiles, after: Homes) -> List<Entr
   }
 
   var pages = Set<Int>()
-  for place in page_files.stamped_places_of(before.layout)
-      + page_files.stamped_places_of(after.layout) {
+  for place in page_files.stamped_places_at_rest(before.layout)
+      + page_files.stamped_places_at_rest(after.layout) {
     if before.page_at(place) is some(page) and after.layout.has_page(page) { pages.add(page) }
     if after.page_at(place) is some(page) { pages.add(page) }
   }

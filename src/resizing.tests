@@ -12,7 +12,7 @@ import ./homes { Homes, Move, Place, Tier }
 import ./layout { Layout }
 import ./old_store
 import ./page_files { Damaged }
-import ./refit
+import ./resize_plan { ResizePlan }
 import ./store { Refusal, Store }
 
 with Fs, Disk, FileInfo, FileControl = FakeDisk.new()
@@ -34,8 +34,8 @@ fn toggle(edit opened: Store, group: Int, slot: Int) {
 // With no counts, the groups with the lowest pages are sent back.
 fn resize(take opened: Store, layout: Layout) {
   opened.check_dropped_pages(layout)
-  plan = refit.plan(Demand(layout), opened.homes, layout)
-  store.apply_refit(opened, plan)
+  plan = ResizePlan(Demand(layout), opened.homes, layout)
+  store.resize(opened, plan)
 }
 
 // Opens store a, checks its pages and the sizes of its files, and returns its map.
@@ -168,7 +168,7 @@ fn each_power_cut() -> Fault {
 fn Case.expect_all_or_nothing(self, fault: Fault, in_recoveries: [Fault]) {
   @make("a")
   before = @expect_pages()
-  after = refit.plan(Demand(@before), before, @after).homes
+  after = ResizePlan(Demand(@before), before, @after).homes
 
   interrupt(fault, max_changes, () => @run())
   for later in in_recoveries {

@@ -9,8 +9,8 @@ import ./crash { Crash }
 import ./homes { Homes, Move, Place, Shift, Tier, no_two_pages_share_a_home }
 import ./journal { Entry, Journal, Snapshot }
 import ./layout { Layout }
-import ./page_files { Damaged, Held, PageFiles, Resize }
-import ./refit { Refit, all_shift_inward }
+import ./page_files { Damaged, Held, PageFiles, ResizeStage }
+import ./resize_plan { ResizePlan, all_shift_inward }
 import ./stamps { Stamp, Stamps }
 import ./turn { Turn }
 
@@ -262,7 +262,7 @@ fn stamped_pages(homes: Homes, files: PageFiles) -> List<Entry> {
   if files.resize is some(:committed(_, _)) { return [] }
 
   var writes = List<Entry>()
-  for place in files.stamped_places() {
+  for place in files.places_to_restamp() {
     page = homes.page_at(place) else continue
     contents = files.read(page, place) catch Damaged(_) { continue }
     writes.push(:wrote(page, contents))
@@ -277,7 +277,7 @@ fn start_journal(
   costs: Costs,
   expected: Stamps,
   writes: [Entry],
-  resize: Resize? = none,
+  resize: ResizeStage? = none,
 ) -> Journal {
   // The new journal begins with the same sizes and costs, and the whole map.
   claim before journal.start(_, _, snapshot, carried) {

@@ -4,7 +4,7 @@ import ./homes { Homes, Move, Shift }
 import ./layout { Layout }
 import ./policy
 
-pub data Refit {
+pub data ResizePlan {
   homes: Homes,           // the new map
   evictions: List<Move>,  // from the old map, idlest first
   shifts: List<Shift>,
@@ -36,7 +36,7 @@ spec fn keeps_slots(before: Homes, after: Homes) -> Bool {
 
 // The evictions and the shifts take every group that's kept from its old home to its new one. So
 // no group is brought in.
-pub spec fn Refit.leads_from(self, before: Homes) -> Bool {
+pub spec fn ResizePlan.leads_from(self, before: Homes) -> Bool {
   @homes.layout.group_pages == before.layout.group_pages
     and all_shift_inward(@shifts, @homes.layout)
     and (every move in @evictions { move.to is :slow and before.allows(move) })
@@ -53,7 +53,7 @@ spec fn leaves_first(demand: Demand, group: Int, other: Int) -> Bool {
     <= (demand.lasting_count(other), demand.count(other), other)
 }
 
-pub fn plan(demand: Demand, before: Homes, layout: Layout) -> Refit {
+pub fn ResizePlan.new(demand: Demand, before: Homes, layout: Layout) -> ResizePlan {
   require layout.group_pages == before.layout.group_pages
   claim result.homes.layout == layout and result.leads_from(before)
   claim keeps_slots(before, result.homes)
@@ -72,7 +72,7 @@ pub fn plan(demand: Demand, before: Homes, layout: Layout) -> Refit {
   excess = max(kept.size - layout.slots(), 0)
   evictions = kept[..excess].map(group => Move { group, slot: before.slot_of[group], to: :slow })
   (homes, shifts) = assign_slots(before, layout, kept[excess..])
-  Refit { homes, evictions, shifts }
+  ResizePlan { homes, evictions, shifts }
 }
 
 fn assign_slots(before: Homes, layout: Layout, staying: [Int]) -> (Homes, List<Shift>) {

@@ -10,7 +10,7 @@ fn with_slots(occupants: [Int?]) -> Homes {
   homes
 }
 
-fn Refit.slots(self) -> List<Int?> {
+fn ResizePlan.slots(self) -> List<Int?> {
   var occupants = List<Int?>.filled(@homes.layout.slots(), none)
   for group, slot in @homes.slot_of { occupants[slot] = group }
   occupants
@@ -18,19 +18,19 @@ fn Refit.slots(self) -> List<Int?> {
 
 test "a group keeps its slot, or takes the lowest free one in the order of the old slots" {
   before = with_slots([none, 4, none, 9, 2])
-  refit = plan(Demand(roomy), before, Layout { ..roomy, fast_limit: 7 })
-  expect refit.slots() == [9, 4, 2] and refit.evictions.is_empty()
-  expect refit.shifts == [Shift { from_slot: 3, to_slot: 0 }, Shift { from_slot: 4, to_slot: 2 }]
+  plan = ResizePlan(Demand(roomy), before, Layout { ..roomy, fast_limit: 7 })
+  expect plan.slots() == [9, 4, 2] and plan.evictions.is_empty()
+  expect plan.shifts == [Shift { from_slot: 3, to_slot: 0 }, Shift { from_slot: 4, to_slot: 2 }]
 }
 
 test "a larger fast file gains only free slots" {
-  refit = plan(Demand(roomy), with_slots([none, 4]), Layout { ..roomy, fast_limit: 12 })
-  expect refit.slots() == [none, 4, none, none, none, none] and refit.shifts.is_empty()
+  plan = ResizePlan(Demand(roomy), with_slots([none, 4]), Layout { ..roomy, fast_limit: 12 })
+  expect plan.slots() == [none, 4, none, none, none, none] and plan.shifts.is_empty()
 }
 
 test "a group that's wholly dropped makes room, and one that's partly dropped stays" {
-  refit = plan(Demand(roomy), with_slots([3, 0, 8, 9, 2]), Layout { ..roomy, pages: 5 })
-  expect refit.slots() == [2, 0, none] and refit.evictions.is_empty()
+  plan = ResizePlan(Demand(roomy), with_slots([3, 0, 8, 9, 2]), Layout { ..roomy, pages: 5 })
+  expect plan.slots() == [2, 0, none] and plan.evictions.is_empty()
 }
 
 test "groups go back by their lasting counts, then their counts, then their pages" {
@@ -41,6 +41,6 @@ test "groups go back by their lasting counts, then their counts, then their page
   for page in [4, 0] { _ = demand.record(page, :fast) }
   expect demand.count(1) > demand.count(0)
 
-  refit = plan(demand, with_slots([1, 4, 2, 0, 3]), Layout { ..roomy, fast_limit: 2 })
-  expect refit.evictions.map(move => move.group) == [3, 4, 2, 1] and refit.slots() == [0]
+  plan = ResizePlan(demand, with_slots([1, 4, 2, 0, 3]), Layout { ..roomy, fast_limit: 2 })
+  expect plan.evictions.map(move => move.group) == [3, 4, 2, 1] and plan.slots() == [0]
 }
