@@ -4,12 +4,10 @@
 // Time is counted in uses, and not in seconds, so an idle store forgets nothing. A use that isn't
 // counted doesn't make the counts fade either, however many such uses there are.
 import bytes { Bytes }
+import ./fading { fade, next_count, one_use }
 import ./homes { Tier }
 import ./layout { Layout }
-import ./page_trial { PageTrial }
-
-// Counts are kept in hundredths of a use, so that small ones fade smoothly.
-pub const one_use = 100
+import ./trial { PageTrial, Trial, fade_trials, share_in }
 
 // A page that goes unused for this many rounds' worth of uses is new again.
 const rounds_remembered = 4
@@ -19,13 +17,6 @@ data Stretch { first: Size, last: Size }
 
 // Where a use comes in its page's stretch.
 type Stage = first_use | first_round | lasting
-
-// A second count for a group that seems worth a swap, which starts from nothing. A pass can make a
-// swap look worthwhile, but each page's busiest round is left out, so it can't confirm it too.
-data Trial { pages: Map<Int, PageTrial> = Map() }
-
-// An older build's trial may have counted a pass, so it starts again.
-Trial is Bytes { removed = ["count", "first_uses"] }
 
 // The counts again, but without a page's first visit until the page is used once more. A pass adds
 // to the count of a fast group that nobody uses, and this shows that the group is still the idlest.
@@ -76,9 +67,6 @@ pub fn round_length(layout: Layout) -> Int {
 
   max(2 * layout.fast_size(), 64)
 }
-
-// Losing an eighth each round makes a steady count equal to the uses of the last seven rounds.
-pub fn faded(count: Size) -> Size { count * 7 / 8 }
 
 pub fn Demand.count(self, group: Int) -> Size { @counts.get(group) else 0 }
 
@@ -143,12 +131,6 @@ pub spec fn Demand.would_count(self, page: Int, tier: Tier) -> Bool {
   tier is :fast or @has_lasted(page)
 }
 
-// What a use makes of a count.
-pub spec fn next_count(count: Int, gains_a_use: Bool, ends_round: Bool) -> Int {
-  raised = if gains_a_use { count + 100 } else { count }
-  if ends_round { raised * 7 / 8 } else { raised }
-}
-
 // These are the counts that one more use makes of the last ones. A use that's counted adds one to
 // its own group, and is recorded in its trial. All counts fade together when a round ends.
 pub spec fn Demand.follows(
@@ -211,9 +193,7 @@ pub fn Demand.record(edit self, page: Int, tier: Tier) -> Bool {
   group = @layout.group_of(page)
   @counts[group] = @count(group) + one_use
   @lasting.record(group, page, stage)
-  if edit @trials.get(group) is some(trial) {
-    trial.pages.get_or_insert(page, PageTrial {}).record(@now, round_length(@layout))
-  }
+  if edit @trials.get(group) is some(running) { running.record(page, @now, round_length(@layout)) }
 
   @counted_this_round += 1
   if @counted_this_round < round_length(@layout) { return false }
@@ -240,29 +220,6 @@ pub fn Demand.record(edit self, page: Int, tier: Tier) -> Bool {
   }
 
   true
-}
-
-spec fn Trial.share(self, page: Int) -> PageTrial { @pages.get(page) else PageTrial {} }
-
-spec fn share_in(trials: Map<Int, Trial>, group: Int, page: Int) -> PageTrial {
-  running = trials.get(group) else return PageTrial {}
-  running.share(page)
-}
-
-fn fade_trials(edit trials: Map<Int, Trial>) {
-  claim every group: Int {
-    trials.has(group) == (old trials).has(group) and every page: Int {
-      share_in(trials, group, page).has_faded_from(share_in(old trials, group, page))
-    }
-  }
-
-  for _, edit trial in trials { trial.end_round() }
-}
-
-fn Trial.end_round(edit self) {
-  claim every page: Int { @share(page).has_faded_from((old self).share(page)) }
-
-  for _, edit share in @pages { share.end_round() }
 }
 
 fn Lasting.count(self, group: Int) -> Size { @counts.get(group) else 0 }
@@ -317,13 +274,4 @@ fn Demand.extend_stretch(edit self, page: Int) -> Stage {
 
   @stretches[page] = Stretch { first: now, last: now }
   :first_use
-}
-
-fn fade(edit counts: Map<Int, Size>) {
-  claim every group: Int {
-    (counts.get(group) else 0) == faded((old counts).get(group) else 0)
-  }
-
-  for _, edit count in counts { count = faded(count) }
-  counts.retain((_, count) => count > 0)
 }

@@ -58,7 +58,7 @@ test "a scan of the whole archive doesn't fill memory" {
   expect demand.stretches.size <= 2 * 256
 }
 
-test "a trial counts a page from its second round, fades, and starts again once it has ended" {
+test "a trial leaves out one round of steady use, fades, and starts again once it has ended" {
   var demand = Demand(archive)
   for _ in 0..128 { _ = demand.record(5, :slow) }
   demand.set_on_trial(Set.of([1]))

@@ -1,7 +1,8 @@
 // Decides which groups are worth moving. A group is expected to be used as much again as its count
 // says that it has been lately.
 import ./costs { Costs }
-import ./demand { Demand, one_use }
+import ./demand { Demand }
+import ./fading { one_use }
 import ./homes { Homes, Move }
 import ./layout { Layout }
 

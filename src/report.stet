@@ -1,7 +1,8 @@
 // The wording of what the commands print.
 import ./costs { Costs }
-import ./demand { Demand, one_use }
+import ./demand { Demand }
 import ./engine { Engine, Outcome, ResizeSummary, Tally }
+import ./fading { one_use }
 import ./homes { Homes }
 import ./layout { Layout }
 import ./policy { Proposal }

@@ -1,15 +1,54 @@
-// One page's share of its group's trial. It leaves out the page's busiest round so far, wherever
-// that begins. A pass's visit fits in one round, so however many uses it has, as many are left out.
-import ./demand { faded, next_count, one_use }
+// A trial is a second count for a group that seems worth a swap. It starts from nothing, and leaves
+// out each page's busiest round so far, wherever that begins. A pass's visit fits in one round, so
+// however many uses it has, as many are left out. A pass can therefore make a swap look worthwhile,
+// but can't confirm it too.
+import bytes { Bytes }
+import ./fading { faded, next_count, one_use }
+
+pub data Trial { pages: Map<Int, PageTrial> = Map() }
+
+// An older build's trial may have counted a pass, so it starts again.
+pub Trial is Bytes { removed = ["count", "first_uses"] }
+
+spec fn Trial.share(self, page: Int) -> PageTrial { @pages.get(page) else PageTrial {} }
+
+pub fn Trial.record(edit self, page: Int, now: Size, round: Int) {
+  @pages.get_or_insert(page, PageTrial {}).record(now, round)
+}
+
+fn Trial.end_round(edit self) {
+  claim every page: Int { @share(page).has_faded_from((old self).share(page)) }
+
+  for _, edit share in @pages { share.end_round() }
+}
+
+pub spec fn share_in(trials: Map<Int, Trial>, group: Int, page: Int) -> PageTrial {
+  running = trials.get(group) else return PageTrial {}
+  running.share(page)
+}
+
+pub fn fade_trials(edit trials: Map<Int, Trial>) {
+  claim every group: Int {
+    trials.has(group) == (old trials).has(group) and every page: Int {
+      share_in(trials, group, page).has_faded_from(share_in(old trials, group, page))
+    }
+  }
+
+  for _, edit trial in trials { trial.end_round() }
+}
 
 pub data Use { at: Size, total_before: Size }
 
+// One page's share of its group's trial.
 pub data PageTrial {
   count: Size = 0,
   total: Size = 0,               // the count with nothing left out
-  latest: Deque<Use> = Deque(),  // as many uses as the busiest round had
+  latest: Deque<Use> = Deque(),  // the last uses, as many as the busiest round had
 }
 
+// If the busiest round so far had N uses, `latest` holds the last N. A new use makes a busier round
+// only if it and those N all fit in one, so just the oldest has to be looked at. If they do, all
+// are kept, and N has grown by one. Otherwise the oldest is dropped, and N stays as it was.
 pub fn PageTrial.record(edit self, now: Size, round: Int) {
   claim @follows(old self, now, round, is_used: true, ends_round: false)
 
