@@ -10,18 +10,6 @@ pub spec fn uses_of(layout: Layout, pages: [Int], group: Int) -> Int {
   pages.count(page => layout.group_of(page) == group)
 }
 
-// No page of the group is used twice a round or more apart. Its uses may come in any order, and
-// among any traffic to other groups.
-pub spec fn only_passes_over(layout: Layout, pages: [Int], group: Int) -> Bool {
-  every later, page in pages {
-    every earlier in 0..later {
-      if pages[earlier] == page and layout.group_of(page) == group {
-        later - earlier < round_length(layout)
-      }
-    }
-  }
-}
-
 // The page's uses, apart from those of a visit that begins at this index and lasts for a round.
 spec fn uses_outside(layout: Layout, pages: [Int], page: Int, visit: Int) -> Int {
   claim result >= 0
@@ -69,7 +57,6 @@ spec fn is_earned(
   others = uses_outside(before.layout, pages, page, visit)
   share = after.page_trial(group, page)
   share.is_earned(others, before.now + 1 + visit, after.now, round_length(before.layout))
-    and (share.count == 0 or before.layout.group_of(page) == group)
 }
 
 pub spec fn can_become(before: Demand, pages: [Int], after: Demand) -> Bool {
@@ -143,30 +130,6 @@ pub proof fn after_a_review(before: Demand, pages: [Int], last: Demand, next: De
       round_length(before.layout),
     )
   }
-}
-
-pub proof fn a_pass_confirms_nothing(before: Demand, pages: [Int], after: Demand, group: Int) {
-  require can_become(before, pages, after)
-
-  claim if only_passes_over(after.layout, pages, group) and after.trial_count(group) > 0 {
-    before.is_on_trial(group)
-  }
-
-  if only_passes_over(after.layout, pages, group) and not before.is_on_trial(group) {
-    prove every page in pages_of(after.layout, group) {
-      after.page_trial(group, page).count == 0
-    } by {
-      spec visit = pages.find(page) else 0
-      prove is_earned(before, pages, after, group, page, visit)
-      if after.layout.group_of(page) == group { one_visit_is_all(after.layout, pages, page, visit) }
-    }
-  }
-}
-
-proof fn one_visit_is_all(layout: Layout, pages: [Int], page: Int, visit: Int) {
-  require every at, used in pages { used != page or visit <= at < visit + round_length(layout) }
-
-  claim uses_outside(layout, pages, page, visit) == 0
 }
 
 proof fn only_other_use_counts(

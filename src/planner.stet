@@ -2,7 +2,7 @@
 import ./costs { Costs }
 import ./demand { Demand }
 import ./homes { Homes, Tier }
-import ./one_pass { can_become, only_passes_over, other_uses, uses_of }
+import ./one_pass { can_become, other_uses, uses_of }
 import ./policy { Proposal, is_justified, is_worthwhile, lead, repays }
 
 pub type Planner {
@@ -65,20 +65,8 @@ pub fn Planner.review(edit self, homes: Homes) {
   claim every move in @plan { is_justified(@demand, @costs, move.group, move.evicts) }
   claim policy.takes_the_idlest(old @demand, homes, @plan.items())
 
-  // A pass may begin at any use. If it's all that a group has had since, then that group displaces
-  // another only if it was on trial before the pass.
-  claim every start, before in @counts_before {
-    every move in @plan {
-      if move.evicts is not none and only_passes_over(@demand.layout, @pages[start..], move.group) {
-        before.is_on_trial(move.group)
-      }
-    }
-  } by {
-    // A swap needs a trial count, and a trial that began during the pass has none.
-    one_pass.a_pass_confirms_nothing(before, @pages[start..], old @demand, move.group)
-  }
-
-  // If the group has had other use too, that has to be enough for the swap by itself.
+  // A pass may begin at any use. Unless a group was on trial before it, the group's other use since
+  // then has to be enough for its swap. If it has had none, no swap is worthwhile.
   claim every start, before in @counts_before {
     every move in @plan {
       every visits: List<Int> {

@@ -264,7 +264,6 @@ spec fn has_passed(demand: Demand, costs: Costs, group: Int, evicts: Int?) -> Bo
 
 pub fn Proposal.is_confirmed(self, demand: Demand, costs: Costs) -> Bool {
   claim result == has_passed(demand, costs, @group, @evicts)
-  claim if result and @evicts is not none { demand.trial_count(@group) > 0 }
 
   opening = Opening { slot: @slot, evicts: @evicts }
   @evicts is none or weigh(demand, costs, @group, demand.trial_count(@group), opening).pays()
@@ -280,7 +279,6 @@ spec fn has_earned(demand: Demand, costs: Costs, group: Int, evicts: Int?) -> Bo
 pub fn confirmed_moves(demand: Demand, homes: Homes, costs: Costs) -> List<Proposal> {
   claim takes_the_idlest(demand, homes, result)
   claim every move in result { is_justified(demand, costs, move.group, move.evicts) }
-  claim every move in result { move.evicts is none or demand.trial_count(move.group) > 0 }
   claim every move in result {
     has_earned(demand, costs, move.group, move.evicts)
       and not homes.slot_of.has(move.group)
