@@ -9,6 +9,17 @@ pub const size = 4096
 const checksum_size = 4
 pub const header_size = checksum_size + 8
 
+// Pages and the journal's entries and marks have labels that come from random numbers, or in an
+// older store from the page's number alone. These three are fixed, and are part of the format.
+pub table Reserved | label: u64 {
+  journal_header   | u64.max_value()
+  counts           | u64.max_value() - 1
+  stamp            | u64.max_value() - 2
+}
+
+// They have to differ, or one kind of block could pass for another.
+claim every kind: Reserved { Reserved.all.count(other => other.label == kind.label) == 1 }
+
 // The bytes that a payload of this size takes once it's sealed.
 pub fn sealed_size(payload_size: Size) -> Int { (header_size + payload_size).round_up(size) }
 

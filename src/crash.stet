@@ -1,7 +1,7 @@
 // What a power cut may have garbled, in a store that wasn't closed. A kill leaves the same journal,
 // so it has to be taken for one.
 import ./homes { Homes, Place }
-import ./page_files { ResizeStage }
+import ./resize_stage { ResizeStage }
 
 // What the journal shows may have been written since the page files were last synced.
 pub data Unsynced { pages: Set<Int>, has_stamps: Bool }

@@ -2,7 +2,7 @@
 // carries out the moves that pay, a page at a time.
 import bytes
 import io
-import ./blocks
+import ./blocks { Reserved }
 import ./demand { Demand }
 import ./homes { Tier }
 import ./layout { Layout, PageCount }
@@ -46,8 +46,6 @@ pub unique type Engine {
       and every page in 0..@layout().pages { @store.held(page) == (old @store).held(page) }
   }
 
-const counts_label = u64.max_value() - 1
-
 pub fn open(folder: Path) -> Engine { Engine(store.open(folder)) }
 
 pub fn Engine.new(take opened: Store) -> Engine {
@@ -64,7 +62,7 @@ fn load_counts(opened: Store) -> Demand {
     return Demand(layout)
   }
 
-  if blocks.unseal(counts_label, sealed) is some(payload)
+  if blocks.unseal(Reserved.counts.label, sealed) is some(payload)
       and bytes.try_decode<Demand>(payload) is some(saved) {
     if saved.layout == layout { return saved }
     if saved.next_layout == layout { return saved.resized(layout) }
@@ -75,7 +73,7 @@ fn load_counts(opened: Store) -> Demand {
 }
 
 fn Engine.save_counts(self, counts: Demand) {
-  @store.turn.save(counts_name, blocks.seal(counts_label, bytes.encode(counts)))
+  @store.turn.save(counts_name, blocks.seal(Reserved.counts.label, bytes.encode(counts)))
 }
 
 // The planner has been told of one use, which was of this page in this file.

@@ -1,7 +1,7 @@
 // Helpers for the tests that move a store's groups, and look at its files.
 import io
+import ./damage { Damaged }
 import ./homes { Move }
-import ./page_files { Damaged }
 import ./stamps
 import ./store { Store }
 

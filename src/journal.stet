@@ -8,12 +8,14 @@
 // one.
 import bytes { Bytes }
 import io
-import ./blocks
+import ./blocks { Reserved }
 import ./costs { Costs }
 import ./crash { Unsynced }
+import ./damage { Damaged }
 import ./homes { Move }
 import ./layout { Layout }
-import ./page_files { Damaged, ResizeStage }
+import ./older_formats
+import ./resize_stage { ResizeStage }
 import ./stamps { Stamps }
 import ./turn { Turn }
 
@@ -34,13 +36,12 @@ data Header {
   entry_label: u64,
   snapshot: Snapshot,
   carried: List<Entry> = [],
-  has_marks: Bool = false,  // An older build's journal has none.
+  has_marks: Bool = false,  // See older_formats.stet.
 }
 
 Header is Bytes { is_saved = true }
 Entry is Bytes { is_saved = true }
 
-const header_label = u64.max_value()
 const min_bytes_between_snapshots = 4 << 20
 const marks_size = 2 * blocks.size
 
@@ -54,7 +55,7 @@ pub unique type Journal { file: io.File, entry_label: u64, header_size: Int, end
 // back without being on the disk.
 pub fn start(turn: Turn, name: Literal, snapshot: Snapshot, carried: [Entry] = []) -> Journal {
   header = Header { entry_label: Random.bytes(8).load_be64(0), snapshot, carried, has_marks: true }
-  sealed = blocks.seal(header_label, bytes.encode(header))
+  sealed = blocks.seal(Reserved.journal_header.label, bytes.encode(header))
   mark = seal_mark(header.entry_label, 0)
   turn.save(name, concat([sealed, mark, mark]))
   Journal {
@@ -68,7 +69,7 @@ pub fn start(turn: Turn, name: Literal, snapshot: Snapshot, carried: [Entry] = [
 // Whether `start` made this file for a new store, whose map fits in one block.
 pub fn is_draft(file: io.File) -> Bool {
   block = file.read_exact(0, blocks.size) else return false
-  blocks.unseal(header_label, block) is not none
+  blocks.unseal(Reserved.journal_header.label, block) is not none
 }
 
 // Changes no file. The snapshot is durable by then, but the last entry may not be. The snapshot's
@@ -77,7 +78,7 @@ pub fn read(turn: Turn, name: Literal) -> (Snapshot, List<Entry>, Unsynced) {
   claim if succeeds { io.Folder.sync returned _ }
 
   saved = turn.read(name)
-  payload = blocks.unseal(header_label, saved)
+  payload = blocks.unseal(Reserved.journal_header.label, saved)
     else fail Damaged { what: "the journal's map fails its checksum" }
   header = bytes.try_decode<Header>(payload)
     else fail Damaged { what: "the journal's map is in an unknown format" }
@@ -109,7 +110,7 @@ fn stamps_after(saved: Stamps, appended: [Entry]) -> Stamps {
   if appended.is_empty() { return saved }
 
   has_move = appended.any(entry => entry is :moved(_))
-  earlier = saved.earlier.filter(stamp => not stamps.is_shared(stamp) and not has_move)
+  earlier = saved.earlier.filter(stamp => not older_formats.is_shared(stamp) and not has_move)
   Stamps { ..saved, earlier }
 }
 

@@ -1,5 +1,6 @@
 import system { FakeDisk }
 import ./faults { damage_block }
+import ./page_files
 
 with Fs, Disk, FileInfo, FileControl = FakeDisk.new()
 

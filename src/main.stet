@@ -2,11 +2,12 @@ import cli
 import io
 import system
 import ./costs { Costs, Micros }
+import ./damage { Damaged }
 import ./engine { Engine }
 import ./homes { Homes }
 import ./journal { Journal }
 import ./layout { Layout, PageCount }
-import ./page_files { Damaged, PageFiles }
+import ./page_files { PageFiles }
 import ./planner { Planner }
 import ./replay
 import ./report

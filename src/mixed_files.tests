@@ -2,12 +2,13 @@
 import io
 import sim
 import system { FakeDisk }
+import ./damage { Damaged }
 import ./faults { Damage, Fault, cut_power_at_worst, damage_block, interrupt }
 import ./helpers { expect_refusal, is_one_torn_block, make_move, matched_names }
 import ./homes { Move, Tier }
 import ./layout { Layout }
 import ./old_store
-import ./page_files { Damaged }
+import ./page_files
 import ./stamps
 import ./store { Store }
 

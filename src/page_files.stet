@@ -2,25 +2,19 @@
 import io
 import ./blocks
 import ./crash { Crash }
+import ./damage { Damaged }
 import ./homes { Homes, Place, Shift, Tier }
 import ./layout { Layout }
-import ./stamps { Stamps, no_stamp }
+import ./older_formats { no_stamp }
+import ./resize_stage { ResizeStage }
+import ./stamps { Stamps }
 import ./turn { Turn }
 
 // This leaves room in a block for the seal, and for a stamp or, in the journal, the page's number.
 pub const max_page_bytes = 4000
 
-pub data Damaged { what: Text }
-
 // What a place holds: the block that some place had when the files were opened, or a later write.
 pub type Held = original(Place) | written(page: Int, contents: List<u8>)
-
-// How far a resize has got. Until it's over, each file may be as long as either layout makes it.
-pub type ResizeStage =
-  // Nothing past the files' proper ends is needed. That's so before the commit, and at the last.
-  | spare(other: Layout)
-  // The new sizes are official, but pages may still have to be put in their new homes.
-  | committed(other: Layout, shifts: List<Shift>)
 
 pub unique type PageFiles {
   pub readonly layout: Layout,

@@ -2,8 +2,8 @@
 import cli
 import io
 import random
+import ./damage { Damaged }
 import ./engine { Engine, Outcome }
-import ./page_files { Damaged }
 import ./report
 import ./store { Store }
 import ./workload { Phase, Workload }

@@ -2,6 +2,7 @@
 import io
 import sim
 import system { FakeDisk }
+import ./damage { Damaged }
 import ./demand { Demand }
 import ./faults { Fault, cut_power_at_worst, damage_block, interrupt }
 import ./helpers {
@@ -11,7 +12,7 @@ import ./helpers {
 import ./homes { Homes, Move, Place, Tier }
 import ./layout { Layout }
 import ./old_store
-import ./page_files { Damaged }
+import ./page_files
 import ./resize_plan { ResizePlan }
 import ./store { Refusal, Store }
 

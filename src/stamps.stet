@@ -4,32 +4,27 @@
 //
 // The fast file has no block to spare, so a stamp shares its block with a page. The page's sealed
 // block is sealed again, with the stamp in place of the end of its padding.
-import ./blocks
+import ./blocks { Reserved }
 import ./homes { Tier }
+import ./older_formats { no_stamp }
 
 pub type Stamp = u64
 
-// What the files of a build from before stamps have.
-pub const no_stamp: Stamp = 0
-
-const label = u64.max_value() - 2
 const stamp_size = 8
 
 // How much of a page's sealed block is kept.
 const room = blocks.size - blocks.header_size - stamp_size
 
 pub fn fresh() -> Stamp {
-  claim not is_shared(result)
+  claim not older_formats.is_shared(result)
 
+  // Ending in the bits 10 makes it even and never zero, so it isn't taken for an older format's.
   Random.bytes(8).load_be64(0) / 4 * 4 + 2
 }
 
-// Older builds gave both files the same stamp, which was always odd, or else none.
-pub fn is_shared(stamp: Stamp) -> Bool { stamp % 2 == 1 or stamp == no_stamp }
-
 // Each file has its own form of the journal's stamp, so that neither can pass for the other.
 fn for_file(stamp: Stamp, tier: Tier) -> Stamp {
-  if tier is :slow or is_shared(stamp) { stamp } else { ~stamp }
+  if tier is :slow or older_formats.is_shared(stamp) { stamp } else { ~stamp }
 }
 
 // A file's first two blocks and its last are stamped. So one stray block is outvoted, a file that's
@@ -53,7 +48,7 @@ pub fn stamped_indexes(file_blocks: Int) -> List<Int> {
 pub fn add(stamp: Stamp, block: [u8]) -> List<u8> {
   require block.size == blocks.size
 
-  blocks.seal(label, concat([block[..room], stamp.be_bytes()]))
+  blocks.seal(Reserved.stamp.label, concat([block[..room], stamp.be_bytes()]))
 }
 
 // Undoes `add`. A block that's damaged or has another stamp gives a blank one, which holds no page.
@@ -65,7 +60,7 @@ pub fn remove(stamp: Stamp, stamped: [u8]) -> List<u8> {
 }
 
 fn unseal(stamped: [u8]) -> ([u8], Stamp)? {
-  payload = try blocks.unseal(label, stamped)
+  payload = try blocks.unseal(Reserved.stamp.label, stamped)
   stamp = try payload.be64(room)
   (payload[..room], stamp)
 }

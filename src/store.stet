@@ -6,11 +6,13 @@ import io
 import ./copies
 import ./costs { Costs }
 import ./crash { Crash }
+import ./damage { Damaged }
 import ./homes { Homes, Move, Place, Shift, Tier, no_two_pages_share_a_home }
 import ./journal { Entry, Journal, Snapshot }
 import ./layout { Layout }
-import ./page_files { Damaged, Held, PageFiles, ResizeStage }
+import ./page_files { Held, PageFiles }
 import ./resize_plan { ResizePlan, all_shift_inward }
+import ./resize_stage { ResizeStage }
 import ./stamps { Stamp, Stamps }
 import ./turn { Turn }
 

@@ -7,7 +7,7 @@ import ./fading { faded, next_count, one_use }
 
 pub data Trial { pages: Map<Int, PageTrial> = Map() }
 
-// An older build's trial may have counted a pass, so it starts again.
+// An older build's trial may have counted a pass, so it starts again (older_formats.stet).
 pub Trial is Bytes { removed = ["count", "first_uses"] }
 
 spec fn Trial.share(self, page: Int) -> PageTrial { @pages.get(page) else PageTrial {} }
