@@ -10,11 +10,9 @@ import bytes { Bytes }
 import io
 import ./blocks { Reserved }
 import ./costs { Costs }
-import ./crash { Unsynced }
 import ./damage { Damaged }
 import ./homes { Move }
 import ./layout { Layout }
-import ./older_formats
 import ./resize_stage { ResizeStage }
 import ./stamps { Stamps }
 import ./turn { Turn }
@@ -29,6 +27,11 @@ pub data Snapshot {
 }
 
 pub type Entry = wrote(page: Int, contents: List<u8>) | moved(Move)
+
+// What a journal holds. The carried entries were saved with its snapshot, and the others later.
+pub data Contents { snapshot: Snapshot, carried: List<Entry>, appended: List<Entry> }
+
+pub fn Contents.entries(self) -> List<Entry> { @carried + @appended }
 
 // Entries are sealed with a label that's new for each snapshot, because a power cut can leave a
 // block of an older journal at the end of this one.
@@ -72,9 +75,8 @@ pub fn is_draft(file: io.File) -> Bool {
   blocks.unseal(Reserved.journal_header.label, block) is not none
 }
 
-// Changes no file. The snapshot is durable by then, but the last entry may not be. The snapshot's
-// stamps are those that the page files may have after the entries.
-pub fn read(turn: Turn, name: Literal) -> (Snapshot, List<Entry>, Unsynced) {
+// Changes no file. The snapshot is durable by then, but the last entry may not be.
+pub fn read(turn: Turn, name: Literal) -> Contents {
   claim if succeeds { io.Folder.sync returned _ }
 
   saved = turn.read(name)
@@ -87,31 +89,7 @@ pub fn read(turn: Turn, name: Literal) -> (Snapshot, List<Entry>, Unsynced) {
   // The last run may have renamed this file into place without making the name durable.
   turn.sync_names()
 
-  snapshot = Snapshot { ..header.snapshot, stamps: stamps_after(header.snapshot.stamps, appended) }
-  (snapshot, header.carried + appended, unsynced_after(header.carried, appended))
-}
-
-// The page files are synced before the first entry is appended, and before each move's.
-fn unsynced_after(carried: [Entry], appended: [Entry]) -> Unsynced {
-  var pages = Set<Int>()
-  for entry in if appended.is_empty() { carried } else { appended } {
-    match entry {
-      :wrote(page, _) => pages.add(page)
-      :moved(_) => pages.clear()
-    }
-  }
-
-  Unsynced { pages, has_stamps: appended.is_empty() }
-}
-
-// Nothing is appended until the new stamp is durable. So an entry rules out an older build's file,
-// which could be the other page file. A move can't be redone, so it rules out every earlier stamp.
-fn stamps_after(saved: Stamps, appended: [Entry]) -> Stamps {
-  if appended.is_empty() { return saved }
-
-  has_move = appended.any(entry => entry is :moved(_))
-  earlier = saved.earlier.filter(stamp => not older_formats.is_shared(stamp) and not has_move)
-  Stamps { ..saved, earlier }
+  Contents { snapshot: header.snapshot, carried: header.carried, appended }
 }
 
 fn mark_label(entry_label: u64) -> u64 { ~entry_label }

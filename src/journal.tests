@@ -24,13 +24,13 @@ fn write_samples() {
   for entry in samples { journal.append(entry) }
 }
 
-fn saved_entries() -> List<Entry> { read(here(), "journal").1 }
+fn saved_entries() -> List<Entry> { read(here(), "journal").entries() }
 
 test "the snapshot and the entries survive a power cut" {
   write_samples()
   Disk.restart(each(0..4))
-  (found, entries, _) = read(here(), "journal")
-  expect found == snapshot and entries == samples
+  found = read(here(), "journal")
+  expect found.snapshot == snapshot and found.entries() == samples
 }
 
 test "a torn last entry is dropped, and the next one takes its place" {

@@ -16,11 +16,20 @@ import ./session { BadRequest }
 import ./store { Refusal, Store }
 import ./turn { Turn }
 import ./workload { Workload }
+import ./matching
 
 // The store's claims are on these functions, so nothing may go around them.
 claim never uses io.File.write_at except [PageFiles.write_block, Journal.append]
 claim never uses io.File.resize except [PageFiles.trim]
 claim never uses page_files.create except [store.create]
+claim never uses page_files.open except [matching.open_files]
+
+claim never uses PageFiles.read_block except [
+  PageFiles.load,
+  PageFiles.check_readable,
+  matching.verify,
+]
+
 claim never uses PageFiles.write_block except [PageFiles.put, PageFiles.grow]
 
 claim never uses PageFiles.put except [

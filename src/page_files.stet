@@ -1,7 +1,6 @@
 // The fast file and the slow file, each a row of blocks with one page in each.
 import io
 import ./blocks
-import ./crash { Crash }
 import ./damage { Damaged }
 import ./homes { Homes, Place, Shift, Tier }
 import ./layout { Layout }
@@ -64,89 +63,20 @@ fn new_block(place: Place, count: Int, own: Stamps) -> List<u8> {
   }
 }
 
-// Changes neither file.
+// This doesn't look at the files. `matching.open_files` checks that they're the store's own.
 pub fn open(
   turn: Turn,
   layout: Layout,
   expected: Stamps,
   resize: ResizeStage? = none,
-  crash: Crash? = none,
 ) -> PageFiles {
-  files = PageFiles {
+  PageFiles {
     layout,
     resize,
     fast: turn.open_to_write(file_name(:fast)),
     slow: turn.open_to_write(file_name(:slow)),
     stamps: expected,
   }
-
-  files.verify(expected, crash)
-  files
-}
-
-// Fails unless both files belong with a journal that expects these stamps.
-pub fn PageFiles.verify(self, expected: Stamps, crash: Crash? = none) {
-  claim if succeeds {
-    PageFiles.belongs(_, :fast, expected, _) returned true
-      and PageFiles.belongs(_, :slow, expected, _) returned true
-  }
-
-  strays = match (@belongs(:fast, expected, crash), @belongs(:slow, expected, crash)) {
-    (true, true) => return
-    (false, true) => "fast.pages doesn't"
-    (true, false) => "slow.pages doesn't"
-    (false, false) => "fast.pages and slow.pages don't"
-  }
-
-  fail Damaged { what: "{strays} match the journal" }
-}
-
-fn PageFiles.belongs(self, tier: Tier, expected: Stamps, crash: Crash?) -> Bool {
-  // Spare blocks may be half written, so they don't vouch for a file. By the commit, they're whole.
-  whole = if @resize is some(:committed(_, _)) { @capacity(tier) } else { @size(tier) }
-  length = @file(tier).size()
-  if not (whole * blocks.size <= length <= @capacity(tier) * blocks.size) { return false }
-
-  // A bad sector doesn't keep the store from opening, if another block has a stamp to go by.
-  var stamped = List<List<u8>>(), failure: io.Error? = none
-  for place in stamped_places_in_file(tier, whole, length / blocks.size) {
-    stamped.push(@read_block(place)) catch io.Error(e) { failure = e }
-  }
-
-  if failure is some(e) and stamped.all(block => stamps.stamp_in(block) is none) { fail e }
-  expected.accepts(tier, stamped)
-    or (expected.look_torn(stamped) and crash is some(cut) and @could_be_left_by(cut, tier, whole))
-}
-
-// Whether a file of this many blocks, with no legible stamp, may yet be the store's own. Beyond
-// what the crash explains, it may have one damaged block, or as many unstamped ones as intact
-// pages.
-fn PageFiles.could_be_left_by(self, crash: Crash, tier: Tier, size: Int) -> Bool {
-  var damaged = stamps.stamped_indexes(size)
-    .count(index => not crash.may_have_garbled(Place { tier, index }, is_stamped: true))
-  if damaged > 1 { return false }
-
-  var intact = 0
-  for index in 0..size {
-    place = Place { tier, index }
-    if stamps.is_stamped(index, size) { continue }
-
-    page = crash.homes.page_at(place)
-    if @is_sound(place, page) {
-      if page is not none { intact += 1 }
-    } else if not crash.may_have_garbled(place, is_stamped: false) {
-      damaged += 1
-    }
-  }
-
-  damaged <= max(intact, 1)
-}
-
-// Whether an unstamped block holds this page, or if it's no page's home, isn't garbled.
-fn PageFiles.is_sound(self, place: Place, page: Int?) -> Bool {
-  block = @read_block(place) catch io.Error(_) { return false }
-  number = page else return not stamps.is_garbled(block)
-  blocks.unseal(@stamps.label_of(number), block) is not none
 }
 
 pub fn PageFiles.places_to_restamp(self) -> List<Place> {
@@ -162,7 +92,7 @@ pub fn stamped_places_at_rest(layout: Layout) -> List<Place> {
 
 // A second block counts even if it's spare, or a longer file could pass for a damaged one-block
 // one.
-fn stamped_places_in_file(tier: Tier, size: Int, size_with_spare: Int) -> List<Place> {
+pub fn stamped_places_in_file(tier: Tier, size: Int, size_with_spare: Int) -> List<Place> {
   stamps.stamped_indexes(max(size, min(size_with_spare, 2))).map(index => Place { tier, index })
 }
 
@@ -338,7 +268,7 @@ fn PageFiles.put(self, place: Place, sealed: [u8]) {
   }
 }
 
-fn PageFiles.read_block(self, place: Place) -> List<u8> {
+pub fn PageFiles.read_block(self, place: Place) -> List<u8> {
   claim before io.File.read_exact(file, at, size) {
     file.name == @name_of(place.tier) and at == place.index * 4096 and size == 4096
   }
@@ -376,10 +306,16 @@ fn PageFiles.file(self, tier: Tier) -> read io.File {
   }
 }
 
-fn PageFiles.size(self, tier: Tier) -> Int { size_in(@layout, tier) }
+// How many bytes the file has on the disk.
+pub fn PageFiles.length(self, tier: Tier) -> Int { @file(tier).size() }
+
+// How many blocks the layout gives the file.
+pub fn PageFiles.size(self, tier: Tier) -> Int { size_in(@layout, tier) }
 
 // The most blocks that the file may have. That's its size, unless it's being resized.
-fn PageFiles.capacity(self, tier: Tier) -> Int { max(@size(tier), size_in(@other_layout(), tier)) }
+pub fn PageFiles.capacity(self, tier: Tier) -> Int {
+  max(@size(tier), size_in(@other_layout(), tier))
+}
 
 fn PageFiles.other_layout(self) -> Layout {
   if @resize is some(:spare(other) | :committed(other, _)) { other } else { @layout }

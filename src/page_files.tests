@@ -2,17 +2,17 @@ import system { FakeDisk }
 
 with Fs, Disk, FileInfo, FileControl = FakeDisk.new()
 
-const small = Layout { pages: 6, fast_limit: 3, group_pages: 2 }
-const expected = Stamps { original: 55, current: 78 }
+pub const small = Layout { pages: 6, fast_limit: 3, group_pages: 2 }
+pub const own_stamps = Stamps { original: 55, current: 78 }
 const slow_5 = Place { tier: :slow, index: 5 }
 const fast_1 = Place { tier: :fast, index: 1 }
 
-fn path_of(folder: Path, tier: Tier) -> Path { "{folder}/{file_name(tier)}" }
+pub fn path_of(folder: Path, tier: Tier) -> Path { "{folder}/{file_name(tier)}" }
 
-fn new_files() -> PageFiles {
+pub fn new_files() -> PageFiles {
   io.make_folders("store")
-  create(Turn.wait_for("store"), small, expected)
-  open(Turn.wait_for("store"), small, expected)
+  create(Turn.wait_for("store"), small, own_stamps)
+  open(Turn.wait_for("store"), small, own_stamps)
 }
 
 test "a page starts empty, and can be written and copied" {
@@ -32,40 +32,20 @@ test "a place that holds another page, or none, is damaged" {
   expect files.read(0, fast_1) fails Damaged { .. }
 }
 
-test "a file of the wrong size is refused" {
-  _ = new_files()
-  io.open_to_write(path_of("store", each(Tier.all))).resize(4096)
-  expect open(Turn.wait_for("store"), small, expected) fails Damaged { .. }
-}
-
 test "a file that's cut short while it's open is damaged" {
   files = new_files()
   io.open_to_write(path_of("store", :slow)).resize(4096)
   expect files.read(5, slow_5) fails Damaged { what: "the slow file has been cut short" }
 }
 
-test "a stamped block that can't be read is passed over, unless no other is left" {
-  _ = new_files()
-  Disk.read_at.answer_next(:failed(:other))
-  expect open(Turn.wait_for("store"), small, expected) succeeds
-
-  Disk.read_at.answer_next(:failed(:other))
-  expect open(Turn.wait_for("store"), small, Stamps { current: 99 }) fails Damaged {
-    what: "fast.pages and slow.pages don't match the journal",
-  }
-
-  for _ in 0..2 { Disk.read_at.answer_next(:failed(:other)) }
-  expect open(Turn.wait_for("store"), small, expected) fails io.Error { .. }
-}
-
-const large = Layout { pages: 9, fast_limit: 7, group_pages: 2 }
+pub const large = Layout { pages: 9, fast_limit: 7, group_pages: 2 }
 
 test "files grow by the blocks that new ones would have, and are trimmed back to what they were" {
   var files = new_files()
   tier = each(Tier.all)
   before = io.read(path_of("store", tier))
   io.make_folders("new")
-  create(Turn.wait_for("new"), large, expected)
+  create(Turn.wait_for("new"), large, own_stamps)
 
   files.allow_spare(large)
   files.grow(large)
@@ -73,20 +53,4 @@ test "files grow by the blocks that new ones would have, and are trimmed back to
 
   files.trim()
   expect io.read(path_of("store", tier)) == before
-}
-
-test "in a resize, a file may have any length between its two, but at the commit just the longer" {
-  var files = new_files()
-  files.allow_spare(large)
-  files.grow(large)
-  length = each(2, 3, 6) * 4096 + each(-1, 0, 1)
-  io.open_to_write(path_of("store", :fast)).resize(length)
-
-  expect is_accepted(small, :spare(large)) == (2 * 4096 <= length <= 6 * 4096)
-  expect is_accepted(large, :committed(small, [])) == (length == 6 * 4096)
-}
-
-fn is_accepted(layout: Layout, resize: ResizeStage) -> Bool {
-  _ = open(Turn.wait_for("store"), layout, expected, resize) catch Damaged(_) { return false }
-  true
 }

@@ -23,7 +23,7 @@ pub fn fresh() -> Stamp {
 }
 
 // Each file has its own form of the journal's stamp, so that neither can pass for the other.
-fn for_file(stamp: Stamp, tier: Tier) -> Stamp {
+pub fn for_file(stamp: Stamp, tier: Tier) -> Stamp {
   if tier is :slow or older_formats.is_shared(stamp) { stamp } else { ~stamp }
 }
 
@@ -65,7 +65,7 @@ fn unseal(stamped: [u8]) -> ([u8], Stamp)? {
   (payload[..room], stamp)
 }
 
-fn is_blank(block: [u8]) -> Bool { block.all(byte => byte == 0) }
+pub fn is_blank(block: [u8]) -> Bool { block.all(byte => byte == 0) }
 
 // This is none if the block is blank or damaged.
 pub fn stamp_in(block: [u8]) -> Stamp? {
@@ -102,20 +102,3 @@ pub fn Stamps.renewed(self) -> Stamps {
 pub fn Stamps.at_rest(self) -> Stamps { Stamps { original: @original, current: @current } }
 
 pub fn Stamps.has(self, stamp: Stamp) -> Bool { stamp == @current or @earlier.has(stamp) }
-
-// Whether a file belongs with the journal, given its blocks at the stamped indexes.
-pub fn Stamps.accepts(self, tier: Tier, stamped: [List<u8>]) -> Bool {
-  legible = stamped.filter_map(block => stamp_in(block))
-  if not legible.is_empty() {
-    own = (@earlier + [@current]).map(stamp => for_file(stamp, tier))
-    return 2 * legible.count(stamp => own.has(stamp)) >= legible.size
-  }
-
-  // Damage to a file's only block mustn't cost more than that block.
-  @current == no_stamp or stamped.size == 1
-}
-
-// A power cut can tear them all. But blank ones are those of a fast file from before stamps.
-pub fn Stamps.look_torn(self, stamped: [List<u8>]) -> Bool {
-  stamped.all(block => stamp_in(block) is none and (@has(no_stamp) or not is_blank(block)))
-}

@@ -5,11 +5,11 @@ part resize
 import io
 import ./copies
 import ./costs { Costs }
-import ./crash { Crash }
 import ./damage { Damaged }
 import ./homes { Homes, Move, Place, Shift, Tier, no_two_pages_share_a_home }
 import ./journal { Entry, Journal, Snapshot }
 import ./layout { Layout }
+import ./matching
 import ./page_files { Held, PageFiles }
 import ./resize_plan { ResizePlan, all_shift_inward }
 import ./resize_stage { ResizeStage }
@@ -139,7 +139,7 @@ pub fn open(folder: Path) -> Store {
   claim if succeeds {
     any journal.read(_, _) returned found {
       every page in 0..result.homes.layout.pages {
-        if last_write(found.1, page) is some(held) { result.held(page) == held }
+        if last_write(found.entries(), page) is some(held) { result.held(page) == held }
       }
     }
   }
@@ -159,22 +159,18 @@ fn open_locked(take turn: Turn) -> Store {
   // The journal that takes the old one's place has all of its writes, and the map that it led to.
   claim before renew_stamp(_, new_homes, new_costs, _, _, writes) {
     any journal.read(_, _) returned found {
-      writes == found.1.filter(entry => entry is :wrote(_, _))
-        and new_costs == found.0.costs
-        and rebuild_map(found.0, found.1) returned new_homes
+      writes == found.entries().filter(entry => entry is :wrote(_, _))
+        and new_costs == found.snapshot.costs
+        and rebuild_map(found.snapshot, found.entries()) returned new_homes
     }
   }
 
-  (snapshot, entries, unsynced) = journal.read(turn, journal_name)
+  contents = journal.read(turn, journal_name)
+  snapshot = contents.snapshot
+  entries = contents.entries()
   costs = snapshot.costs
   homes = rebuild_map(snapshot, entries)
-  crash = if snapshot.stamps.is_changing {
-    some(Crash(homes, unsynced, snapshot.resize))
-  } else {
-    none
-  }
-
-  var files = page_files.open(turn, snapshot.layout, snapshot.stamps, snapshot.resize, crash)
+  var files = matching.open_files(turn, contents, homes)
   turn.anchor_to(page_files.file_name(:slow))
   if entries.is_empty() and not snapshot.stamps.is_changing and snapshot.resize is none {
     return Store { turn, costs, homes, files, journal: none }
@@ -220,7 +216,9 @@ fn catch_up(
 }
 
 spec fn are_files_verified() -> Bool {
-  any journal.read(_, _) returned found { PageFiles.verify(_, found.0.stamps, _) returned _ }
+  any journal.read(_, _) returned found {
+    matching.verify(_, matching.expected_stamps(found), _) returned _
+  }
 }
 
 // Starts a journal that carries these writes, and then gives the page files its new stamp.
@@ -506,7 +504,7 @@ fn Store.check_settled(self) {
 fn Store.begin_change(edit self) {
   // The first change after a checkpoint gets a new stamp, and no other replaces the journal.
   claim if succeeds and old @journal is none { renew_stamp returned _ }
-  claim before renew_stamp { old @journal is none and PageFiles.verify returned _ }
+  claim before renew_stamp { old @journal is none and matching.verify returned _ }
 
   @check_settled()
   @is_unsettled = true
@@ -514,7 +512,7 @@ fn Store.begin_change(edit self) {
 
   // A file that has been overwritten since it was opened mustn't be given this store's stamp.
   expected = @files.stamps.at_rest()
-  @files.verify(expected)
+  matching.verify(@files, expected)
   @journal = renew_stamp(@turn, @homes, @costs, edit @files, expected, [])
 }
 

@@ -71,7 +71,7 @@ test "an entry whose sync failed is durable before the next open changes a page 
 test "a journal that asks for the impossible is damaged" {
   _ = create("store", small)
   turn = Turn.wait_for("store")
-  var opened = journal.start(turn, journal_name, journal.read(turn, journal_name).0)
+  var opened = journal.start(turn, journal_name, journal.read(turn, journal_name).snapshot)
   _ = take turn
   opened.append(each(Entry.wrote(5, []), Entry.moved(Move { group: 0, slot: 2, to: :fast })))
   expect open("store") fails Damaged { .. }
