@@ -1,6 +1,6 @@
 // Durable pages. A change goes to the journal first and to the page files second, so whatever a
 // crash interrupts can be done again from the journal.
-part resize
+part creation, recovery, renewal, resize
 
 import io
 import ./copies
@@ -107,254 +107,9 @@ const draft_name: Literal = "journal.draft"
 // The engine keeps its counts of use here.
 pub const counts_name: Literal = "counts"
 
-// Whether a new store would replace any file but those of a creation that was interrupted.
-fn is_taken(turn: Turn) -> Bool {
-  if turn.has(journal_name) or turn.has(counts_name) { return true }
-  if turn.has(draft_name) { return not journal.is_draft(turn.open(draft_name)) }
-  Tier.all.any(tier => turn.has(page_files.file_name(tier)))
-}
-
-// Returns the new store, open, before anyone else has had a turn at it.
-//
-// The journal is written first, under a draft's name, and renamed last. So the files of a creation
-// that was interrupted can be told from those of a store that has lost its journal.
-pub fn create(folder: Path, layout: Layout, costs: Costs = Costs {}) -> Store {
-  io.make_folders(folder)
-  turn = Turn.wait_for(folder)
-  if is_taken(turn) {
-    turn.sync_names()  // An interrupted creation may have finished all but this.
-    fail Refusal.already_exists
-  }
-
-  first = stamps.of_new_store()
-  _ = journal.start(turn, draft_name, Snapshot { layout, costs, promotions: [], stamps: first })
-  page_files.create(turn, layout, first)
-  turn.rename(draft_name, journal_name)
-  open_locked(turn)
-}
-
-// Waits until nobody else has the store open, and recovers it if the last run didn't close it.
-pub fn open(folder: Path) -> Store {
-  // Each page holds the last write to it that the journal has.
-  claim if succeeds {
-    any journal.read(_, _) returned found {
-      every page in 0..result.homes.layout.pages {
-        if last_write(found.entries(), page) is some(held) { result.held(page) == held }
-      }
-    }
-  }
-
-  if not io.exists("{folder}/{journal_name}") { fail Refusal.no_store }
-
-  open_locked(Turn.wait_for(folder))
-}
-
-fn open_locked(take turn: Turn) -> Store {
-  // Nothing is changed, and no store is returned, until the page files are found to be its own.
-  claim before Turn.save_with { are_files_verified() }
-  claim before io.File.write_at { are_files_verified() }
-  claim before io.File.resize { are_files_verified() }
-  claim if succeeds { are_files_verified() }
-
-  // The journal that takes the old one's place has all of its writes, and the map that it led to.
-  claim before renew_stamp(_, new_homes, new_costs, _, _, writes) {
-    any journal.read(_, _) returned found {
-      writes == found.entries().filter(entry => entry is :wrote(_, _))
-        and new_costs == found.snapshot.costs
-        and rebuild_map(found.snapshot, found.entries()) returned new_homes
-    }
-  }
-
-  contents = journal.read(turn, journal_name)
-  snapshot = contents.snapshot
-  entries = contents.entries()
-  costs = snapshot.costs
-  homes = rebuild_map(snapshot, entries)
-  var files = matching.open_files(turn, contents, homes)
-  turn.anchor_to(page_files.file_name(:slow))
-  if entries.is_empty() and not snapshot.stamps.is_changing and snapshot.resize is none {
-    return Store { turn, costs, homes, files, journal: none }
-  }
-
-  // This comes first, since the spare blocks may have left no room for a new journal.
-  if snapshot.resize is some(:spare(_)) { files.trim() }
-
-  started = catch_up(turn, homes, costs, edit files, entries)
-  var store = Store { turn, costs, homes, files, journal: started }
-  store.checkpoint()
-  store
-}
-
-// Brings the page files up to date with this map and these entries, under a new journal.
-fn catch_up(
-  turn: Turn,
-  homes: Homes,
-  costs: Costs,
-  edit files: PageFiles,
-  entries: [Entry],
-) -> Journal {
-  claim if succeeds and (old files).resize is some(:committed(before, shifts)) {
-    is_finished(files, old files, homes, entries, before, shifts)
-  }
-
-  // The new journal makes these writes durable before any page is changed by them, and the new
-  // stamp rules out a copy that was taken since the crash.
-  started = renew_stamp(
-    turn,
-    homes,
-    costs,
-    edit files,
-    files.stamps,
-    entries.filter(entry => entry is :wrote(_, _)),
-  )
-  if files.resize is some(:committed(before, shifts)) {
-    return finish_resize(turn, homes, costs, edit files, entries, before, shifts)
-  }
-
-  redo_writes(edit files, homes, entries)
-  started
-}
-
-spec fn are_files_verified() -> Bool {
-  any journal.read(_, _) returned found {
-    matching.verify(_, matching.expected_stamps(found), _) returned _
-  }
-}
-
-// Starts a journal that carries these writes, and then gives the page files its new stamp.
-fn renew_stamp(
-  turn: Turn,
-  homes: Homes,
-  costs: Costs,
-  edit files: PageFiles,
-  expected: Stamps,
-  writes: [Entry],
-) -> Journal {
-  // The journal has the new stamp before the files do, and still takes those that they may have.
-  claim before PageFiles.restamp(_, given) {
-    any journal.start(_, _, snapshot, _) returned _ { snapshot.stamps == given }
-  }
-
-  claim before journal.start(_, _, snapshot, _) {
-    every stamp: Stamp {
-      if expected.has(stamp) { snapshot.stamps.has(stamp) }
-    }
-  }
-
-  claim before start_journal(_, new_homes, new_costs, _, carried) {
-    new_homes == homes
-      and new_costs == costs
-      and any stamped_pages(_, _) returned pages { carried == pages + writes }
-  }
-
-  claim if succeeds { PageFiles.restamp returned _ }
-
-  renewed = expected.renewed()
-  started =
-    start_journal(turn, homes, costs, renewed, stamped_pages(homes, files) + writes, files.resize)
-  files.restamp(renewed)
-  started
-}
-
-// Writes that would restore each page that shares its block with a stamp, unless it's damaged.
-fn stamped_pages(homes: Homes, files: PageFiles) -> List<Entry> {
-  // A resize carries these pages itself, and their new homes may not hold them yet.
-  if files.resize is some(:committed(_, _)) { return [] }
-
-  var writes = List<Entry>()
-  for place in files.places_to_restamp() {
-    page = homes.page_at(place) else continue
-    contents = files.read(page, place) catch Damaged(_) { continue }
-    writes.push(:wrote(page, contents))
-  }
-
-  writes
-}
-
-fn start_journal(
-  turn: Turn,
-  homes: Homes,
-  costs: Costs,
-  expected: Stamps,
-  writes: [Entry],
-  resize: ResizeStage? = none,
-) -> Journal {
-  // The new journal begins with the same sizes and costs, and the whole map.
-  claim before journal.start(_, _, snapshot, carried) {
-    snapshot.layout == homes.layout
-      and snapshot.costs == costs
-      and snapshot.resize == resize
-      and carried == writes
-  }
-
-  claim before journal.start(_, _, snapshot, _) {
-    every move: Move {
-      snapshot.promotions.has(move)
-        == (move.to is :fast and homes.slot_of.get(move.group) == move.slot)
-    }
-  }
-
-  promotions = homes.slot_of.map((group, slot) => Move { group, slot, to: :fast })
-  snapshot = Snapshot { layout: homes.layout, costs, promotions, stamps: expected, resize }
-  journal.start(turn, journal_name, snapshot, writes)
-}
-
 fn append(edit started: Journal?, entry: Entry) {
   edit current = started else panic("a change begins by starting the journal")
   current.append(entry)
-}
-
-spec fn last_write(entries: [Entry], page: Int) -> Held? {
-  claim if result is some(held) {
-    held is :written(to, contents) and to == page and entries.has(:wrote(to, contents))
-  }
-
-  latest = entries.last() else return none
-  if latest is :wrote(to, contents) and to == page { return :written(to, contents) }
-  last_write(entries[..entries.size - 1], page)
-}
-
-// Each write is redone at the page's final home. An earlier home may hold another page by now.
-fn redo_writes(edit files: PageFiles, homes: Homes, entries: [Entry]) {
-  claim if succeeds {
-    every page in 0..homes.layout.pages {
-      spec home = homes.home_of(page)
-      files.held_at(home) == (last_write(entries, page) else (old files).held_at(home))
-    }
-  }
-
-  for entry in entries {
-    :wrote(page, contents) = entry else continue
-    files.write(page, homes.home_of(page), contents)
-    prove every other in 0..homes.layout.pages {
-      if other != page { homes.home_of(other) != homes.home_of(page) }
-    } by {
-      no_two_pages_share_a_home(homes, page, other)
-    }
-  }
-}
-
-fn rebuild_map(snapshot: Snapshot, entries: [Entry]) -> Homes {
-  var homes = Homes(snapshot.layout)
-  for move in snapshot.promotions { redo_move(edit homes, move) }
-  for entry in entries {
-    match entry {
-      :moved(move) => redo_move(edit homes, move)
-      :wrote(page, contents) => if refusal_of_write(snapshot.layout, page, contents) is not none {
-        fail Damaged { what: "the journal has an impossible write to page {page}" }
-      }
-    }
-  }
-
-  homes
-}
-
-fn redo_move(edit homes: Homes, move: Move) {
-  if not homes.allows(move) {
-    fail Damaged { what: "the journal has an impossible move of group {move.group}" }
-  }
-
-  homes.apply(move)
 }
 
 fn refusal_of_write(layout: Layout, page: Int, contents: [u8]) -> Refusal? {
