@@ -7,6 +7,7 @@ import ./engine { Engine }
 import ./homes { Homes }
 import ./journal { Journal }
 import ./layout { Layout, PageCount }
+import ./matching
 import ./page_files { PageFiles }
 import ./planner { Planner }
 import ./replay
@@ -16,7 +17,6 @@ import ./session { BadRequest }
 import ./store { Refusal, Store }
 import ./turn { Turn }
 import ./workload { Workload }
-import ./matching
 
 // The store's claims are on these functions, so nothing may go around them.
 claim never uses io.File.write_at except [PageFiles.write_block, Journal.append]
@@ -41,20 +41,21 @@ claim never uses PageFiles.put except [
 
 claim never uses PageFiles.restamp except [store.renew_stamp]
 claim never uses Journal.append except [Store.write, Store.commit_move]
-claim never uses journal.start except [store.create, store.start_journal]
+claim never uses journal.start except [store.create, Store.start_journal]
 
-claim never uses store.start_journal except [
+claim never uses Store.start_journal except [
   store.renew_stamp,
   Store.checkpoint,
   store.resize_files,
   store.finish_resize,
 ]
 
-claim never uses store.renew_stamp except [store.catch_up, Store.begin_change]
-claim never uses store.catch_up except [store.open_locked, store.resize_files]
+claim never uses store.renew_stamp except [store.recover, store.commit_resize, Store.begin_change]
+claim never uses store.recover except [store.open_locked]
+claim never uses store.commit_resize except [store.resize_files]
 claim never uses store.resize except [engine.resize]
 claim never uses PageFiles.grow except [store.resize_files]
-claim never uses PageFiles.trim except [store.open_locked, store.finish_resize]
+claim never uses PageFiles.trim except [store.recover, store.finish_resize]
 claim never uses Homes.apply except [store.rebuild_map, Store.commit_move, ResizePlan.new]
 
 // A path may come to mean another store, so files are reached only through the command's turn.

@@ -79,7 +79,7 @@ pub fn open(
   }
 }
 
-pub fn PageFiles.places_to_restamp(self) -> List<Place> {
+fn PageFiles.places_to_restamp(self) -> List<Place> {
   Tier.all.flat_map(tier => stamped_places_in_file(tier, @size(tier), @capacity(tier)))
 }
 

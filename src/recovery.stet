@@ -5,11 +5,7 @@ part of store
 pub fn open(folder: Path) -> Store {
   // Each page holds the last write to it that the journal has.
   claim if succeeds {
-    any journal.read(_, _) returned found {
-      every page in 0..result.homes.layout.pages {
-        if last_write(found.entries(), page) is some(held) { result.held(page) == held }
-      }
-    }
+    any journal.read(_, _) returned found { result.has_last_writes(found.entries()) }
   }
 
   if not io.exists("{folder}/{journal_name}") { fail Refusal.no_store }
@@ -25,31 +21,28 @@ fn open_locked(take turn: Turn) -> Store {
   claim if succeeds { are_files_verified() }
 
   // The journal that takes the old one's place has all of its writes, and the map that it led to.
-  claim before renew_stamp(_, new_homes, new_costs, _, _, writes) {
+  claim before renew_stamp(given, _, carried) {
     any journal.read(_, _) returned found {
-      writes == found.entries().filter(entry => entry is :wrote(_, _))
-        and new_costs == found.snapshot.costs
-        and rebuild_map(found.snapshot, found.entries()) returned new_homes
+      spec writes = found.entries().filter(entry => entry is :wrote(_, _))
+      given.costs == found.snapshot.costs
+        and rebuild_map(found.snapshot, found.entries()) returned given.homes
+        and if given.files.resize is some(:committed(_, _)) {
+          carried == writes
+        } else {
+          any Store.stamped_pages(_, _) returned pages { carried == pages + writes }
+        }
     }
   }
 
-  contents = journal.read(turn, journal_name)
-  snapshot = contents.snapshot
-  entries = contents.entries()
-  costs = snapshot.costs
-  homes = rebuild_map(snapshot, entries)
-  var files = matching.open_files(turn, contents, homes)
+  saved = journal.read(turn, journal_name)
+  entries = saved.entries()
+  homes = rebuild_map(saved.snapshot, entries)
+  files = matching.open_files(turn, saved, homes)
   turn.anchor_to(page_files.file_name(:slow))
-  if entries.is_empty() and not snapshot.stamps.is_changing and snapshot.resize is none {
-    return Store { turn, costs, homes, files, journal: none }
-  }
 
-  // This comes first, since the spare blocks may have left no room for a new journal.
-  if snapshot.resize is some(:spare(_)) { files.trim() }
-
-  started = catch_up(turn, homes, costs, edit files, entries)
-  var store = Store { turn, costs, homes, files, journal: started }
-  store.checkpoint()
+  was_closed = entries.is_empty() and not files.stamps.is_changing and files.resize is none
+  var store = Store { turn, costs: saved.snapshot.costs, homes, files, journal: none }
+  if not was_closed { recover(edit store, entries) }
   store
 }
 
@@ -59,34 +52,39 @@ spec fn are_files_verified() -> Bool {
   }
 }
 
-// Brings the page files up to date with this map and these entries, under a new journal.
-fn catch_up(
-  turn: Turn,
-  homes: Homes,
-  costs: Costs,
-  edit files: PageFiles,
-  entries: [Entry],
-) -> Journal {
-  claim if succeeds and (old files).resize is some(:committed(before, shifts)) {
-    is_finished(files, old files, homes, entries, before, shifts)
+// Brings the page files up to date with the map and the old journal's entries. A new journal makes
+// the writes durable before any page is changed by them, and its stamp rules out a copy that was
+// taken since the crash.
+fn recover(edit store: Store, entries: [Entry]) {
+  proved require store.transfer is none
+  claim if succeeds { store.has_last_writes(entries) }
+  claim if succeeds and old store.files.resize is some(:committed(before, shifts)) {
+    is_finished(store.files, old store.files, store.homes, entries, before, shifts)
   }
 
-  // The new journal makes these writes durable before any page is changed by them, and the new
-  // stamp rules out a copy that was taken since the crash.
-  started = renew_stamp(
-    turn,
-    homes,
-    costs,
-    edit files,
-    files.stamps,
-    entries.filter(entry => entry is :wrote(_, _)),
-  )
-  if files.resize is some(:committed(before, shifts)) {
-    return finish_resize(turn, homes, costs, edit files, entries, before, shifts)
+  store.is_unsettled = true
+  writes = entries.filter(entry => entry is :wrote(_, _))
+  stage = copy store.files.resize
+  if stage is some(:committed(before, shifts)) {
+    // The commit carried the stamped pages, so they're among the writes already.
+    renew_stamp(edit store, store.files.stamps, writes)
+    finish_resize(edit store, entries, before, shifts)
+  } else {
+    // This comes first, since the spare blocks may have left no room for a new journal.
+    if stage is some(:spare(_)) { store.files.trim() }
+
+    renew_stamp(edit store, store.files.stamps, store.stamped_pages(store.homes) + writes)
+    redo_writes(edit store.files, store.homes, entries)
   }
 
-  redo_writes(edit files, homes, entries)
-  started
+  store.end_change()
+  store.checkpoint()
+}
+
+spec fn Store.has_last_writes(self, entries: [Entry]) -> Bool {
+  every page in 0..@homes.layout.pages {
+    if last_write(entries, page) is some(held) { @held(page) == held }
+  }
 }
 
 spec fn last_write(entries: [Entry], page: Int) -> Held? {

@@ -1,10 +1,10 @@
-// Gives a store other sizes, in place. Each of the three stages begins with a new journal:
+// Gives a store other sizes, in place, in three steps:
 //
-// 1. The files grow, and the evicted groups are copied out. No page's home is written to, so
-//    recovery undoes this just by trimming the files.
-// 2. The new sizes and map are committed. Only then can a shifted group be copied to its new slot,
-//    which may have been another's home. Its old slot is still there, so recovery can do it again.
-// 3. The files are trimmed.
+// 1. `prepare_resize` grows the files, and copies the evicted groups out. No page's home is written
+//    to, so recovery undoes this just by trimming the files.
+// 2. `commit_resize` saves one journal with the new sizes and map, which makes them official.
+// 3. `finish_resize` copies each shifted group to its new slot, which may have been another's home,
+//    and trims the files. The old slots are there until the trim, so recovery can do it again.
 part of store
 
 // Fails for the lowest page that this layout would drop, and that's damaged or isn't empty.
@@ -29,24 +29,26 @@ pub fn resize(take opened: Store, plan: ResizePlan) {
   opened.checkpoint()
   opened.begin_change()
 
-  Store { turn, costs, homes, files: stamped, .. } = take opened
-  var files = stamped
-  resize_files(turn, homes, costs, edit files, plan) catch e {
+  resize_files(edit opened, plan) catch e {
     // Recovery gives the space back at once. If it fails too, the next command's will.
-    _recovered = open_locked(turn) catch _ { fail e }
+    _recovered = open_locked(opened.abandon()) catch _ { fail e }
     fail e
   }
 }
 
-fn resize_files(turn: Turn, homes: Homes, costs: Costs, edit files: PageFiles, plan: ResizePlan) {
-  require files.layout == homes.layout
-  proved require plan.leads_from(homes)
+// Closes the store's files as they are, but keeps its turn.
+fn Store.abandon(take self) -> Turn { take @turn }
+
+fn resize_files(edit store: Store, plan: ResizePlan) {
+  require store.files.layout == store.homes.layout
+  proved require store.is_unsettled, plan.leads_from(store.homes)
 
   // A kept page's new home has the block from its old one, or the contents that were read there.
+  spec homes = old store.homes
   claim if succeeds {
     every page in 0..min(homes.layout.pages, plan.homes.layout.pages) {
-      spec held = files.held_at(plan.homes.home_of(page))
-      held == (old files).held_at(homes.home_of(page))
+      spec held = store.files.held_at(plan.homes.home_of(page))
+      held == (old store.files).held_at(homes.home_of(page))
         or (held is :written(to, contents) and to == page and was_read(homes, page, contents))
     }
   }
@@ -58,45 +60,52 @@ fn resize_files(turn: Turn, homes: Homes, costs: Costs, edit files: PageFiles, p
     }
   }
 
-  claim before catch_up { are_writes_synced() }
+  claim before commit_resize { are_writes_synced() }
 
-  layout = plan.homes.layout
-  carried = pages_near_stamps(homes, files, plan.homes)
-
-  // Only the lowest free slot may hold garbage, and this one may not stay the lowest.
-  files.clear_lowest_free_slot(homes)
-
-  files.allow_spare(layout)
-  _ = start_journal(turn, homes, costs, files.stamps, [], files.resize)
-  files.grow(layout)
-  copies.evict(edit files, homes, plan.evictions)
-  files.sync(:fast)
-  files.sync(:slow)
-  check_finishable(files, plan)
-  files.adopt(layout, plan.shifts)
-  spec prepared = files
-  _ = catch_up(turn, plan.homes, costs, edit files, carried)
-  prove is_finished(files, prepared, plan.homes, carried, homes.layout, plan.shifts)
-  prove every page in 0..min(homes.layout.pages, layout.pages) {
-    files.held_at(plan.homes.home_of(page))
-      == (last_write(carried, page) else (old files).held_at(homes.home_of(page)))
+  before = store.homes.layout
+  carried = store.stamped_pages(plan.homes)
+  prepare_resize(edit store, plan)
+  commit_resize(edit store, plan, carried)
+  spec committed = store.files
+  finish_resize(edit store, carried, before, plan.shifts)
+  prove is_finished(store.files, committed, plan.homes, carried, before, plan.shifts)
+  prove every page in 0..min(before.pages, plan.homes.layout.pages) {
+    store.files.held_at(plan.homes.home_of(page))
+      == (last_write(carried, page) else (old store.files).held_at(homes.home_of(page)))
   } by {
     spec target = plan.homes.home_of(page)
     spec source = if target.tier is :slow { target } else { homes.home_of(page) }
-    prove copies.feeds(source, target, layout, plan.shifts)
-    prove prepared.held_at(source) == (old files).held_at(homes.home_of(page))
+    prove copies.feeds(source, target, plan.homes.layout, plan.shifts)
+    prove committed.held_at(source) == (old store.files).held_at(homes.home_of(page))
   }
 
-  _ = start_journal(turn, plan.homes, costs, files.stamps.at_rest(), [])
+  _ = store.start_journal(store.files.stamps.at_rest())
 }
 
-spec fn was_read(homes: Homes, page: Int, contents: [u8]) -> Bool {
-  any PageFiles.read(_, asked, place) returned found {
-    asked == page
-      and homes.layout.has_page(asked)
-      and place == homes.home_of(asked)
-      and found == contents
-  }
+fn prepare_resize(edit store: Store, plan: ResizePlan) {
+  proved require store.is_unsettled, plan.leads_from(store.homes)
+
+  // Only the lowest free slot may hold garbage, and this one may not stay the lowest.
+  store.files.clear_lowest_free_slot(store.homes)
+
+  store.files.allow_spare(plan.homes.layout)
+  store.journal = store.start_journal(store.files.stamps)
+  store.files.grow(plan.homes.layout)
+  copies.evict(edit store.files, store.homes, plan.evictions)
+  store.files.sync(:fast)
+  store.files.sync(:slow)
+  check_finishable(store.files, plan)
+}
+
+// The resize takes effect as `renew_stamp` saves its journal. After that, recovery finishes it.
+fn commit_resize(edit store: Store, plan: ResizePlan, carried: [Entry]) {
+  proved require store.is_unsettled
+  claim before renew_stamp(given, _, writes) { given.homes == plan.homes and writes == carried }
+
+  store.transfer = none  // A move that was under way was one of the old map's.
+  store.homes = plan.homes
+  store.files.adopt(plan.homes.layout, plan.shifts)
+  renew_stamp(edit store, store.files.stamps, carried)
 }
 
 spec fn are_writes_synced() -> Bool {
@@ -114,46 +123,10 @@ fn check_finishable(files: PageFiles, plan: ResizePlan) {
   }
 }
 
-// Writes that would restore each page whose old or new home is stamped under either layout, unless
-// it's damaged. A block with a stamp has another form, so these pages can't just stay or be copied.
-fn pages_near_stamps(before: Homes, files: PageFiles, after: Homes) -> List<Entry> {
-  claim if succeeds {
-    every entry in result {
-      entry is :wrote(page, contents)
-        and (not before.layout.has_page(page) or was_read(before, page, contents))
-    }
-  }
-
-  var pages = Set<Int>()
-  for place in page_files.stamped_places_at_rest(before.layout)
-      + page_files.stamped_places_at_rest(after.layout) {
-    if before.page_at(place) is some(page) and after.layout.has_page(page) { pages.add(page) }
-    if after.page_at(place) is some(page) { pages.add(page) }
-  }
-
-  var writes = List<Entry>()
-  for page in pages {
-    var contents = List<u8>()
-    if before.layout.has_page(page) {
-      contents = files.read(page, before.home_of(page)) catch Damaged(_) { continue }
-    }
-
-    writes.push(:wrote(page, contents))
-  }
-
-  writes
-}
-
 // Does all that's left after the commit, once the files have their new stamp.
-fn finish_resize(
-  turn: Turn,
-  homes: Homes,
-  costs: Costs,
-  edit files: PageFiles,
-  entries: [Entry],
-  before: Layout,
-  shifts: [Shift],
-) -> Journal {
+fn finish_resize(edit store: Store, entries: [Entry], before: Layout, shifts: [Shift]) {
+  proved require store.is_unsettled
+
   // The new homes are synced, then the journal gives up the old ones, and then those are cut off.
   claim before journal.start { are_writes_synced() }
   claim before PageFiles.trim {
@@ -161,22 +134,21 @@ fn finish_resize(
   }
 
   claim if succeeds {
-    is_finished(files, old files, homes, entries, before, shifts)
+    is_finished(store.files, old store.files, store.homes, entries, before, shifts)
   }
 
-  copies.shift(edit files, homes.layout, shifts)
-  empty_padding(edit files, homes, before)
-  redo_writes(edit files, homes, entries)
-  files.sync(:fast)
-  files.sync(:slow)
+  copies.shift(edit store.files, store.homes.layout, shifts)
+  empty_padding(edit store.files, store.homes, before)
+  redo_writes(edit store.files, store.homes, entries)
+  store.files.sync(:fast)
+  store.files.sync(:slow)
 
   // A trim that's interrupted may leave zeros in the old slots, so they're given up first.
-  spec finished = files
-  files.allow_spare(before)
-  started = start_journal(turn, homes, costs, files.stamps, [], files.resize)
-  files.trim()
-  prove every place: Place { files.held_at(place) == finished.held_at(place) }
-  started
+  spec finished = store.files
+  store.files.allow_spare(before)
+  store.journal = store.start_journal(store.files.stamps)
+  store.files.trim()
+  prove every place: Place { store.files.held_at(place) == finished.held_at(place) }
 }
 
 // Each kept page has the journal's last write to it, or else the block that's meant for its home.

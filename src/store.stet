@@ -12,7 +12,6 @@ import ./layout { Layout }
 import ./matching
 import ./page_files { Held, PageFiles }
 import ./resize_plan { ResizePlan, all_shift_inward }
-import ./resize_stage { ResizeStage }
 import ./stamps { Stamp, Stamps }
 import ./turn { Turn }
 
@@ -41,6 +40,8 @@ pub fn Refusal.message(self) -> Text {
 // official, so a crash just abandons it.
 pub data Transfer { move: Move, pages_copied: Int = 0 }
 
+// The methods that edit a store are its ordinary work, which the claims below are about. The steps
+// of a recovery, a resize or a new stamp write while it's unsettled, so they're plain functions.
 pub unique type Store {
   pub readonly turn: Turn,
   pub readonly costs: Costs,
@@ -73,8 +74,8 @@ pub unique type Store {
   }
   // Each new journal is given the store's own map and costs.
   claim every method {
-    before start_journal(homes: given_homes, costs: given_costs) {
-      given_homes == old @homes and given_costs == old @costs
+    before Store.start_journal(given, _, _) {
+      given.homes == old @homes and given.costs == old @costs
     }
   }
   // The move that's under way is the one that was begun.
@@ -247,7 +248,7 @@ pub fn Store.checkpoint(edit self) {
   @begin_change()
   @files.sync(:fast)
   @files.sync(:slow)
-  _ = start_journal(@turn, @homes, @costs, @files.stamps.at_rest(), [])
+  _ = @start_journal(@files.stamps.at_rest())
   @journal = none
   @end_change()
 }
@@ -260,6 +261,7 @@ fn Store.begin_change(edit self) {
   // The first change after a checkpoint gets a new stamp, and no other replaces the journal.
   claim if succeeds and old @journal is none { renew_stamp returned _ }
   claim before renew_stamp { old @journal is none and matching.verify returned _ }
+  claim before renew_stamp(_, _, carried) { Store.stamped_pages returned carried }
 
   @check_settled()
   @is_unsettled = true
@@ -268,7 +270,7 @@ fn Store.begin_change(edit self) {
   // A file that has been overwritten since it was opened mustn't be given this store's stamp.
   expected = @files.stamps.at_rest()
   matching.verify(@files, expected)
-  @journal = renew_stamp(@turn, @homes, @costs, edit @files, expected, [])
+  renew_stamp(edit self, expected, @stamped_pages(@homes))
 }
 
 fn Store.end_change(edit self) {
