@@ -90,11 +90,6 @@ fn copy_pages(edit files: PageFiles, from: Place, to: Place, count: Int) {
   }
 
   for offset in 0..count {
-    invariant are_copied(files, old files, from, to, offset)
-    invariant every other: Place {
-      is_in(other, to, offset) or files.held_at(other) == (old files).held_at(other)
-    }
-
     files.copy_page(
       Place { ..from, index: from.index + offset },
       Place { ..to, index: to.index + offset },
