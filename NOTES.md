@@ -1,7 +1,7 @@
 # Notes
 
 ## Rules that must always hold
-README.md says what a pass is, and gives the limits of these rules.
+README.md explains the terms, and gives the limits of these rules.
 
 1. A write that was confirmed is never lost, even if it was made during a move, and even after a
    kill or a power cut. One that wasn't confirmed is made whole or not at all, and a line that was
@@ -31,11 +31,7 @@ README.md says what a pass is, and gives the limits of these rules.
 ## Other rules
 
 ### Counts and moves
-- A round is twice as many counted uses as the fast file has pages, and at least 64. Time on the
-  clock plays no part.
 - A slow page that goes unused for four rounds' worth of uses is new again.
-- A trial ends at the first review that doesn't find its group worth a swap. `status` calls a swap
-  that hasn't passed its trial "worth moving if it lasts".
 - A trial that an older build saved goes on, but its count starts again from nothing.
 - A group comes in to the lowest free slot. Outside a resize, one goes out only to make room for
   another, and never while a slot is free. Recovery relies on both rules.

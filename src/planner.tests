@@ -85,7 +85,7 @@ test "steady use makes one swap if the slow group is busy enough, and otherwise 
   expect archive.evictions == if slow_reads >= 28 { 1 } else { 0 }
 }
 
-// With 27 reads, trials come so close to finishing that a pass can finish one. See NOTES.md.
+// With 27 reads, trials come so close to finishing that a pass can finish one. See README.md.
 test "no pass brings in a group that's nearly busy enough, then or later" (seed: u16) {
   var archive = full_archive(), rng = random.new(seed)
   cycle = steady_cycle(rng.between(21, 26))
